@@ -91,3 +91,152 @@ fn peak(fragment: [Interval], tune: [Interval]) -> Peak {
 }
 
 pub fn score(fragment: [Interval], tune: [Interval]) -> Int { peak(fragment, tune).score }
+
+// A step moves on by one note in the fragment, in the tune or in both.
+spec fn is_step(from: Place, to: Place) -> Bool {
+  0 <= to.fragment - from.fragment <= 1 and 0 <= to.tune - from.tune <= 1 and from != to
+}
+
+// A passage lists the places where the fragment and the tune line up, a step at a time.
+pub spec fn is_passage(fragment: [Interval], tune: [Interval], places: [Place]) -> Bool {
+  places.size > 0
+    and (every place in places { place.fragment <= fragment.size and place.tune <= tune.size })
+    and (every k in 1..places.size { is_step(places[k - 1], places[k]) })
+}
+
+spec fn stated_step_points(fragment: [Interval], tune: [Interval], from: Place, to: Place) -> Int {
+  is_paired = from.fragment < to.fragment <= fragment.size and from.tune < to.tune <= tune.size
+  if is_paired { stated_pair_points(fragment[from.fragment], tune[from.tune]) } else { -2 }
+}
+
+// Adds up the points for a passage's steps.
+pub spec fn earned(fragment: [Interval], tune: [Interval], places: [Place]) -> Int {
+  if places.size < 2 { return 0 }
+  last = places.size - 1
+  earned(fragment, tune, places[..last])
+    + stated_step_points(fragment, tune, places[last - 1], places[last])
+}
+
+spec fn cell_at(fragment: [Interval], tune: [Interval], place: Place) -> Int {
+  cell(fragment, tune, place.fragment, place.tune)
+}
+
+spec fn tip(places: [Place]) -> Place { places.last() else Place { fragment: 0, tune: 0 } }
+
+// What a passage will have earned, if it's finished in the best way.
+spec fn prospect(fragment: [Interval], tune: [Interval], places: [Place]) -> Int {
+  earned(fragment, tune, places) + cell_at(fragment, tune, tip(places))
+}
+
+// Extends the passage until it reaches row `end` of the table, or has nothing more to earn.
+//
+// The whole table of a long fragment and a long tune wouldn't fit in memory. So this works out the
+// middle row again from `end_row`, and follows each half in turn, keeping one row for each level.
+fn follow(
+  fragment: [Interval],
+  tune: [Interval],
+  end: Size,
+  end_row: [Int],
+  edit places: List<Place>,
+) {
+  proved require end <= fragment.size and is_row(fragment, tune, end, end_row)
+  proved require is_passage(fragment, tune, places)
+  proved require tip(places).fragment <= end
+  claim is_passage(fragment, tune, places)
+  claim prospect(fragment, tune, places) == prospect(fragment, tune, old places)
+  claim tip(places).fragment <= end
+  claim tip(places).fragment == end or cell_at(fragment, tune, tip(places)) == 0
+
+  start = places[places.size - 1].fragment
+  if start == end { return }
+  middle = (start + end) / 2
+  var row = copy end_row
+  for i in reverse middle..end {
+    invariant is_row(fragment, tune, i, row)
+
+    step_back(fragment, tune, i, edit row)
+  }
+
+  if middle == start {
+    cross_row(fragment, tune, row, end_row, edit places)
+    return
+  }
+
+  follow(fragment, tune, middle, row, edit places)
+  if places[places.size - 1].fragment == middle {
+    follow(fragment, tune, end, end_row, edit places)
+  }
+}
+
+// Extends the passage from `row` to `next_row`, unless it runs out of points to earn first.
+fn cross_row(
+  fragment: [Interval],
+  tune: [Interval],
+  row: [Int],
+  next_row: [Int],
+  edit places: List<Place>,
+) {
+  proved require is_passage(fragment, tune, places)
+  proved require tip(places).fragment < fragment.size
+  proved require is_row(fragment, tune, tip(places).fragment, row)
+  proved require is_row(fragment, tune, tip(places).fragment + 1, next_row)
+  claim is_passage(fragment, tune, places)
+  claim prospect(fragment, tune, places) == prospect(fragment, tune, old places)
+  claim tip(places).fragment <= tip(old places).fragment + 1
+  claim tip(places).fragment == tip(old places).fragment + 1
+    or cell_at(fragment, tune, tip(places)) == 0
+
+  i = places[places.size - 1].fragment
+  var j = places[places.size - 1].tune
+  while row[j] > 0 {
+    invariant is_passage(fragment, tune, places)
+    invariant prospect(fragment, tune, places) == prospect(fragment, tune, old places)
+    invariant tip(places) == Place { fragment: i, tune: j }
+
+    // A gap wins a tie, so that an ornament is shown beside the gap and the next note lines up.
+    next = if row[j] == row[j + 1] + gap_points {
+      Place { fragment: i, tune: j + 1 }
+    } else if row[j] == next_row[j] + gap_points {
+      Place { fragment: i + 1, tune: j }
+    } else {
+      Place { fragment: i + 1, tune: j + 1 }
+    }
+
+    places.push(next)
+    if next.fragment > i { return }
+    j += 1
+  }
+}
+
+pub data Alignment { score: Int, passage: List<Place> }
+
+// Finds the passage that earns the most.
+pub fn align(fragment: [Interval], tune: [Interval]) -> Alignment {
+  claim is_passage(fragment, tune, result.passage)
+  claim earned(fragment, tune, result.passage) == result.score
+  claim result.score == score(fragment, tune)
+
+  best = peak(fragment, tune)
+  var passage: List<Place> = [best.place]
+  last_row = List.filled(tune.size + 1, 0)
+  follow(fragment, tune, fragment.size, last_row, edit passage)
+  Alignment { score: best.score, passage }
+}
+
+proof fn earns_at_most_its_cell(fragment: [Interval], tune: [Interval], places: [Place]) {
+  require is_passage(fragment, tune, places)
+
+  claim prospect(fragment, tune, places) <= cell_at(fragment, tune, places[0])
+
+  if places.size > 1 {
+    earns_at_most_its_cell(fragment, tune, places[..places.size - 1])
+  }
+}
+
+pub proof fn no_passage_beats_the_score(fragment: [Interval], tune: [Interval], places: [Place]) {
+  require is_passage(fragment, tune, places)
+
+  claim earned(fragment, tune, places) <= score(fragment, tune)
+
+  earns_at_most_its_cell(fragment, tune, places)
+}

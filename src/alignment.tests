@@ -41,3 +41,41 @@ test "an added note costs at most 8 points, and a forgotten one 12" (seed: u32, 
     expect score(intervals(forgetful), tune) >= unaltered - 12
   }
 }
+
+fn passage_of(fragment: Str, tune: Str) -> List<(Int, Int)> {
+  found = align(intervals(melody.parse(fragment)), intervals(melody.parse(tune)))
+  found.passage.map(place => (Int(place.fragment), Int(place.tune)))
+}
+
+test "a passage leaves out what doesn't match at either end" {
+  expect passage_of("c' D F# A D,", "C C G B d d d") == [(1, 2), (2, 3), (3, 4)]
+}
+
+test "an added or a forgotten note is the one beside the gap" {
+  expect passage_of("D F# A e d B G", "D F# A d B G")
+    == [(0, 0), (1, 1), (2, 2), (3, 2), (4, 3), (5, 4), (6, 5)]
+  expect passage_of("D F# A B G E", "D F# A d B G E")
+    == [(0, 0), (1, 1), (2, 2), (2, 3), (3, 4), (4, 5), (5, 6)]
+}
+
+test "of two equal passages, the earlier is shown" {
+  expect passage_of("D F# A", "C C D F# A A D F# A") == [(0, 2), (1, 3), (2, 4)]
+}
+
+test "a passage earns the textbook's score" (seed: u32) {
+  var rng = random.new(seed)
+  fragment = model.narrow_melody(edit rng, rng.below(40))
+  tune = model.narrow_melody(edit rng, rng.below(60))
+  found = align(intervals(fragment), intervals(tune))
+  var total = 0
+  for k in 1..found.passage.size {
+    (from, to) = (found.passage[k - 1], found.passage[k])
+    total += match (to.fragment - from.fragment, to.tune - from.tune) {
+      (1, 1) => model.pair_points(model.leap(fragment, to.fragment), model.leap(tune, to.tune))
+      (1, 0) | (0, 1) => -2
+      else => panic("the passage jumps")
+    }
+  }
+
+  expect total == found.score and total == model.score(fragment, tune)
+}
