@@ -1,0 +1,64 @@
+import random
+import ./melody { Pitch, intervals }
+import ./model
+
+fn scores_of(fragment: [Pitch], tunes: [List<Pitch>]) -> List<Int> {
+  Scorer.new(tunes.map(tune => intervals(tune))).scores(intervals(fragment))
+}
+
+fn model_scores(fragment: [Pitch], tunes: [List<Pitch>]) -> List<Int> {
+  tunes.map(tune => model.score(fragment, tune))
+}
+
+fn narrow_tunes(edit rng: random.Rng, count: Int, longest: Int) -> List<List<Pitch>> {
+  var tunes = List<List<Pitch>>()
+  for _ in 0..count {
+    tunes.push(model.narrow_melody(edit rng, rng.between(0, longest)))
+  }
+
+  tunes
+}
+
+test "any tunes get the textbook's scores" (fragment: List<Pitch>, tunes: List<List<Pitch>>) {
+  expect scores_of(fragment, tunes) == model_scores(fragment, tunes)
+}
+
+test "similar tunes of mixed lengths get the textbook's scores, in several groups" (seed: u32) {
+  var rng = random.new(seed)
+  fragment = model.narrow_melody(edit rng, rng.below(20))
+  tunes = narrow_tunes(edit rng, rng.below(70), 30)
+  expect scores_of(fragment, tunes) == model_scores(fragment, tunes)
+}
+
+test "lanes of every width give the same scores" (seed: u32) {
+  var rng = random.new(seed)
+  fragment = model.narrow_melody(edit rng, rng.below(20))
+  tunes = narrow_tunes(edit rng, lane_count, 30)
+  group = Group.new(tunes.map(tune => intervals(tune)), List.filled_by(lane_count, k => Int(k)))
+  strips = strips_of(intervals(fragment))
+  expected = model_scores(fragment, tunes)
+  expect sweep(group.columns, strips, u8.max_value()) is some(narrow) and narrow[..] == expected
+  expect sweep(group.columns, strips, u16.max_value()) is some(middle) and middle[..] == expected
+  expect sweep(group.columns, strips, u32.max_value()) is some(wide) and wide[..] == expected
+}
+
+test "scores around the top of a byte are exact, and so are their neighbors'" {
+  var rng = random.new(1)
+  tunes = [model.narrow_melody(edit rng, 80)] + narrow_tunes(edit rng, 3, 80)
+  var fragment = copy tunes[0][..each(62..=68)]
+  if each(false, true) { fragment.insert(30, fragment[30]) }  // This gap takes off 2 points.
+  expect scores_of(fragment, tunes) == model_scores(fragment, tunes)
+}
+
+// The leap comes between repeated notes, which match, so that its own points show in a score.
+fn around_leap(leap: Int) -> List<Pitch> {
+  from = if leap < 0 { 108 } else { 21 }
+  [from, from, from + leap, from + leap].map(n => Pitch(n))
+}
+
+test "every interval is told from every other, and from the padding" {
+  var tunes: List<List<Pitch>> = [[], [60, 60], List.filled(9, Pitch(60))]
+  for leap in -87..=87 { tunes.push(around_leap(leap)) }
+  fragment = around_leap(each(-87..=87))
+  expect scores_of(fragment, tunes) == model_scores(fragment, tunes)
+}
