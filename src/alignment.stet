@@ -117,6 +117,26 @@ pub spec fn earned(fragment: [Interval], tune: [Interval], places: [Place]) -> I
     + stated_step_points(fragment, tune, places[last - 1], places[last])
 }
 
+// Returns the points for each step of a passage.
+pub fn step_points(fragment: [Interval], tune: [Interval], places: [Place]) -> List<Int> {
+  claim if is_passage(fragment, tune, places) { result.sum() == earned(fragment, tune, places) }
+
+  var points = List<Int>()
+  for k in 1..places.size {
+    invariant if is_passage(fragment, tune, places) {
+      points.sum() == earned(fragment, tune, places[..k])
+    }
+
+    (from, to) = (places[k - 1], places[k])
+    is_gap = from.fragment == to.fragment or from.tune == to.tune
+    points.push(
+      if is_gap { gap_points } else { pair_points(fragment[from.fragment], tune[from.tune]) }
+    )
+  }
+
+  points
+}
+
 spec fn cell_at(fragment: [Interval], tune: [Interval], place: Place) -> Int {
   cell(fragment, tune, place.fragment, place.tune)
 }
@@ -193,8 +213,12 @@ fn cross_row(
     invariant prospect(fragment, tune, places) == prospect(fragment, tune, old places)
     invariant tip(places) == Place { fragment: i, tune: j }
 
-    // A gap wins a tie, so that an ornament is shown beside the gap and the next note lines up.
-    next = if row[j] == row[j + 1] + gap_points {
+    // In a tie, alike intervals are paired, and otherwise a gap comes first. That shows an ornament
+    // beside the gap, and lines up the note after it.
+    points = pair_points(fragment[i], tune[j])
+    next = if points > different_points and row[j] == next_row[j + 1] + points {
+      Place { fragment: i + 1, tune: j + 1 }
+    } else if row[j] == row[j + 1] + gap_points {
       Place { fragment: i, tune: j + 1 }
     } else if row[j] == next_row[j] + gap_points {
       Place { fragment: i + 1, tune: j }

@@ -1,0 +1,69 @@
+// Shows a match: its score, and the two melodies side by side with the points for each step.
+import printf
+import ./alignment { Alignment, Place }
+import ./collection { Tune }
+import ./melody { Pitch, intervals }
+
+const label_width = 10
+const line_width = 80
+
+// What's printed for one place in a passage. A melody that didn't move on has a dash.
+data Column { yours: Text, tune: Text, points: Text }
+
+fn Column.width(self) -> Int { max(max(@yours.size, @tune.size), max(@points.size, 2)) + 1 }
+
+fn columns(fragment: [Pitch], tune: [Pitch], passage: [Place]) -> List<Column> {
+  points = alignment.step_points(intervals(fragment), intervals(tune), passage)
+  List.filled_by(passage.size, k => {
+    place = passage[k]
+    yours = melody.name(fragment[place.fragment])
+    theirs = melody.name(tune[place.tune])
+    if k == 0 { return Column { yours, tune: theirs, points: "" } }
+    Column {
+      yours: if place.fragment == passage[k - 1].fragment { "-" } else { yours },
+      tune: if place.tune == passage[k - 1].tune { "-" } else { theirs },
+      points: if points[k - 1] > 0 { "+{points[k - 1]}" } else { "{points[k - 1]}" },
+    }
+  })
+}
+
+fn add_row(edit out: Text, label: Str, line: [Column], cell: fn(Column) -> Text) {
+  var row = "   {label}".pad_end(label_width)
+  for column in line { row.add(cell(column).pad_end(column.width())) }
+  out.add("{row.trim_end()}\n")
+}
+
+// Returns how many of the columns fit on one line.
+fn fitting(rest: [Column]) -> Size {
+  var width = label_width
+  for k, column in rest {
+    width += column.width()
+    if width > line_width { return k }
+  }
+
+  rest.size
+}
+
+// The score of a tune that has the whole fragment in it, note for note.
+pub fn perfect_score(fragment: [Pitch]) -> Int { alignment.same_points * (fragment.size - 1) }
+
+pub fn describe(rank: Int, fragment: [Pitch], tune: Tune, found: Alignment) -> Text {
+  (first, last) = (found.passage[0], found.passage[found.passage.size - 1])
+  var out = "{rank}. {printf.replace_control_chars(tune.title)}\n"
+  out.add("   scores {found.score} of {perfect_score(fragment)}")
+  out.add(", for your notes {first.fragment + 1}-{last.fragment + 1}")
+  out.add(" and its notes {first.tune + 1}-{last.tune + 1}\n")
+
+  all = columns(fragment, tune.notes, found.passage)
+  var rest = all[..]
+  while not rest.is_empty() {
+    line = rest[..fitting(rest)]
+    out.add("\n")
+    add_row(edit out, "yours", line, column => column.yours)
+    add_row(edit out, "tune", line, column => column.tune)
+    add_row(edit out, "points", line, column => column.points)
+    rest = rest[line.size..]
+  }
+
+  out
+}
