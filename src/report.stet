@@ -33,12 +33,14 @@ fn add_row(edit out: Text, label: Str, line: [Column], cell: fn(Column) -> Text)
   out.add("{row.trim_end()}\n")
 }
 
-// Returns how many of the columns fit on one line.
+// Returns how many of the columns go on the next line.
 fn fitting(rest: [Column]) -> Size {
+  claim rest.is_empty() or result > 0
+
   var width = label_width
   for k, column in rest {
     width += column.width()
-    if width > line_width { return k }
+    if k > 0 and width > line_width { return k }
   }
 
   rest.size
@@ -57,6 +59,8 @@ pub fn describe(rank: Int, fragment: [Pitch], tune: Tune, found: Alignment) -> T
   all = columns(fragment, tune.notes, found.passage)
   var rest = all[..]
   while not rest.is_empty() {
+    decreases rest.size
+
     line = rest[..fitting(rest)]
     out.add("\n")
     add_row(edit out, "yours", line, column => column.yours)

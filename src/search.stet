@@ -5,13 +5,16 @@ import ./collection { Tune }
 import ./lanes { Scorer }
 import ./melody { Interval, Pitch, intervals, is_transposed }
 
+// How many tunes to list.
+pub type Count = Int where it >= 1
+
 // A higher score comes first, and then the tune that's earlier in the collection.
 spec fn outranks(scores: [Int], a: Int, b: Int) -> Bool {
   scores[a] > scores[b] or (scores[a] == scores[b] and a < b)
 }
 
 // Returns the positions of the `count` best tunes. A tune that scores 0 is never listed.
-fn best_first(scores: [Int], count: Size) -> List<Size> {
+fn best_first(scores: [Int], count: Count) -> List<Size> {
   claim result.size <= count
   claim every at in result { at < scores.size and scores[at] > 0 }
   claim every k in 1..result.size { outranks(scores, result[k - 1], result[k]) }
@@ -40,7 +43,7 @@ pub fn Index.new(take tunes: List<Tune>) -> Index {
 }
 
 // Returns the `count` tunes that are most like the fragment, best first.
-pub fn Index.search(self, fragment: [Pitch], count: Size) -> List<Match> {
+pub fn Index.search(self, fragment: [Pitch], count: Count) -> List<Match> {
   claim every found in result {
     found.tune < @tunes.size
       and is_best_passage(intervals(fragment), intervals(@tunes[found.tune].notes), found.alignment)
@@ -55,7 +58,7 @@ spec fn is_best_passage(fragment: [Interval], tune: [Interval], found: Alignment
     and found.score == alignment.score(fragment, tune)
 }
 
-fn Index.search_intervals(self, fragment: [Interval], count: Size) -> List<Match> {
+fn Index.search_intervals(self, fragment: [Interval], count: Count) -> List<Match> {
   scores = @scorer.scores(fragment)
   parallel.map(best_first(scores, count), tune => {
     found = alignment.align(fragment, intervals(@tunes[tune].notes))
@@ -69,7 +72,7 @@ pub proof fn key_never_changes_the_ranking(
   fragment: [Pitch],
   moved: [Pitch],
   semitones: Int,
-  count: Size,
+  count: Count,
 ) {
   require is_transposed(fragment, moved, semitones)
 

@@ -17,7 +17,10 @@ fn narrow_index(edit rng: random.Rng) -> Index {
   Index.new(tunes)
 }
 
-test "lists what picking the textbook's best score again and again would" (seed: u32, count: u8) {
+test "lists what picking the textbook's best score again and again would" (
+  seed: u32,
+  count: Count,
+) {
   var rng = random.new(seed)
   index = narrow_index(edit rng)
   fragment = model.narrow_melody(edit rng, rng.below(12))
