@@ -3,14 +3,17 @@ import cli
 import io
 import system
 import ./collection { Tune }
+import ./demo
 import ./invent
 import ./melody { Pitch }
+import ./misremember
 import ./report
 import ./search { Count, Index }
 
 // Finds the fiddle tunes that are most like a half-remembered fragment, in any key.
 type Command =
   | find(notes: List<Text>, Find)  // look up notes such as "D F# A d | B G", or standard input's
+  | demo(Invented)                 // look up some altered fragments of the invented tunes
   | tunes(Invented)                // print the invented tunes
 
 data Find {
@@ -77,6 +80,10 @@ fn find(words: [Text], options: Find) -> u8 {
 fn run(command: Command) -> u8 {
   match command {
     :find(words, options) => return find(words, options)
+    :demo(options) => {
+      index = Index.new(invent.tunes(options.seed))
+      print(demo.run(index, misremember.fragments(options.seed, index.tunes)))
+    }
     :tunes(options) => print(invent.tunes(options.seed).map(tune => tune.line()).join(""))
   }
 

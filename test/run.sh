@@ -16,6 +16,10 @@ test "$(head -n 1 invented)" = "1. ${line%%:*}"
 "$PROGRAM" tunes --seed 2 > others
 if cmp -s tunes others; then echo "--seed was ignored"; exit 1; fi
 
+# The demo's fragments are ornamented, misremembered and in other keys, and are still found.
+"$PROGRAM" demo > demo
+tail -n 1 demo | grep -x 'Of 36 fragments, 36 put their own tune first, and 36 had it in the top 5.'
+
 code=0
 "$PROGRAM" find "$notes" > /dev/full 2> err || code=$?
 test "$code" -eq 3

@@ -1,0 +1,47 @@
+// Looks up the invented fragments, and says where each one's own tune came in the ranking.
+import ./collection { Tune }
+import ./melody
+import ./misremember { Fragment }
+import ./report
+import ./search { Index }
+
+const list_size = 5
+
+fn describe(number: Int, fragment: Fragment, source: Tune) -> Text {
+  direction = if fragment.semitones > 0 { "up" } else { "down" }
+  distance = fragment.semitones.abs().with_noun("semitone", "semitones")
+  slips = fragment.slips.map(slip => "{slip.words}").join(", ")
+  """
+    Fragment {number}: {melody.format(fragment.notes)}
+    It's from {source.title}, {direction} {distance}, with {slips}.
+
+    """
+}
+
+pub fn run(index: Index, fragments: [Fragment]) -> Text {
+  var out = "", first_count = 0, listed_count = 0
+  for at, fragment in fragments {
+    out.add(describe(at + 1, fragment, index.tunes[fragment.source]))
+    matches = index.search(fragment.notes, list_size)
+    place = matches.find_where(found => found.tune == fragment.source)
+    first_count += Int(place == 0)
+    listed_count += Int(place is not none)
+    out.add(
+      if place is some(k) {
+        "That tune is number {k + 1} on the list.\n"
+      } else {
+        "That tune isn't listed.\n"
+      }
+    )
+
+    if matches.first() is some(best) {
+      out.add("\n" + report.describe(1, fragment.notes, index.tunes[best.tune], best.alignment))
+    }
+
+    out.add("\n")
+  }
+
+  out.add("Of {fragments.size} fragments, {first_count} put their own tune first")
+  out.add(", and {listed_count} had it in the top {list_size}.\n")
+  out
+}
