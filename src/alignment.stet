@@ -4,10 +4,10 @@
 // starting there can earn. That gives the same scores as the usual direction does.
 import ./melody { Interval }
 
-pub const same_points = 4
+pub const same_points = 2
 pub const near_points = 0  // The intervals are a semitone apart, as after a forgotten sharp.
-pub const different_points = -2
-pub const gap_points = -2  // This is for each interval that only one side has.
+pub const different_points = -1
+pub const gap_points = -1  // This is for each interval that only one side has.
 
 pub fn pair_points(a: Interval, b: Interval) -> Int {
   match Int(a) - Int(b) {
@@ -19,7 +19,7 @@ pub fn pair_points(a: Interval, b: Interval) -> Int {
 
 // The claims use this in place of the constants above, so that a slip there can't go unnoticed.
 spec fn stated_pair_points(a: Int, b: Int) -> Int {
-  if a == b { 4 } else if a == b + 1 or b == a + 1 { 0 } else { -2 }
+  if a == b { 2 } else if a == b + 1 or b == a + 1 { 0 } else { -1 }
 }
 
 // The table's cell for note i of the fragment and note j of the tune.
@@ -29,7 +29,7 @@ spec fn cell(fragment: [Interval], tune: [Interval], i: Int, j: Int) -> Int {
 
   if not (0 <= i < fragment.size and 0 <= j < tune.size) { return 0 }
   paired = stated_pair_points(fragment[i], tune[j]) + cell(fragment, tune, i + 1, j + 1)
-  skipped = max(cell(fragment, tune, i + 1, j), cell(fragment, tune, i, j + 1)) - 2
+  skipped = max(cell(fragment, tune, i + 1, j), cell(fragment, tune, i, j + 1)) - 1
   max(max(paired, skipped), 0)
 }
 
@@ -106,7 +106,7 @@ pub spec fn is_passage(fragment: [Interval], tune: [Interval], places: [Place]) 
 
 spec fn stated_step_points(fragment: [Interval], tune: [Interval], from: Place, to: Place) -> Int {
   is_paired = from.fragment < to.fragment <= fragment.size and from.tune < to.tune <= tune.size
-  if is_paired { stated_pair_points(fragment[from.fragment], tune[from.tune]) } else { -2 }
+  if is_paired { stated_pair_points(fragment[from.fragment], tune[from.tune]) } else { -1 }
 }
 
 // Adds up the points for a passage's steps.

@@ -7,11 +7,11 @@ fn score_of(fragment: Str, tune: Str) -> Int {
 }
 
 test score_of {
-  "D F# A d B G E", "C C D F# A d B G E E"   => 24
-  "G B d g e c A", "C C D F# A d B G E E"    => 24  // It's in another key.
-  "D F# A d# B G E", "C C D F# A d B G E E"  => 16  // A note is a semitone out.
-  "D F# A e d B G E", "C C D F# A d B G E E" => 16  // A grace note was added.
-  "D F# A B G E", "C C D F# A d B G E E"     => 12  // A note was forgotten.
+  "D F# A d B G E", "C C D F# A d B G E E"   => 12
+  "G B d g e c A", "C C D F# A d B G E E"    => 12  // It's in another key.
+  "D F# A d# B G E", "C C D F# A d B G E E"  => 8   // A note is a semitone out.
+  "D F# A e d B G E", "C C D F# A d B G E E" => 8   // A grace note was added.
+  "D F# A B G E", "C C D F# A d B G E E"     => 6   // A note was forgotten.
   "D d", "D E F# G"                          => 0
   "D", "D E"                                 => 0
   "D E", ""                                  => 0
@@ -28,7 +28,7 @@ test "scores similar melodies as the textbook does" (seed: u32) {
   expect score(intervals(fragment), intervals(tune)) == model.score(fragment, tune)
 }
 
-test "an added note costs at most 8 points, and a forgotten one 12" (seed: u32, ornament: Pitch) {
+test "an added note costs at most 4 points, and a forgotten one 6" (seed: u32, ornament: Pitch) {
   var rng = random.new(seed)
   fragment = model.narrow_melody(edit rng, rng.between(1, 20))
   tune = intervals(model.narrow_melody(edit rng, 10) + fragment + model.narrow_melody(edit rng, 10))
@@ -37,8 +37,8 @@ test "an added note costs at most 8 points, and a forgotten one 12" (seed: u32, 
     var ornamented = copy fragment, forgetful = copy fragment
     ornamented.insert(at, ornament)
     _ = forgetful.remove(at)
-    expect score(intervals(ornamented), tune) >= unaltered - 8
-    expect score(intervals(forgetful), tune) >= unaltered - 12
+    expect score(intervals(ornamented), tune) >= unaltered - 4
+    expect score(intervals(forgetful), tune) >= unaltered - 6
   }
 }
 
@@ -72,7 +72,7 @@ test "a passage earns the textbook's score" (seed: u32) {
     (from, to) = (found.passage[k - 1], found.passage[k])
     total += match (to.fragment - from.fragment, to.tune - from.tune) {
       (1, 1) => model.pair_points(model.leap(fragment, to.fragment), model.leap(tune, to.tune))
-      (1, 0) | (0, 1) => -2
+      (1, 0) | (0, 1) => -1
       else => panic("the passage jumps")
     }
   }

@@ -44,9 +44,9 @@ test "lanes of every width give the same scores" (seed: u32) {
 
 test "scores around the top of a byte are exact, and so are their neighbors'" {
   var rng = random.new(1)
-  tunes = [model.narrow_melody(edit rng, 80)] + narrow_tunes(edit rng, 3, 80)
-  var fragment = copy tunes[0][..each(62..=68)]
-  if each(false, true) { fragment.insert(30, fragment[30]) }  // This gap takes off 2 points.
+  tunes = [model.narrow_melody(edit rng, 140)] + narrow_tunes(edit rng, 3, 80)
+  var fragment = copy tunes[0][..each(126..=132)]
+  if each(false, true) { fragment.insert(30, fragment[30]) }  // This gap takes off a point.
   expect scores_of(fragment, tunes) == model_scores(fragment, tunes)
 }
 

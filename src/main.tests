@@ -19,18 +19,18 @@ fn refusal(message: Str) -> CommandResult {
 
 const two_scales = """
   1. Upstairs
-     scores 16 of 16, for your notes 1-5 and its notes 1-5
+     scores 8 of 8, for your notes 1-5 and its notes 1-5
 
      yours  A  B  c# d  e
      tune   C  D  E  F  G
-     points    +4 +4 +4 +4
+     points    +2 +2 +2 +2
 
   2. Upstairs Again
-     scores 16 of 16, for your notes 1-5 and its notes 1-5
+     scores 8 of 8, for your notes 1-5 and its notes 1-5
 
      yours  A  B  c# d  e
      tune   D  E  F# G  A
-     points    +4 +4 +4 +4
+     points    +2 +2 +2 +2
 
   """
 

@@ -8,9 +8,9 @@ test "a fragment is still close to its tune, whatever its slips and its key" (se
   for each_one in all[..6] {
     expect each_one.semitones != 0 and 2 <= each_one.slips.size <= 4
 
-    // No slip costs more than 12 points, against a score of 4 for each interval.
+    // No slip costs more than 6 points, against a score of 2 for each interval.
     expect model.score(each_one.notes, tunes[each_one.source].notes)
-      >= 4 * (each_one.notes.size - 1) - 12 * each_one.slips.size
+      >= 2 * (each_one.notes.size - 1) - 6 * each_one.slips.size
   }
 }
 

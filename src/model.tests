@@ -3,7 +3,7 @@ import random
 import ./melody { Pitch }
 
 pub fn pair_points(a: Int, b: Int) -> Int {
-  if a == b { 4 } else if (a - b).abs() == 1 { 0 } else { -2 }
+  if a == b { 2 } else if (a - b).abs() == 1 { 0 } else { -1 }
 }
 
 pub fn leap(notes: [Pitch], to: Int) -> Int { Int(notes[to]) - Int(notes[to - 1]) }
@@ -14,7 +14,7 @@ pub fn score(fragment: [Pitch], tune: [Pitch]) -> Int {
   for i in 1..fragment.size {
     for j in 1..tune.size {
       paired = table[i - 1][j - 1] + pair_points(leap(fragment, i), leap(tune, j))
-      table[i][j] = max(max(0, paired), max(table[i - 1][j] - 2, table[i][j - 1] - 2))
+      table[i][j] = max(max(0, paired), max(table[i - 1][j] - 1, table[i][j - 1] - 1))
       best = max(best, table[i][j])
     }
   }

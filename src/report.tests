@@ -11,11 +11,11 @@ test "shows an ornament, a forgotten note and a forgotten sharp" {
   tune = melody.parse("C E G# B e c# A F# D E F# A d f# a g# f# d B B")
   expect shown(fragment, tune) == """
     1. A Tune
-       scores 40 of 72, for your notes 2-19 and its notes 2-19
+       scores 20 of 36, for your notes 2-19 and its notes 2-19
 
        yours  D  F# A  e  d  B  G  E  C  D  -  G  c  e  g  f  e  c  A
        tune   E  G# B  -  e  c# A  F# D  E  F# A  d  f# a  g# f# d  B
-       points    +4 +4 -2 -2 +4 +4 +4 +4 +4 -2 -2 +4 +4 +4 0  0  +4 +4
+       points    +2 +2 -1 -1 +2 +2 +2 +2 +2 -1 -1 +2 +2 +2 0  0  +2 +2
 
     """
 }
@@ -56,7 +56,7 @@ test "the printed notes are the melodies' own, and earn the printed score" (seed
     is_gap = yours[k] == "-" or its[k] == "-"
     points.push(
       if is_gap {
-        -2
+        -1
       } else {
         model.pair_points(model.leap(fragment, i), model.leap(tune, j))
       }
