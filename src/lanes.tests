@@ -62,3 +62,12 @@ test "every interval is told from every other, and from the padding" {
   fragment = around_leap(each(-87..=87))
   expect scores_of(fragment, tunes) == model_scores(fragment, tunes)
 }
+
+// Filling 16 bits takes 32,768 notes, which slow/largest.sh tries. This lowers the limit instead.
+test "wide lanes give up once a score nears their limit, and not before" {
+  tune = List.filled(each(150..=153), Interval(2))
+  columns = Group.new([tune], [0]).columns
+  expected = if tune.size < 152 { some(2 * tune.size) } else { none }
+  expect sweep(columns, strips_of(tune), u16(305)).map(scores => scores[0]) == expected
+  expect sweep(columns, strips_of(tune), u32(305)).map(scores => scores[0]) == expected
+}

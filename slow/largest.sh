@@ -1,0 +1,30 @@
+#!/bin/sh
+# Tries the largest inputs on an optimized build, which uses the real vector instructions. It takes
+# a few minutes. Usage: slow/largest.sh PROGRAM
+set -eu
+
+program=$1
+dir=$(mktemp -d)
+trap 'rm -r "$dir"' EXIT
+"$program" tunes > "$dir/tunes"
+sed 's/.*: //' "$dir/tunes" | tr ' ' '\n' > "$dir/notes"
+
+echo "Every tune's vector score is the plain one, which the program checks as it lists them."
+for size in 30 127 129 1000; do
+  head -n "$size" "$dir/notes" | "$program" find --top 20000 > "$dir/out"
+  test "$(grep -c '^   scores' "$dir/out")" -eq 20000
+done
+
+echo "A score that's too large for 16 bits is exact, and so are those beside it."
+head -n 33000 "$dir/notes" > "$dir/fragment"
+{
+  echo "The Marathon: $(tr '\n' ' ' < "$dir/fragment")"
+  head -n 31 "$dir/tunes"
+} > "$dir/book"
+"$program" find --tunes "$dir/book" --top 32 < "$dir/fragment" > "$dir/out"
+sed -n 2p "$dir/out" | grep -q 'scores 65998 of 65998'
+test "$(grep -c '^   scores' "$dir/out")" -eq 32
+
+echo "A fragment of a million notes is looked up in all of the tunes."
+head -n 1000000 "$dir/notes" | "$program" find > "$dir/out"
+test "$(grep -c '^   scores' "$dir/out")" -eq 5
