@@ -1,7 +1,7 @@
 // Looks up the invented fragments, and says where each one's own tune came in the ranking.
 import ./collection { Tune }
 import ./melody
-import ./misremember { Fragment }
+import ./misremember { Fragment, Slip }
 import ./report
 import ./search { Index }
 
@@ -10,7 +10,10 @@ const list_size = 5
 fn describe(number: Int, fragment: Fragment, source: Tune) -> Text {
   direction = if fragment.semitones > 0 { "up" } else { "down" }
   distance = fragment.semitones.abs().with_noun("semitone", "semitones")
-  slips = fragment.slips.map(slip => "{slip.words}").join(", ")
+  slips = Slip.all
+    .filter(kind => fragment.slips.has(kind))
+    .map(kind => fragment.slips.count(slip => slip == kind).with_noun(kind.noun, "{kind.noun}s"))
+    .join(", ")
   """
     Fragment {number}: {melody.format(fragment.notes)}
     It's from {source.title}, {direction} {distance}, with {slips}.

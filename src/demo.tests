@@ -2,13 +2,13 @@ test "counts only the fragments that found their own tune" {
   index = Index.new(collection.parse("Up: C D E F G\nUp Again: D E F# G A\nLeaps: C c C c"))
   notes = melody.parse("G A B c d")
   lines = run(index, [0, 1, 2].map(source => {
-    Fragment { source: Size(source), notes, slips: [:turn, :wrong], semitones: 7 }
+    Fragment { source: Size(source), notes, slips: [:wrong, :turn, :wrong], semitones: 7 }
   }))
     .lines()
     .map(line => "{line}")
 
   expect lines[..2]
-    == ["Fragment 1: G A B c d", "It's from Up, up 7 semitones, with a turn, a wrong note."]
+    == ["Fragment 1: G A B c d", "It's from Up, up 7 semitones, with 1 turn, 2 wrong notes."]
   expect lines.filter(line => line.starts_with("That tune")) == [
     "That tune is number 1 on the list.",
     "That tune is number 2 on the list.",

@@ -5,11 +5,11 @@ import ./melody { Pitch }
 
 pub const fragment_count = 36
 
-pub table Slip | words: Str {
-  grace_note   | "a grace note"
-  turn         | "a turn"
-  forgotten    | "a forgotten note"
-  wrong        | "a wrong note"
+pub table Slip | noun: Str {
+  grace_note   | "grace note"
+  turn         | "turn"
+  forgotten    | "forgotten note"
+  wrong        | "wrong note"
 }
 
 // `source` is the position of the tune that the notes came from.
