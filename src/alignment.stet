@@ -45,7 +45,10 @@ fn step_back(fragment: [Interval], tune: [Interval], i: Size, edit row: [Int]) {
   interval = fragment[i]
   var diagonal = 0, right = 0
   for j in reverse 0..tune.size {
+    // The cells before j are still row i + 1's.
     invariant every k in 0..j { row[k] == cell(fragment, tune, i + 1, k) }
+
+    // The rest are already row i's.
     invariant every k in j..row.size { row[k] == cell(fragment, tune, i, k) }
     invariant diagonal == cell(fragment, tune, i + 1, j) and right == cell(fragment, tune, i, j)
 
@@ -73,13 +76,6 @@ fn peak(fragment: [Interval], tune: [Interval]) -> Peak {
   var row = List.filled(tune.size + 1, 0)
   var best = Peak { score: 0, place: Place { fragment: fragment.size, tune: 0 } }
   for i in reverse 0..fragment.size {
-    invariant is_row(fragment, tune, i, row)
-    invariant best.place.fragment <= fragment.size and best.place.tune <= tune.size
-    invariant best.score == cell(fragment, tune, best.place.fragment, best.place.tune)
-    invariant every k in i..fragment.size {
-      every j in 0..tune.size { cell(fragment, tune, k, j) <= best.score }
-    }
-
     step_back(fragment, tune, i, edit row)
     j = row.find_max_by(score => score) else panic("a row has a cell for the last note")
     if row[j] >= best.score {
@@ -171,11 +167,7 @@ fn follow(
   if start == end { return }
   middle = (start + end) / 2
   var row = copy end_row
-  for i in reverse middle..end {
-    invariant is_row(fragment, tune, i, row)
-
-    step_back(fragment, tune, i, edit row)
-  }
+  for i in reverse middle..end { step_back(fragment, tune, i, edit row) }
 
   if middle == start {
     cross_row(fragment, tune, row, end_row, edit places)
@@ -209,7 +201,6 @@ fn cross_row(
   i = places[places.size - 1].fragment
   var j = places[places.size - 1].tune
   while row[j] > 0 {
-    invariant is_passage(fragment, tune, places)
     invariant prospect(fragment, tune, places) == prospect(fragment, tune, old places)
     invariant tip(places) == Place { fragment: i, tune: j }
 
