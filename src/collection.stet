@@ -15,16 +15,20 @@ BadLine is Shown {
   }
 }
 
-// Blank lines are skipped.
+// Returns none for a blank line.
+pub fn parse_line(line: Str) -> Tune? {
+  if line.is_blank() { return none }
+  (title, some(rest)) = line.cut(':') else fail Problem.no_title
+  if title.is_blank() { fail Problem.no_title }
+  notes = melody.parse(rest) catch note { fail Problem.bad_note(note) }
+  Tune { title: title.trim(), notes }
+}
+
 pub fn parse(text: Str) -> List<Tune> {
   var tunes = List<Tune>()
   for index, line in text.lines() {
-    if line.is_blank() { continue }
-    number = index + 1
-    (title, some(rest)) = line.cut(':') else fail BadLine { number, problem: :no_title }
-    if title.is_blank() { fail BadLine { number, problem: :no_title } }
-    notes = melody.parse(rest) catch note { fail BadLine { number, problem: :bad_note(note) } }
-    tunes.push(Tune { title: title.trim(), notes })
+    parsed = parse_line(line) catch problem { fail BadLine { number: index + 1, problem } }
+    if parsed is some(tune) { tunes.push(tune) }
   }
 
   tunes

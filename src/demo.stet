@@ -1,13 +1,14 @@
 // Looks up the invented fragments, and says where each one's own tune came in the ranking.
-import ./collection { Tune }
+import ./invent
 import ./melody
 import ./misremember { Fragment, Slip }
 import ./report
-import ./search { Index }
+import ./search { Match }
+import ./shortlist { Query }
 
 const list_size = 5
 
-fn describe(number: Int, fragment: Fragment, source: Tune) -> Text {
+fn describe(number: Int, fragment: Fragment) -> Text {
   direction = if fragment.semitones > 0 { "up" } else { "down" }
   distance = fragment.semitones.abs().with_noun("semitone", "semitones")
   slips = Slip.all
@@ -16,17 +17,23 @@ fn describe(number: Int, fragment: Fragment, source: Tune) -> Text {
     .join(", ")
   """
     Fragment {number}: {melody.format(fragment.notes)}
-    It's from {source.title}, {direction} {distance}, with {slips}.
+    It's from {fragment.tune.title}, {direction} {distance}, with {slips}.
 
     """
 }
 
-pub fn run(index: Index, fragments: [Fragment]) -> Text {
+pub fn run(seed: Int, tune_count: Size = invent.tune_count) -> Text {
+  fragments = misremember.fragments(seed, tune_count)
+  queries = fragments.map(fragment => Query.new(fragment.notes, list_size))
+  summarize(fragments, search.run_invented(seed, tune_count, queries))
+}
+
+fn summarize(fragments: [Fragment], lists: [List<Match>]) -> Text {
   var out = "", first_count = 0, listed_count = 0
   for at, fragment in fragments {
-    out.add(describe(at + 1, fragment, index.tunes[fragment.source]))
-    matches = index.search(fragment.notes, list_size)
-    place = matches.find_where(found => found.tune == fragment.source)
+    out.add(describe(at + 1, fragment))
+    matches = lists[at]
+    place = matches.find_where(found => found.id == fragment.source)
     first_count += Int(place == 0)
     listed_count += Int(place is not none)
     out.add(
@@ -38,7 +45,7 @@ pub fn run(index: Index, fragments: [Fragment]) -> Text {
     )
 
     if matches.first() is some(best) {
-      out.add("\n" + report.describe(1, fragment.notes, index.tunes[best.tune], best.alignment))
+      out.add("\n" + report.describe(1, fragment.notes, best.tune, best.alignment))
     }
 
     out.add("\n")

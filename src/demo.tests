@@ -1,11 +1,17 @@
+import ./collection
+import ./source { Source }
+
 test "counts only the fragments that found their own tune" {
-  index = Index.new(collection.parse("Up: C D E F G\nUp Again: D E F# G A\nLeaps: C c C c"))
+  book = "Up: C D E F G\nUp Again: D E F# G A\nLeaps: C c C c"
   notes = melody.parse("G A B c d")
-  lines = run(index, [0, 1, 2].map(source => {
-    Fragment { source: Size(source), notes, slips: [:wrong, :turn, :wrong], semitones: 7 }
-  }))
-    .lines()
-    .map(line => "{line}")
+  fragments = collection.parse(book).map(tune => {
+    id = book.find_bytes(tune.title) else panic("the title came from the book")
+    Fragment { source: id, tune, notes, slips: [:wrong, :turn, :wrong], semitones: 7 }
+  })
+
+  queries = fragments.map(fragment => Query.new(fragment.notes, list_size))
+  lines =
+    summarize(fragments, search.run(Source.of_text(book), queries)).lines().map(line => "{line}")
 
   expect lines[..2]
     == ["Fragment 1: G A B c d", "It's from Up, up 7 semitones, with 1 turn, 2 wrong notes."]

@@ -99,7 +99,7 @@ fn title(edit rng: Rng, number: Size, dance: Dance) -> Text {
   }
 }
 
-fn tune(seed: Int, number: Size) -> Tune {
+pub fn tune(seed: Int, number: Size) -> Tune {
   var rng = random.stream(seed, number)
   dance = pick(edit rng, Dance.all)
   scale = pick(edit rng, modes).scale

@@ -2,13 +2,14 @@
 import cli
 import io
 import system
-import ./collection { Tune }
+import ./collection
 import ./demo
 import ./invent
 import ./melody { Pitch }
-import ./misremember
 import ./report
-import ./search { Count, Index }
+import ./search { Match }
+import ./shortlist { Count, Query }
+import ./source { Source }
 
 // Finds the fiddle tunes that are most like a half-remembered fragment, in any key.
 type Command =
@@ -56,22 +57,39 @@ fn read_fragment(words: [Text]) -> List<Pitch> {
   notes
 }
 
-fn load_tunes(options: Find) -> List<Tune> {
-  file = options.tunes else return invent.tunes(options.seed else default_seed)
+// Reads a plain file a part at a time. Returns none for a pipe or the like.
+fn search_in_place(path: Path, query: Query) -> List<Match>? {
+  stat = try io.stat(path)
+  if stat.kind is not :file or stat.size == 0 { return none }
+  search.run(Source.of_file(io.open(path)), [query]).pop()
+}
+
+fn search_file(file: cli.File, query: Query) -> List<Match> {
+  // Whatever goes wrong here is either reported below, or was a change that's over by then.
+  if (search_in_place(file.path(), query) catch _ { none }) is some(matches) { return matches }
+
   text = io.read_text(file.path()) catch e { fail Failure.bad_input("{e}") }
-  collection.parse(text) catch e { fail Failure.bad_input("{file.text()}: {e}") }
+  search.run(Source.of_text(text), [query])[0] catch _ {
+    _ = collection.parse(text) catch e { fail Failure.bad_input("{file.text()}: {e}") }
+    panic("only a bad line makes a text unreadable")
+  }
 }
 
 // Returns the exit code, which is 1 if no tune has anything in common with the fragment.
 fn find(words: [Text], options: Find) -> u8 {
   fragment = read_fragment(words)
-  index = Index.new(load_tunes(options))
-  matches = index.search(fragment, options.top)
+  query = Query.new(fragment, options.top)
+  matches = if options.tunes is some(file) {
+    search_file(file, query)
+  } else {
+    search.run_invented(options.seed else default_seed, invent.tune_count, [query])[0]
+  }
+
   if matches.is_empty() { return report_error(1, "no tune has any of those intervals") }
 
   for at, found in matches {
     if at > 0 { print("\n") }
-    print(report.describe(at + 1, fragment, index.tunes[found.tune], found.alignment))
+    print(report.describe(at + 1, fragment, found.tune, found.alignment))
   }
 
   0
@@ -80,10 +98,7 @@ fn find(words: [Text], options: Find) -> u8 {
 fn run(command: Command) -> u8 {
   match command {
     :find(words, options) => return find(words, options)
-    :demo(options) => {
-      index = Index.new(invent.tunes(options.seed))
-      print(demo.run(index, misremember.fragments(options.seed, index.tunes)))
-    }
+    :demo(options) => print(demo.run(options.seed))
     :tunes(options) => print(invent.tunes(options.seed).map(tune => tune.line()).join(""))
   }
 

@@ -1,7 +1,8 @@
 // Invents fragments to look up: a few bars of a tune, altered and moved to another key.
 import random { Rng }
-import ./collection { Tune }
+import ./invent
 import ./melody { Pitch }
+import ./collection { Tune }
 
 pub const fragment_count = 36
 
@@ -12,8 +13,14 @@ pub table Slip | noun: Str {
   wrong        | "wrong note"
 }
 
-// `source` is the position of the tune that the notes came from.
-pub data Fragment { source: Size, notes: List<Pitch>, slips: List<Slip>, semitones: Int }
+// `source` is the number of `tune`, which the notes came from.
+pub data Fragment {
+  source: Size,
+  tune: Tune,
+  notes: List<Pitch>,
+  slips: List<Slip>,
+  semitones: Int,
+}
 
 fn moved(pitch: Pitch, semitones: Int) -> Pitch { Pitch(Int(pitch) + semitones) }
 
@@ -36,11 +43,12 @@ fn make_slip(edit rng: Rng, edit notes: List<Pitch>, slip: Slip) {
   }
 }
 
-fn fragment(edit rng: Rng, tunes: [Tune]) -> Fragment {
-  source = rng.below(tunes.size)
+fn fragment(edit rng: Rng, seed: Int, tune_count: Size) -> Fragment {
+  source = rng.below(tune_count)
+  tune = invent.tune(seed, source)
   size = rng.between(24, 40)
-  start = rng.between(0, tunes[source].notes.size - size)
-  var notes = copy tunes[source].notes[start..start + size], slips = List<Slip>()
+  start = rng.between(0, tune.notes.size - size)
+  var notes = copy tune.notes[start..start + size], slips = List<Slip>()
   for _ in 0..rng.between(2, 4) {
     slip = Slip.all[rng.below(Slip.all.size)]
     make_slip(edit rng, edit notes, slip)
@@ -48,13 +56,13 @@ fn fragment(edit rng: Rng, tunes: [Tune]) -> Fragment {
   }
 
   semitones = up_or_down(edit rng, 7)
-  Fragment { source, notes: notes.map(pitch => moved(pitch, semitones)), slips, semitones }
+  Fragment { source, tune, notes: notes.map(pitch => moved(pitch, semitones)), slips, semitones }
 }
 
-// The tunes have to be invented ones, which are long enough and leave room to change the key.
-pub fn fragments(seed: Int, tunes: [Tune]) -> List<Fragment> {
-  var rng = random.stream(seed, tunes.size)  // Each tune has used a stream below this one.
+// They come from the seed's first `tune_count` tunes.
+pub fn fragments(seed: Int, tune_count: Size) -> List<Fragment> {
+  var rng = random.stream(seed, tune_count)  // Each tune has used a stream below this one.
   var all = List<Fragment>()
-  for _ in 0..fragment_count { all.push(fragment(edit rng, tunes)) }
+  for _ in 0..fragment_count { all.push(fragment(edit rng, seed, tune_count)) }
   all
 }

@@ -3,7 +3,7 @@ import ./model
 
 test "a fragment is still close to its tune, whatever its slips and its key" (seed: Int) {
   tunes = invent.tunes(seed, 4)
-  all = fragments(seed, tunes)
+  all = fragments(seed, tunes.size)
   expect all.size == 36
   for each_one in all[..6] {
     expect each_one.semitones != 0 and 2 <= each_one.slips.size <= 4

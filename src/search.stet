@@ -1,56 +1,52 @@
-// Ranks a collection's tunes by how well a fragment matches them.
+// Ranks a collection's tunes by how well each of some fragments matches them.
+//
+// The collection is never in memory at once. Each core takes a part at a time, and keeps only the
+// ids of its best tunes. The few that end up listed are fetched again.
+import cores
 import parallel
 import ./alignment { Alignment, earned, is_passage }
 import ./collection { Tune }
-import ./lanes { Scorer }
-import ./melody { Interval, Pitch, intervals, is_transposed }
+import ./melody { Interval, intervals }
+import ./shortlist { Query, Scored, Shortlist }
+import ./source { Source }
 
-// How many tunes to list.
-pub type Count = Int where it >= 1
+// Hands out each part's number once.
+type PartCounter { count: Size, taken: Size = 0 }
 
-// A higher score comes first, and then the tune that's earlier in the collection.
-spec fn outranks(scores: [Int], a: Int, b: Int) -> Bool {
-  scores[a] > scores[b] or (scores[a] == scores[b] and a < b)
+fn PartCounter.next(edit self) -> Size? {
+  if @taken >= @count { return none }
+  @taken += 1
+  @taken - 1
 }
 
-// Returns the positions of the `count` best tunes. A tune that scores 0 is never listed.
-fn best_first(scores: [Int], count: Count) -> List<Size> {
-  claim result.size <= count
-  claim every at in result { at < scores.size and scores[at] > 0 }
-  claim every k in 1..result.size { outranks(scores, result[k - 1], result[k]) }
+locked port Parts = PartCounter { next }
 
-  // A tune is left out only if it scores nothing, or the list is full of better ones.
-  claim every other in 0..scores.size {
-    if scores[other] > 0 and not result.has(other) {
-      result.size == count and every at in result { outranks(scores, at, other) }
+// One core's share of a search. It returns a shortlist for each query.
+fn search_parts(tunes: Source, queries: [Query]) -> List<Shortlist> {
+  var lists = queries.map(query => Shortlist.new(query))
+  while Parts.next() is some(number) {
+    tunes.each_in_part(number, (id, notes) => {
+      for edit list in lists { list.add(id, notes) }
+    })
+  }
+
+  lists
+}
+
+fn shortlists(tunes: Source, queries: [Query]) -> List<Shortlist> {
+  count = tunes.part_count()
+  var merged = queries.map(query => Shortlist.new(query))
+  with Parts = PartCounter { count } {
+    shares = cores.map(List.filled(min(cores.count(), count), 0), _ => search_parts(tunes, queries))
+    for share in take shares {
+      for at, list in take share { merged[at].merge(list) }
     }
   }
 
-  var order = List.filled_by(scores.size, at => Size(at)).filter(at => scores[at] > 0)
-  order.sort_by_int(at => -scores[at])
-  order.truncate(count)
-  order
+  merged
 }
 
-// `tune` is a position in the collection.
-pub data Match { tune: Size, alignment: Alignment }
-
-pub type Index { pub readonly tunes: List<Tune>, scorer: Scorer }
-
-pub fn Index.new(take tunes: List<Tune>) -> Index {
-  scorer = Scorer.new(parallel.map(tunes, tune => intervals(tune.notes)))
-  Index { tunes, scorer }
-}
-
-// Returns the `count` tunes that are most like the fragment, best first.
-pub fn Index.search(self, fragment: [Pitch], count: Count) -> List<Match> {
-  claim every found in result {
-    found.tune < @tunes.size
-      and is_best_passage(intervals(fragment), intervals(@tunes[found.tune].notes), found.alignment)
-  }
-
-  @search_intervals(intervals(fragment), count)
-}
+pub data Match { id: Size, tune: Tune, alignment: Alignment }
 
 spec fn is_best_passage(fragment: [Interval], tune: [Interval], found: Alignment) -> Bool {
   is_passage(fragment, tune, found.passage)
@@ -58,25 +54,29 @@ spec fn is_best_passage(fragment: [Interval], tune: [Interval], found: Alignment
     and found.score == alignment.score(fragment, tune)
 }
 
-fn Index.search_intervals(self, fragment: [Interval], count: Count) -> List<Match> {
-  scores = @scorer.scores(fragment)
-  parallel.map(best_first(scores, count), tune => {
-    found = alignment.align(fragment, intervals(@tunes[tune].notes))
-    if found.score != scores[tune] { panic("the vector score isn't the plain one") }
-    Match { tune, alignment: found }
-  })
+fn Match.new(fragment: [Interval], id: Size, tune: Tune) -> Match {
+  claim is_best_passage(fragment, intervals(result.tune.notes), result.alignment)
+
+  Match { id, tune, alignment: alignment.align(fragment, intervals(tune.notes)) }
 }
 
-pub proof fn key_never_changes_the_ranking(
-  index: Index,
-  fragment: [Pitch],
-  moved: [Pitch],
-  semitones: Int,
-  count: Count,
-) {
-  require is_transposed(fragment, moved, semitones)
+// Returns the tunes that are most like each query's fragment, best first.
+pub fn run(tunes: Source, queries: [Query]) -> List<List<Match>> {
+  var rankings = List.filled(queries.size, List<Scored>())
+  listed = tunes.fail_if_changed(() => {
+    var lists = shortlists(tunes, queries)
+    parallel.each_index(lists.size, at => { rankings[at] = lists[at].ranking() })
+    rankings.map(ranking => tunes.fetch(ranking.map(scored => scored.id)))
+  })
 
-  claim index.search(moved, count) == index.search(fragment, count)
+  parallel.filled_by(queries.size, at => parallel.filled_by(listed[at].size, rank => {
+    scored = rankings[at][rank]
+    found = Match.new(queries[at].fragment, scored.id, listed[at][rank])
+    if found.alignment.score != scored.score { panic("a tune scores differently by itself") }
+    found
+  }))
+}
 
-  melody.intervals_ignore_key(fragment, moved, semitones)
+pub fn run_invented(seed: Int, tune_count: Size, queries: [Query]) -> List<List<Match>> {
+  run(:invented(seed, tune_count), queries) catch _ { panic("invented tunes aren't read") }
 }

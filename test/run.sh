@@ -11,6 +11,7 @@ notes=$(echo "${line#*: }" | cut -d ' ' -f 11-40)
 "$PROGRAM" find "$notes" > invented
 "$PROGRAM" find --tunes tunes "$notes" > read
 diff invented read
+cat tunes | "$PROGRAM" find --tunes /dev/stdin "$notes" | diff invented -
 test "$(head -n 1 invented)" = "1. ${line%%:*}"
 
 "$PROGRAM" tunes --seed 2 > others

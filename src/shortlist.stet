@@ -1,0 +1,107 @@
+// Keeps the tunes that may be among the best for one fragment, as a collection goes by.
+import ./lanes { Scorer }
+import ./melody { Interval, Pitch, intervals, is_transposed }
+
+// How many tunes to list.
+pub type Count = Int where it >= 1
+
+// A higher score comes first, and then the tune that's earlier in the collection.
+spec fn outranks(scores: [Int], a: Int, b: Int) -> Bool {
+  scores[a] > scores[b] or (scores[a] == scores[b] and a < b)
+}
+
+// Returns the positions of the `count` best tunes. A tune that scores 0 is never listed.
+fn best_first(scores: [Int], count: Count) -> List<Size> {
+  claim result.size <= count
+  claim every at in result { at < scores.size and scores[at] > 0 }
+  claim every k in 1..result.size { outranks(scores, result[k - 1], result[k]) }
+
+  // A tune is left out only if it scores nothing, or the list is full of better ones.
+  claim every other in 0..scores.size {
+    if scores[other] > 0 and not result.has(other) {
+      result.size == count and every at in result { outranks(scores, at, other) }
+    }
+  }
+
+  var order = List.filled_by(scores.size, at => Size(at)).filter(at => scores[at] > 0)
+  order.sort_by_int(at => -scores[at])
+  order.truncate(count)
+  order
+}
+
+// All that a search is told about a fragment.
+pub data Query { fragment: List<Interval>, count: Count }
+
+pub fn Query.new(notes: [Pitch], count: Count) -> Query {
+  Query { fragment: intervals(notes), count }
+}
+
+pub proof fn key_never_changes_the_query(
+  notes: [Pitch],
+  moved: [Pitch],
+  semitones: Int,
+  count: Count,
+) {
+  require is_transposed(notes, moved, semitones)
+
+  claim Query.new(moved, count) == Query.new(notes, count)
+
+  melody.intervals_ignore_key(notes, moved, semitones)
+}
+
+// A tune's id says where to find it again. Ids rise in the collection's order.
+pub data Scored { id: Size, score: Int }
+
+// How many tunes may wait to be scored together.
+const batch_size = 256
+
+pub type Shortlist {
+  pub readonly query: Query,
+  pub readonly bar: Int = 1,  // A tune that scores less than this can't be listed.
+  waiting_ids: List<Size> = [],
+  waiting_notes: List<List<Pitch>> = [],
+  kept: List<Scored> = [],
+}
+
+pub fn Shortlist.new(query: Query) -> Shortlist { Shortlist { query } }
+
+// Tunes may come in any order.
+pub fn Shortlist.add(edit self, id: Size, take notes: List<Pitch>) {
+  @waiting_ids.push(id)
+  @waiting_notes.push(notes)
+  if @waiting_ids.size >= batch_size { @score_waiting() }
+}
+
+pub fn Shortlist.score_waiting(edit self) {
+  scores = Scorer.new(@waiting_notes.map(notes => intervals(notes))).scores(@query.fragment)
+  for at, score in scores {
+    if score >= @bar { @kept.push(Scored { id: @waiting_ids[at], score }) }
+  }
+
+  @waiting_ids.clear()
+  @waiting_notes.clear()
+
+  // A long list is left to grow by an eighth, so that it isn't sorted again for every batch.
+  if @kept.size - @query.count >= @query.count / 8 { @keep_best() }
+}
+
+fn Shortlist.keep_best(edit self) {
+  @kept.sort_by(tune => tune.id)
+  @kept = best_first(@kept.map(tune => tune.score), @query.count).map(at => @kept[at])
+  if @kept.get(@query.count - 1) is some(last) { @bar = last.score }
+}
+
+// Takes over what was kept from another part of the collection.
+pub fn Shortlist.merge(edit self, take other: Shortlist) {
+  @bar = max(@bar, other.bar)
+  @kept.append(take other.kept)
+  @waiting_ids.append(take other.waiting_ids)
+  @waiting_notes.append(take other.waiting_notes)
+}
+
+// Returns the best tunes, best first.
+pub fn Shortlist.ranking(edit self) -> List<Scored> {
+  @score_waiting()
+  @keep_best()
+  @kept
+}

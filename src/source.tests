@@ -1,0 +1,36 @@
+// Goes through every part, and then fetches each tune by its id.
+fn all_tunes(tunes: Source) -> List<Tune> {
+  var visited = List<(Size, List<Pitch>)>()
+  for number in 0..tunes.part_count() {
+    tunes.each_in_part(number, (id, notes) => visited.push((id, notes)))
+  }
+
+  visited.sort_by(tune => tune.0)
+  fetched = tunes.fetch(visited.map(tune => tune.0))
+  expect fetched.map(tune => tune.notes) == visited.map(tune => tune.1)
+  fetched
+}
+
+fn in_parts(text: Str, part_size: Int) -> Source {
+  :written(Book { storage: :in_memory(text), part_size })
+}
+
+test "each line is read once, wherever the parts are cut" {
+  text = "\u{feff}One: D E\r\n\n \u{a0}\n\u{feff}Två: A,,,, | c'''\n Rest :\nLast: bb"
+    + each("", "\n", "\r")
+  expect all_tunes(in_parts(text, each(1..=70))) == collection.parse(text)
+}
+
+test "a line may be longer than a part" {
+  text = "Long:" + " D".repeat(each(509, 510, 1500)) + each("", " ") + "\nShort: E F"
+  expect all_tunes(in_parts(text, 300)) == collection.parse(text)
+}
+
+test "a bad line makes a book unreadable" {
+  line = each("D E", ": D E", " \u{a0}: D E", "Bad: D H", "Bad: D : E", "Bad: C,,,,")
+  expect all_tunes(in_parts("Good: D E\n{line}\nGood: E", each(4, 99))) fails Unreadable {}
+}
+
+test "the parts of an invented source have the invented tunes" {
+  expect all_tunes(:invented(3, 300)) == invent.tunes(3, 300)
+}
