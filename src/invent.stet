@@ -1,6 +1,9 @@
 // Invents dance tunes. Each has two parts of eight bars, and each part is played twice.
+part invent_lanes
+
 import parallel
 import random { Rng }
+import cpu/simd512
 import ./collection { Tune }
 import ./melody { Pitch }
 
@@ -99,6 +102,11 @@ fn title(edit rng: Rng, number: Size, dance: Dance) -> Text {
   }
 }
 
+fn pitch_of(degree: Int, tonic: Int, scale: [Int; 7]) -> Pitch {
+  Pitch(tonic + 12 * degree.floor_div(7) + scale[degree.floor_mod(7)])
+}
+
+// A change to the notes has to be made in invent_lanes.stet too.
 pub fn tune(seed: Int, number: Size) -> Tune {
   var rng = random.stream(seed, number)
   dance = pick(edit rng, Dance.all)
@@ -106,8 +114,7 @@ pub fn tune(seed: Int, number: Size) -> Tune {
   tonic = pick(edit rng, tonics)
   var notes = List<Pitch>()
   for register in [low_part, high_part] {
-    pitches = part(edit rng, dance, register)
-      .map(degree => Pitch(tonic + 12 * degree.floor_div(7) + scale[degree.floor_mod(7)]))
+    pitches = part(edit rng, dance, register).map(degree => pitch_of(degree, tonic, scale))
     notes.extend(pitches)
     notes.extend(pitches)
   }

@@ -16,3 +16,25 @@ test "the seed decides the tunes" {
   expect tunes(7, 3) == tunes(7, 5)[..3]
   expect tunes(7, 3) != tunes(8, 3)
 }
+
+test "the lanes invent the same notes as one tune at a time" (seed: Int, first: u16, count: u8) {
+  var melodies = List<(Size, List<Pitch>)>()
+  each_melody(seed, first, Int(first) + count, (number, notes) => melodies.push((number, notes)))
+  expect melodies.sorted_by(melody => melody.0)
+    == List.filled_by(count, k => (Size(first + k), tune(seed, first + k).notes))
+}
+
+// No seed is known that leads to one, so this sets a generator to draw 0.
+test "the lanes notice a draw that the library would reject" {
+  var streams = Streams.new(1, [0, 1, 2, 3, 4, 5, 6, 7])
+  _ = streams.below(7)
+  expect least(streams.least_product) >= most_choices
+  streams.c[3] = streams.a[3] ^ streams.b[3]
+  if each(false, true) {
+    _ = streams.wander([0; lane_count], low_part, 1)
+  } else {
+    for _ in 0..2 { _ = streams.below(7) }
+  }
+
+  expect least(streams.least_product) < most_choices
+}

@@ -39,7 +39,7 @@ pub fn Source.each_in_part(self, number: Size, visit: fn(Size, [Pitch])) {
   match self {
     :invented(seed, count) => {
       first = number * tunes_in_part
-      for id in first..min(first + tunes_in_part, count) { visit(id, invent.tune(seed, id).notes) }
+      invent.each_melody(seed, first, min(first + tunes_in_part, count), visit)
     }
     :written(book) => book.each_line(number, (id, line) => {
       if tune_on(line) is some(tune) { visit(id, tune.notes) }

@@ -1,0 +1,229 @@
+// Invents the notes that `tune` does, for eight tunes at a time, with one in each vector lane.
+part of invent
+
+const lane_count = 8
+type Row = [u64; lane_count]
+const lane_numbers: Row = [0, 1, 2, 3, 4, 5, 6, 7]
+
+// A `random.stream` for each lane. That's xoshiro256**, seeded by SplitMix64, and the library
+// promises that its numbers won't change.
+//
+// `Rng.below(n)` draws again if the low half of its product is below 2^64 % n, which almost never
+// happens. The lanes don't, so `least_product` shows whether they may have gone astray.
+type Streams { a: Row, b: Row, c: Row, d: Row, least_product: Row }
+
+// Returns one of the four words that a stream starts with.
+inline fn seed_word(seed: Int, numbers: Row, word: u64) -> Row {
+  var row = [u64(0); lane_count]
+  for k in 0..lane_count {
+    var z = u64.wrap(seed) +% (numbers[k] *% 4 +% word +% 1) *% 0x9e37_79b9_7f4a_7c15
+    z = (z ^ (z >> 30)) *% 0xbf58_476d_1ce4_e5b9
+    z = (z ^ (z >> 27)) *% 0x94d0_49bb_1331_11eb
+    row[k] = z ^ (z >> 31)
+  }
+
+  row
+}
+
+inline fn Streams.new(seed: Int, numbers: Row) -> Streams {
+  Streams {
+    a: seed_word(seed, numbers, 0),
+    b: seed_word(seed, numbers, 1),
+    c: seed_word(seed, numbers, 2),
+    d: seed_word(seed, numbers, 3),
+    least_product: [u64.max_value(); lane_count],
+  }
+}
+
+// One lane's generator.
+data State { a: u64, b: u64, c: u64, d: u64 }
+
+inline fn State.draw(self) -> u64 { (@b *% 5).rotate_left(7) *% 9 }
+
+inline fn State.next(self) -> State {
+  State { a: @a ^ @d ^ @b, b: @b ^ @c ^ @a, c: @c ^ @a ^ (@b <<% 17), d: (@d ^ @b).rotate_left(45) }
+}
+
+inline fn Streams.get(self, k: Int) -> State { State { a: @a[k], b: @b[k], c: @c[k], d: @d[k] } }
+
+inline fn Streams.set(edit self, k: Int, state: State) {
+  (@a[k], @b[k], @c[k], @d[k]) = (state.a, state.b, state.c, state.d)
+}
+
+const most_choices = 24
+
+inline fn Streams.below(edit self, n: Int) -> Row {
+  require 1 <= n <= most_choices
+
+  var row = [u64(0); lane_count]
+  for k in 0..lane_count {
+    x = @get(k).draw()
+    @set(k, @get(k).next())
+    product = (x >> 32) * u64(n) + (((x & 0xffff_ffff) * u64(n)) >> 32)  // These are its top bits.
+    row[k] = product >> 32
+    @least_product[k] = min(@least_product[k], product <<% 32)
+  }
+
+  row
+}
+
+// Up to 16 degrees of the scale for each lane, in four bits each, counted from the register's
+// lowest. `bits` is how many bits are in use.
+data Phrase { degrees: Row, bits: Row, last: Row }
+
+fn pack(numbers: [Int]) -> u64 {
+  var packed: u64 = 0
+  for at, n in numbers { packed |= u64(n) << (4 * at) }
+  packed
+}
+
+const packed_moves = pack(moves)
+
+inline fn Streams.wander(edit self, from: Row, register: Register, beats: Int) -> Phrase {
+  top = u64(register.high - register.low)
+  var phrase = Phrase { degrees: [0; lane_count], bits: [0; lane_count], last: from }
+  var downward = @below(2)
+  for k in 0..lane_count { downward[k] = downward[k] -% 1 }  // All of its bits are set, or none.
+
+  for _ in 0..beats {
+    for k in 0..lane_count {
+      first = @get(k)
+      second = first.next()
+      third = second.next()
+      is_held = first.draw() <= u64.max_value() / 24
+      turn = if second.draw() <= u64.max_value() / 3 { ~downward[k] } else { downward[k] }
+      move = (packed_moves >> Int((third.draw() >> 58) & 60)) & 15
+
+      // A choice of three only rejects a draw of 0, and a choice of 16 rejects nothing.
+      @least_product[k] = min(@least_product[k], min(first.draw() *% 24, second.draw()))
+      @set(k, if is_held { second } else { third.next() })
+
+      step = (move ^ turn) -% turn
+      is_outside = phrase.last[k] +% step > top
+      degree = if is_outside { phrase.last[k] -% step } else { phrase.last[k] +% step }
+      longer = phrase.degrees[k] | (degree <<% Int(phrase.bits[k] & 63))
+      downward[k] = if is_held { downward[k] } else if is_outside { ~turn } else { turn }
+      phrase.last[k] = if is_held { phrase.last[k] } else { degree }
+      phrase.degrees[k] = if is_held { phrase.degrees[k] } else { longer }
+      phrase.bits[k] = if is_held { phrase.bits[k] } else { phrase.bits[k] +% 4 }
+    }
+  }
+
+  phrase
+}
+
+const registers = [low_part, high_part]
+
+// The three ways for each register's part to come home, in 16 bits each.
+const cadences = registers.map(register => {
+  home = (if register.low > 0 { 7 } else { 0 }) - register.low
+  pack([-1, 1, 2].flat_map(step => [home + step, home, home, 0]))
+})
+
+// The pitch of each degree, for each mode, tonic and register in turn.
+const pitch_tables = modes.flat_map(mode => tonics.flat_map(tonic => registers.map(register => {
+  var pitches = [Pitch(tonic); 16]
+  for k in 0..16 { pitches[k] = pitch_of(register.low + k, tonic, mode.scale) }
+  pitches
+})))
+
+// `phrases` has each part's call, answer and ending.
+data Sketch { mode: Row, tonic: Row, phrases: [[Phrase; 3]; 2] }
+
+// Returns none in the rare cases that only `tune` gets right. The tunes all have `beats` beats in a
+// phrase.
+inline fn sketch(seed: Int, numbers: Row, beats: Int) -> Sketch? {
+  var streams = Streams.new(seed, numbers)
+  _ = streams.below(Dance.all.size)
+  mode = streams.below(modes.size)
+  tonic = streams.below(tonics.size)
+  zeros = [u64(0); lane_count]
+  var phrases = [[Phrase { degrees: zeros, bits: zeros, last: zeros }; 3]; 2]
+  for at, register in registers {
+    start = streams.below(register.high - register.low + 1)
+    call = streams.wander(start, register, beats)
+    answer = streams.wander(call.last, register, beats)
+    var ending = streams.wander(call.last, register, beats - 3)
+    choice = streams.below(3)
+    for k in 0..lane_count {
+      cadence = (cadences[at] >> Int((choice[k] <<% 4) & 63)) & 0xffff
+      ending.degrees[k] |= cadence <<% Int(ending.bits[k] & 63)
+      ending.bits[k] += 12
+    }
+
+    if least(call.bits) == 0 { return none }  // The answer would draw a note to start from.
+    phrases[at] = [call, answer, ending]
+  }
+
+  if least(streams.least_product) < most_choices { return none }
+  Sketch { mode, tonic, phrases }
+}
+
+inline fn least(row: Row) -> u64 {
+  var lowest = u64.max_value()
+  for k in 0..lane_count { lowest = min(lowest, row[k]) }
+  lowest
+}
+
+const most_notes = 256
+
+// Writes out one lane's tune, and returns its size.
+inline fn Sketch.write(self, lane: Int, edit notes: [Pitch; most_notes]) -> Size {
+  key = Int(@mode[lane]) * tonics.size + Int(@tonic[lane])
+  var size: Size = 0
+  for at in 0..2 {
+    table = pitch_tables[2 * key + at]
+    var pitches = [table; 3]
+    for n in 0..3 {
+      packed = @phrases[at][n].degrees[lane]
+      var halves = [u8(0); 16], degrees = [u8(0); 16]
+      halves.store_le64(0, packed)
+      halves.store_le64(8, packed >> 4)
+      for k in 0..16 { degrees[k] = halves[k % 2 * 8 + k / 2] }
+      for k in 0..16 { pitches[n][k] = table[degrees[k] & 15] }
+    }
+
+    // Each phrase writes over what the one before it didn't need.
+    for turn in 0..8 {
+      n = [0, 1, 0, 2][turn % 4]
+      notes[size..size + 16].copy_from(pitches[n])
+      size += Int(@phrases[at][n].bits[lane] / 4)
+    }
+  }
+
+  size
+}
+
+// Returns the tunes' numbers, listed by half of how many notes they have in a bar.
+inline fn by_bar_size(seed: Int, first: Size, end: Size) -> List<List<Size>> {
+  var lists = List.filled(5, List<Size>())
+  for start in first..end by lane_count {
+    var numbers = [u64(0); lane_count]
+    for k in 0..lane_count { numbers[k] = u64(start) +% lane_numbers[k] }
+    var streams = Streams.new(seed, numbers)
+    dances = streams.below(Dance.all.size)
+    for k in 0..min(lane_count, end - start) {
+      lists[Dance.all[Int(dances[k])].notes_in_bar / 2].push(start + k)
+    }
+  }
+
+  lists
+}
+
+// Passes on the number and the notes of each tune from `first` up to `end`, in some order.
+pub simd fn each_melody(seed: Int, first: Size, end: Size, visit: fn(Size, [Pitch])) {
+  simd512.enable()
+  var notes = [[Pitch(60); most_notes]; lane_count], sizes = [0; lane_count]
+  for half_bar, list in by_bar_size(seed, first, end) {
+    for group in list.chunks(lane_count) {
+      var numbers = [u64(0); lane_count]
+      for lane, number in group { numbers[lane] = u64(number) }
+      if sketch(seed, numbers, 4 * half_bar) is some(tunes) {
+        for lane in 0..group.size { sizes[lane] = tunes.write(lane, edit notes[lane]) }
+        for lane, number in group { visit(number, notes[lane][..sizes[lane]]) }
+      } else {
+        for number in group { visit(number, tune(seed, number).notes) }
+      }
+    }
+  }
+}
