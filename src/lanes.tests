@@ -3,7 +3,7 @@ import ./melody { Pitch, intervals }
 import ./model
 
 fn scores_of(fragment: [Pitch], tunes: [List<Pitch>]) -> List<Int> {
-  Scorer.new(tunes.map(tune => intervals(tune))).scores(intervals(fragment))
+  scores(intervals(fragment), tunes)
 }
 
 fn model_scores(fragment: [Pitch], tunes: [List<Pitch>]) -> List<Int> {
@@ -26,7 +26,7 @@ test "any tunes get the textbook's scores" (fragment: List<Pitch>, tunes: List<L
 test "similar tunes of mixed lengths get the textbook's scores, in several groups" (seed: u32) {
   var rng = random.new(seed)
   fragment = model.narrow_melody(edit rng, rng.below(20))
-  tunes = narrow_tunes(edit rng, rng.below(70), 30)
+  tunes = narrow_tunes(edit rng, rng.below(140), 30)
   expect scores_of(fragment, tunes) == model_scores(fragment, tunes)
 }
 
@@ -34,12 +34,12 @@ test "lanes of every width give the same scores" (seed: u32) {
   var rng = random.new(seed)
   fragment = model.narrow_melody(edit rng, rng.below(20))
   tunes = narrow_tunes(edit rng, lane_count, 30)
-  group = Group.new(tunes.map(tune => intervals(tune)), List.filled_by(lane_count, k => Int(k)))
+  columns = columns_of(tunes, List.filled_by(lane_count, k => Int(k)))
   strips = strips_of(intervals(fragment))
   expected = model_scores(fragment, tunes)
-  expect sweep(group.columns, strips, u8.max_value()) is some(narrow) and narrow[..] == expected
-  expect sweep(group.columns, strips, u16.max_value()) is some(middle) and middle[..] == expected
-  expect sweep(group.columns, strips, u32.max_value()) is some(wide) and wide[..] == expected
+  expect sweep(columns, strips, u8.max_value()) is some(narrow) and narrow[..] == expected
+  expect sweep(columns, strips, u16.max_value()) is some(middle) and middle[..] == expected
+  expect sweep(columns, strips, u32.max_value()) is some(wide) and wide[..] == expected
 }
 
 test "scores around the top of a byte are exact, and so are their neighbors'" {
@@ -65,8 +65,8 @@ test "every interval is told from every other, and from the padding" {
 
 // Filling 16 bits takes 32,768 notes, which slow/largest.sh tries. This lowers the limit instead.
 test "wide lanes give up once a score nears their limit, and not before" {
-  tune = List.filled(each(150..=153), Interval(2))
-  columns = Group.new([tune], [0]).columns
+  tune = List.filled(each(150..=153), Interval(0))
+  columns = columns_of([List.filled(tune.size + 1, Pitch(60))], [0])
   expected = if tune.size < 152 { some(2 * tune.size) } else { none }
   expect sweep(columns, strips_of(tune), u16(305)).map(scores => scores[0]) == expected
   expect sweep(columns, strips_of(tune), u32(305)).map(scores => scores[0]) == expected

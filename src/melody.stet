@@ -53,7 +53,7 @@ fn midi_number(word: [u8]) -> Int? {
   none
 }
 
-const separators = ascii_set(" \t\r\n|")
+pub const separators = ascii_set(" \t\r\n|")
 
 // Reads notes that are separated by whitespace or bar lines.
 pub fn parse(text: Str) -> List<Pitch> {

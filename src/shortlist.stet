@@ -1,5 +1,5 @@
 // Keeps the tunes that may be among the best for one fragment, as a collection goes by.
-import ./lanes { Scorer }
+import ./lanes
 import ./melody { Interval, Pitch, intervals, is_transposed }
 
 // How many tunes to list.
@@ -66,14 +66,14 @@ pub type Shortlist {
 pub fn Shortlist.new(query: Query) -> Shortlist { Shortlist { query } }
 
 // Tunes may come in any order.
-pub fn Shortlist.add(edit self, id: Size, take notes: List<Pitch>) {
+pub fn Shortlist.add(edit self, id: Size, notes: [u8]) {
   @waiting_ids.push(id)
-  @waiting_notes.push(notes)
+  @waiting_notes.push(notes.map(note => Pitch(note)))
   if @waiting_ids.size >= batch_size { @score_waiting() }
 }
 
 pub fn Shortlist.score_waiting(edit self) {
-  scores = Scorer.new(@waiting_notes.map(notes => intervals(notes))).scores(@query.fragment)
+  scores = lanes.scores(@query.fragment, @waiting_notes)
   for at, score in scores {
     if score >= @bar { @kept.push(Scored { id: @waiting_ids[at], score }) }
   }

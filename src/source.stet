@@ -3,7 +3,7 @@ import io
 import parallel
 import ./collection { Tune }
 import ./invent
-import ./melody { Pitch }
+import ./skim
 
 // An invented tune's id is its number. Any other's is the offset of its line.
 pub type Source = invented(seed: Int, count: Size) | written(Book)
@@ -34,16 +34,23 @@ pub fn Source.part_count(self) -> Size {
   }
 }
 
-// Passes on the id and the notes of each tune in a part, in any order.
-pub fn Source.each_in_part(self, number: Size, visit: fn(Size, [Pitch])) {
+// Passes on the id and the MIDI numbers of each tune in a part, in any order.
+pub fn Source.each_in_part(self, number: Size, visit: fn(Size, [u8])) {
   match self {
     :invented(seed, count) => {
       first = number * tunes_in_part
       invent.each_melody(seed, first, min(first + tunes_in_part, count), visit)
     }
-    :written(book) => book.each_line(number, (id, line) => {
-      if tune_on(line) is some(tune) { visit(id, tune.notes) }
-    })
+    :written(book) => {
+      var notes = List<u8>()
+      book.each_line(number, (id, text, size) => {
+        if skim.read_line(text, size, edit notes) is some(count) {
+          visit(id, notes[..count])
+        } else if tune_on(text[..size]) is some(tune) {
+          visit(id, tune.notes)
+        }
+      })
+    }
   }
 }
 
@@ -107,8 +114,9 @@ fn Book.line_at(self, start: Size) -> List<u8> {
   line
 }
 
-// Passes on the offset and the bytes of each line that starts in a part.
-fn Book.each_line(self, number: Size, visit: fn(Size, [u8]) fails Unreadable) {
+// Passes on each line that starts in a part: its offset, some bytes that begin with it, and its
+// size.
+fn Book.each_line(self, number: Size, visit: fn(Size, [u8], Size) fails Unreadable) {
   // The byte before the part shows whether a line starts with it.
   start = max(number * @part_size - 1, 0)
   bytes = @read(start, (number + 1) * @part_size - start)
@@ -116,9 +124,10 @@ fn Book.each_line(self, number: Size, visit: fn(Size, [u8]) fails Unreadable) {
   while at < bytes.size {
     end = at + bytes[at..].find_or_end('\n')
     if end < bytes.size {
-      visit(start + at, bytes[at..end])
+      visit(start + at, bytes[at..], end - at)
     } else {
-      visit(start + at, @rest_of_line(start + at))
+      line = @rest_of_line(start + at)
+      visit(start + at, line, line.size)
     }
 
     at = end + 1

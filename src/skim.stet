@@ -1,0 +1,166 @@
+// Reads the notes of an ordinary line with vector instructions, 124 bytes at a time.
+//
+// It gives up on anything else, such as a mistake or a note of over three characters, and leaves
+// that line to `collection.parse_line`.
+import arrays
+import masks
+import cpu/simd512
+import ./melody { Pitch }
+
+type Row = [u8; 64]
+
+// A block is read as 64 pairs of bytes. A note can only start after a separator, so each pair leads
+// to one at most. The last two pairs are only there to finish the notes before them.
+const block_size = 128
+const pairs_in_step = 62
+
+// What a byte means after a note's letter is its position here, plus 1.
+const signs = "#b,'"
+const separator: u8 = 0
+const flat: u8 = 2
+const other: u8 = 5
+
+const kinds: Row = arrays.filled_by(byte => {
+  if melody.separators.has(u8(byte)) { return separator }
+  signs.find(u8(byte)).map(at => u8(at + 1)) else other
+})
+
+// A flat and a bar line are past the end of the table.
+inline fn kind_of(byte: u8) -> u8 {
+  kind = kinds[min(byte, 63)]
+  if byte == 'b' { flat } else if byte == '|' { separator } else { kind }
+}
+
+// The tables are made by the plain reader. They hold this for a word that it refuses.
+const refused: u8 = 128
+
+fn pitch_of(word: Str) -> Pitch? {
+  melody.parse(word).first() catch _ { none }
+}
+
+// This is indexed by a byte less 64.
+const letter_pitches: Row = arrays.filled_by(at => pitch_of("{Char(u8(64 + at))}") else refused)
+
+fn sign_of(kind: Int) -> Str {
+  if kind == 0 { " " } else { signs.slice(kind - 1, kind) else "?" }
+}
+
+// How far the two bytes after a letter move it, indexed by their kinds as two octal digits.
+const shifts: Row = arrays.filled_by(at => {
+  if at / 8 == Int(separator) { return 0 }
+  pitch_of("C{sign_of(at / 8)}{sign_of(at % 8)}").map(pitch => pitch -% 60) else refused
+})
+
+// Lists the set bits of each byte.
+const set_bits = List.filled_by(256, mask => {
+  var lanes = [u8(0); 16]
+  for at, bit in [0, 1, 2, 3, 4, 5, 6, 7].filter(bit => (mask >> bit) & 1 == 1) {
+    lanes[at] = u8(bit)
+  }
+
+  lanes
+})
+
+inline fn from_next_pair(row: Row) -> Row {
+  var next = [u8(0); 64]
+  for k in 0..64 { next[k] = row[(k + 1) % 64] }
+  next
+}
+
+// Bit k of `starts` says that a word follows pair k, and that of `doubts` that it may not be a
+// note.
+data Words { pitches: Row, starts: u64, doubts: u64 }
+
+// A lane of `keep` is 0 to take its pair's first byte for a separator, and otherwise 255.
+inline fn read_block(block: [u8; block_size], keep: Row) -> Words {
+  var even = [u8(0); 64], odd = [u8(0); 64], after = [[u8(0); 64]; 6]
+  for k in 0..64 { even[k] = block[2 * k] }
+  for k in 0..64 { odd[k] = block[2 * k + 1] }
+
+  // Row n has the kind of the byte that's n after the start of each pair.
+  for k in 0..64 { after[0][k] = kind_of(even[k]) & keep[k] }
+  for k in 0..64 { after[1][k] = kind_of(odd[k]) }
+  for n in 2..6 { after[n] = from_next_pair(after[n - 2]) }
+
+  next_even = from_next_pair(even)
+  var pitches = [u8(0); 64], starts = [u8(0); 64], doubts = [u8(0); 64]
+  for k in 0..64 {
+    is_late = after[1][k] == separator
+    letter = if is_late { next_even[k] } else { odd[k] }
+    second = if is_late { after[3][k] } else { after[2][k] }
+    third = if is_late { after[4][k] } else { after[3][k] }
+    fourth = if is_late { after[5][k] } else { after[4][k] }
+    natural = letter_pitches[min(letter -% 64, 63)]
+    shift = shifts[((second <<% 3) | third) & 63]
+    pitches[k] = natural +% shift
+    starts[k] = if is_late { after[2][k] } else if after[0][k] == separator { 1 } else { 0 }
+    is_refused = (natural == refused) | (shift == refused)
+    doubts[k] = if is_refused { other } else { min(min(second, third), fourth) }
+  }
+
+  Words {
+    pitches,
+    starts: masks.bitmask_x64(k => starts[k] != 0),
+    doubts: masks.bitmask_x64(k => doubts[k] != 0),
+  }
+}
+
+const all_but_first: Row = arrays.filled_by(k => if k == 0 { 0 } else { 255 })
+
+// Reads the line in the first `size` bytes of `text` into the start of `notes`, and returns how
+// many notes it has. The line has to be followed by a line feed, or by nothing.
+pub simd fn read_line(text: [u8], size: Size, edit notes: List<u8>) -> Size? {
+  require size == text.size or (size < text.size and text[size] == '\n')
+
+  simd512.enable()
+  colon = try text[..size].find(':')
+  if not is_title(text[..colon]) { return none }
+  if notes.size < size / 2 + block_size { notes.grow_to(size / 2 + block_size, 0) }
+
+  var count: Size = 0, keep = all_but_first  // The first block starts at the colon.
+  for at in colon..size by 2 * pairs_in_step {
+    var block = [u8(' '); block_size]
+    if at + block_size <= text.size {
+      for k in 0..block_size { block[k] = text[at + k] }
+    } else {
+      block = padded(text[at..])
+    }
+
+    words = read_block(block, keep)
+    keep = [255; 64]
+
+    // A pair that has the line feed in it would lead to the next line's first word.
+    starts = words.starts & ((u64(1) << min((size - at) / 2, pairs_in_step)) - 1)
+    if starts & words.doubts != 0 { return none }
+    pack(words.pitches, starts, edit notes[count..count + 80])
+    count += starts.count_ones()
+  }
+
+  count
+}
+
+inline fn is_title(bytes: [u8]) -> Bool {
+  if bytes.first() is some('!'..='~') and bytes.is_ascii() { return true }
+  bytes.utf8() is some(title) and not title.is_blank()
+}
+
+fn padded(rest: [u8]) -> [u8; block_size] {
+  var block = [u8(' '); block_size]
+  block[..rest.size].copy_from(rest)
+  block
+}
+
+// Puts the lanes that `mask` picks at the start of `out`, and leaves rubbish after them.
+inline fn pack(row: Row, mask: u64, edit out: [u8]) {
+  require out.size == 80
+
+  var eighths = [[u8(0); 16]; 8]
+  for n in 0..8 {
+    lanes = set_bits[u8.wrap(mask >> (8 * n))]
+    var piece = [u8(0); 16]
+    for k in 0..16 { piece[k] = row[n / 2 * 16 + k] }
+    for k in 0..16 { eighths[n][k] = piece[(lanes[k] | u8(n % 2 * 8)) & 15] }
+    at = (mask & ((u64(1) << (8 * n)) - 1)).count_ones()
+    out[at..at + 16].copy_from(eighths[n])
+  }
+}
