@@ -1,0 +1,198 @@
+// Carries 512 tunes past the sieves, 16 notes at a time, with one tune in each bit of a vector.
+//
+// A lane takes a new tune as soon as its last one has ended, so lengths needn't match.
+import masks
+import cpu/simd512
+import ./tile { Column, Tile, piece_size }
+
+pub const word_count = 8
+const lane_count = 64 * word_count
+const tile_count = lane_count / tile.lane_count
+
+// One bit for each lane.
+pub type Bits = [u64; word_count]
+pub const no_bits: Bits = [0; word_count]
+const all_bits: Bits = [u64.max_value(); word_count]
+
+// The sieves only look at an interval's low five bits, which can only make tunes seem more alike.
+const plane_count = 5
+pub const class_count = 32
+pub type Class = u8 where it < class_count
+
+pub fn class_of(interval: Int) -> Class { Class(interval.floor_mod(class_count)) }
+
+// For each note of a piece, the lanes whose interval there is in a class, and those where it's at
+// most a semitone from it.
+pub data Likeness { same: [Bits; piece_size], near: [Bits; piece_size] }
+
+// What the sieves see of each lane's next 16 notes. `continuing` has the lanes that are partway
+// through a tune. Before a tune's first interval and after its last, there may be any others.
+pub data View { by_class: List<Likeness> where it.size == class_count, continuing: Bits }
+
+// The pieces for one step. Lane n is in tile n % 8. `ending` has the lanes whose tunes end there.
+data Slot { tiles: [Tile; tile_count], ending: Bits }
+
+const empty_slot = Slot { tiles: [[0; 1024]; tile_count], ending: no_bits }
+
+// The belt takes 512 bytes for each note of its longest tune. Longer ones have to go around it.
+pub const most_notes = 1024
+
+pub type Belt {
+  pub readonly view: View,
+  classes: List<Class>,  // The view is only filled in for these.
+  slots: List<Slot>,     // This is a ring, whose size is a power of two.
+  now: Size = 0,         // The number of steps so far.
+  free: Bits = all_bits,
+  free_count: Size = lane_count,
+  ids: List<Size>,
+  sizes: List<u16>,
+  last_notes: [Column; tile_count] = [[0; tile.lane_count]; tile_count],
+}
+
+pub fn Belt.new(take classes: List<Class>) -> Belt {
+  unlike = Likeness { same: [no_bits; piece_size], near: [no_bits; piece_size] }
+  Belt {
+    view: View { by_class: List.filled(class_count, unlike), continuing: no_bits },
+    classes,
+    slots: List.filled(16, empty_slot),
+    ids: List.filled(lane_count, 0),
+    sizes: List.filled(lane_count, 0),
+  }
+}
+
+pub fn Belt.is_empty(self) -> Bool { @free_count == lane_count }
+
+// The ring can only grow while it's empty.
+pub fn Belt.has_room(self, size: Size) -> Bool {
+  @is_empty() or (@free_count > 0 and size <= @slots.size * piece_size)
+}
+
+// Only the first `size` notes are the tune's. It's quicker if there are 15 more.
+pub inline fn Belt.load(edit self, id: Size, notes: [u8], size: Size) {
+  require 0 < size <= min(notes.size, most_notes), @has_room(size)
+
+  while size > @slots.size * piece_size { @slots.grow_by(@slots.size, empty_slot) }
+  word = @free.find_where(bits => bits != 0) else panic("there's room")
+  bit = masks.first_set_bit(@free[word])
+  @free[word] = masks.clear_first_set_bit(@free[word])
+  @free_count -= 1
+  lane = 64 * word + bit
+  (@ids[lane], @sizes[lane]) = (id, u16(size))
+
+  edit slots = @slots[..]
+  (now, at) = (@now, tile.offset(lane / tile_count))
+  count = size.ceil_div(piece_size)
+  for n in 0..count {
+    edit piece = slots[(now + n) & (slots.size - 1)].tiles[lane % tile_count][at..at + piece_size]
+    rest = notes[n * piece_size..]
+    if rest.size >= piece_size {
+      piece.copy_from(rest[..piece_size])
+    } else {
+      piece[..rest.size].copy_from(rest)
+    }
+  }
+
+  slots[(now + count - 1) & (slots.size - 1)].ending[word] |= u64(1) << bit
+}
+
+// Brings each lane's next piece into view. `finish_step` has to follow.
+pub simd fn Belt.start_step(edit self) {
+  simd512.enable()
+  slot = @slots[@now & (@slots.size - 1)]
+  var columns = [[no_bits; tile_count]; piece_size]
+  for at, pieces in slot.tiles[..] {
+    tile.each_column(pieces, edit @last_notes[at], (n, intervals) => {
+      for k in 0..word_count { columns[n][at][k] = intervals.load_le64(8 * k) }
+    })
+  }
+
+  // These have the lanes with each value of a class's low three bits, and of its high two.
+  var low = [[no_bits; piece_size]; 8], high = [[no_bits; piece_size]; 4]
+  for n, column in columns[..] {
+    planes = exchange(exchange(exchange(column, 4, 0x0f), 2, 0x33), 1, 0x55)
+    for value in 0..8 { low[value][n] = lanes_with(planes, 0, 3, value) }
+    for value in 0..4 { high[value][n] = lanes_with(planes, 3, plane_count, value) }
+  }
+
+  for class in @classes {
+    (below, above) = (class_of(Int(class) - 1), class_of(Int(class) + 1))
+    edit likeness = @view.by_class[class]
+    for n in 0..piece_size {
+      for k in 0..word_count {
+        same = low[class % 8][n][k] & high[class / 8][n][k]
+        likeness.same[n][k] = same
+        likeness.near[n][k] = same
+          | (low[below % 8][n][k] & high[below / 8][n][k])
+          | (low[above % 8][n][k] & high[above / 8][n][k])
+      }
+    }
+  }
+}
+
+// Swaps bits with the row that's `distance` away. Doing so for 4, 2 and 1 moves bit b of a byte in
+// row r to bit r of that byte in row b.
+inline fn exchange(rows: [Bits; 8], distance: Int, low_bits: u64) -> [Bits; 8] {
+  mask = low_bits * 0x0101_0101_0101_0101
+  var out = [no_bits; 8]
+  for r in 0..8 {
+    for k in 0..word_count {
+      out[r][k] = if r & distance == 0 {
+        (rows[r][k] & mask) | ((rows[r ^ distance][k] <<% distance) & ~mask)
+      } else {
+        (rows[r][k] & ~mask) | ((rows[r ^ distance][k] >> distance) & mask)
+      }
+    }
+  }
+
+  out
+}
+
+// Returns the lanes whose bits from `first` up to `end` spell `value`.
+inline fn lanes_with(planes: [Bits; 8], first: Int, end: Int, value: Int) -> Bits {
+  var lanes = all_bits
+  for b in first..end {
+    for k in 0..word_count {
+      lanes[k] &= if (value >> (b - first)) & 1 == 1 { planes[b][k] } else { ~planes[b][k] }
+    }
+  }
+
+  lanes
+}
+
+// Passes on the id and the notes of each tune that ends in this step, in one of `lanes`.
+pub fn Belt.each_ending(self, lanes: Bits, visit: fn(Size, [u8])) {
+  ending = @slots[@now & (@slots.size - 1)].ending
+  for word in 0..word_count {
+    var bits = lanes[word] & ending[word]
+    while bits != 0 {
+      lane = 64 * word + masks.first_set_bit(bits)
+      visit(@ids[lane], @notes_ending_in(lane))
+      bits = masks.clear_first_set_bit(bits)
+    }
+  }
+}
+
+fn Belt.notes_ending_in(self, lane: Size) -> List<u8> {
+  at = tile.offset(lane / tile_count)
+  count = Int(@sizes[lane]).ceil_div(piece_size)
+  var notes = List.filled(count * piece_size, u8(0))
+  for n in 0..count {
+    slot = @slots[(@now + 1 - count + n) & (@slots.size - 1)]
+    notes.chunk(n, piece_size).copy_from(slot.tiles[lane % tile_count][at..at + piece_size])
+  }
+
+  notes.truncate(@sizes[lane])
+  notes
+}
+
+// Frees the lanes whose tunes have ended.
+pub fn Belt.finish_step(edit self) {
+  ending = replace(edit @slots[@now & (@slots.size - 1)].ending, no_bits)
+  for k in 0..word_count {
+    @free[k] |= ending[k]
+    @free_count += ending[k].count_ones()
+    @view.continuing[k] = ~@free[k]
+  }
+
+  @now += 1
+}
