@@ -19,7 +19,12 @@ test "the seed decides the tunes" {
 
 test "the lanes invent the same notes as one tune at a time" (seed: Int, first: u16, count: u8) {
   var melodies = List<(Size, List<Pitch>)>()
-  each_melody(seed, first, Int(first) + count, (number, notes) => melodies.push((number, notes)))
+  each_melody(
+    seed,
+    first,
+    Int(first) + count,
+    (number, notes, size) => melodies.push((number, notes[..size])),
+  )
   expect melodies.sorted_by(melody => melody.0)
     == List.filled_by(count, k => (Size(first + k), tune(seed, first + k).notes))
 }

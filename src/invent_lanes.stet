@@ -210,8 +210,9 @@ inline fn by_bar_size(seed: Int, first: Size, end: Size) -> List<List<Size>> {
   lists
 }
 
-// Passes on the number and the notes of each tune from `first` up to `end`, in some order.
-pub simd fn each_melody(seed: Int, first: Size, end: Size, visit: fn(Size, [Pitch])) {
+// Passes on each tune from `first` up to `end`, in some order: its number, some notes that begin
+// with its own, and how many those are.
+pub simd fn each_melody(seed: Int, first: Size, end: Size, visit: fn(Size, [Pitch], Size)) {
   simd512.enable()
   var notes = [[Pitch(60); most_notes]; lane_count], sizes = [0; lane_count]
   for half_bar, list in by_bar_size(seed, first, end) {
@@ -220,9 +221,12 @@ pub simd fn each_melody(seed: Int, first: Size, end: Size, visit: fn(Size, [Pitc
       for lane, number in group { numbers[lane] = u64(number) }
       if sketch(seed, numbers, 4 * half_bar) is some(tunes) {
         for lane in 0..group.size { sizes[lane] = tunes.write(lane, edit notes[lane]) }
-        for lane, number in group { visit(number, notes[lane][..sizes[lane]]) }
+        for lane, number in group { visit(number, notes[lane], sizes[lane]) }
       } else {
-        for number in group { visit(number, tune(seed, number).notes) }
+        for number in group {
+          plain = tune(seed, number).notes
+          visit(number, plain, plain.size)
+        }
       }
     }
   }

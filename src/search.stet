@@ -8,6 +8,7 @@ import ./alignment { Alignment, earned, is_passage }
 import ./collection { Tune }
 import ./melody { Interval, intervals }
 import ./shortlist { Query, Scored, Shortlist }
+import ./sifter { Sifter }
 import ./source { Source }
 
 // Hands out each part's number once.
@@ -23,14 +24,12 @@ locked port Parts = PartCounter { next }
 
 // One core's share of a search. It returns a shortlist for each query.
 fn search_parts(tunes: Source, queries: [Query]) -> List<Shortlist> {
-  var lists = queries.map(query => Shortlist.new(query))
+  var share = Sifter.new(queries)
   while Parts.next() is some(number) {
-    tunes.each_in_part(number, (id, notes) => {
-      for edit list in lists { list.add(id, notes) }
-    })
+    tunes.each_in_part(number, (id, notes, size) => share.add(id, notes, size))
   }
 
-  lists
+  share.finish()
 }
 
 fn shortlists(tunes: Source, queries: [Query]) -> List<Shortlist> {

@@ -52,9 +52,6 @@ pub proof fn key_never_changes_the_query(
 // A tune's id says where to find it again. Ids rise in the collection's order.
 pub data Scored { id: Size, score: Int }
 
-// How many tunes may wait to be scored together.
-const batch_size = 256
-
 pub type Shortlist {
   pub readonly query: Query,
   pub readonly bar: Int = 1,  // A tune that scores less than this can't be listed.
@@ -65,8 +62,8 @@ pub type Shortlist {
 
 pub fn Shortlist.new(query: Query) -> Shortlist { Shortlist { query } }
 
-// Tunes may come in any order.
-pub fn Shortlist.add(edit self, id: Size, notes: [u8]) {
+// Tunes may come in any order. They wait until `batch_size` of them can be scored together.
+pub fn Shortlist.add(edit self, id: Size, notes: [u8], batch_size: Int) {
   @waiting_ids.push(id)
   @waiting_notes.push(notes.map(note => Pitch(note)))
   if @waiting_ids.size >= batch_size { @score_waiting() }

@@ -34,8 +34,9 @@ pub fn Source.part_count(self) -> Size {
   }
 }
 
-// Passes on the id and the MIDI numbers of each tune in a part, in any order.
-pub fn Source.each_in_part(self, number: Size, visit: fn(Size, [u8])) {
+// Passes on each tune of a part, in any order: its id, some bytes that begin with its notes, and
+// how many notes it has.
+pub fn Source.each_in_part(self, number: Size, visit: fn(Size, [u8], Size)) {
   match self {
     :invented(seed, count) => {
       first = number * tunes_in_part
@@ -45,9 +46,9 @@ pub fn Source.each_in_part(self, number: Size, visit: fn(Size, [u8])) {
       var notes = List<u8>()
       book.each_line(number, (id, text, size) => {
         if skim.read_line(text, size, edit notes) is some(count) {
-          visit(id, notes[..count])
+          visit(id, notes, count)
         } else if tune_on(text[..size]) is some(tune) {
-          visit(id, tune.notes)
+          visit(id, tune.notes, tune.notes.size)
         }
       })
     }

@@ -2,7 +2,7 @@
 fn all_tunes(tunes: Source) -> List<Tune> {
   var visited = List<(Size, List<u8>)>()
   for number in 0..tunes.part_count() {
-    tunes.each_in_part(number, (id, notes) => visited.push((id, notes)))
+    tunes.each_in_part(number, (id, notes, size) => visited.push((id, notes[..size])))
   }
 
   visited.sort_by(tune => tune.0)

@@ -1,0 +1,139 @@
+// Rules out tunes that can't reach a score, by Smith-Waterman alignment on bits.
+//
+// Neighboring cells of the table differ by -1 to 3, so only their differences are kept, as *rises*
+// that are one more than that. A cell then takes 12 operations for 512 tunes.
+//
+// Rises can't tell when a score falls below 0 or reaches the bar. So the scores themselves are only
+// counted along every fourth row, at the edges of *bands*, and passages have to start and end
+// there. Moving an end of a passage to the nearest edge drops one pair or adds up to two gaps, so
+// the best score found is at most 4 short of the real one.
+import cpu/simd512
+import ./alignment
+import ./belt { Bits, Class, View, no_bits, word_count }
+import ./melody { Interval }
+import ./sliced { Counter, Small, Smalls }
+import ./tile { piece_size }
+
+// The sums below, and the slack, are worked out for these points.
+claim alignment.same_points == 2 and alignment.near_points == 0
+claim alignment.different_points == -1 and alignment.gap_points == -1
+
+const band_size = 4
+const slack = 4
+
+// A score has a sign and seven bits. It passes this before it can wrap, since it gains at most 3.
+const highest_goal = 125
+
+// A row takes 320 bytes, and with more than this they would crowd the cache.
+const most_rows = 2048
+
+// Each row has its interval's class, and its last cell's rise from the cell above. `score` is the
+// bottom row's last cell, which is never less than four gaps.
+data Band { classes: [Class; band_size], rises: [Smalls; band_size], score: Counter<8> }
+
+// `edge` is scratch space, for the rises across the row between two bands.
+pub type BandSieve { bands: List<Band>, edge: List<Smalls> where it.size <= piece_size }
+
+// Returns none if so many tunes would get through that it's quicker to score them all.
+pub fn BandSieve.of(fragment: [Interval], bar: Int) -> BandSieve? {
+  if not (2 * slack < bar <= 3 * highest_goal / 2) { return none }
+  if fragment.size > most_rows { return none }
+
+  // The first and last intervals may be outside the bands, as each is one pair from an edge.
+  bands = List.filled_by(max(fragment.size - 2, 0).ceil_div(band_size), n => {
+    var classes = [Class(belt.class_count / 2); band_size]  // Spare rows get the rarest class.
+    for row, interval in fragment[1..].chunk_up_to(n, band_size) {
+      classes[row] = belt.class_of(interval)
+    }
+
+    Band { classes, rises: [Smalls {}; band_size], score: Counter<8>.filled(0) }
+  })
+
+  BandSieve { bands, edge: List.filled(piece_size, Smalls {}) }
+}
+
+// A cell's rises from the cell above it and from the cell to its left.
+data Cell { down: Small, across: Small }
+
+// `left` and `above` are those cells' rises from the one diagonally before. With `gain` as the most
+// of those two and of the pair's points plus 2, `down` is `gain - above` and `across` is
+// `gain - left`.
+//
+// A search by computer found these twelve gates, whose middle values have no simple meaning. Each
+// has three inputs, which makes it one instruction with AVX-512. A test tries all 75 cases.
+inline fn Cell.new(same: u64, near: u64, left: Small, above: Small) -> Cell {
+  four = same | left.four | above.four
+  p = choose(above.two, above.one & ~four, four)
+  q = choose(above.two, p, ~(near | p))
+  r = choose(q, ~p, left.one)
+  s = choose(four, ~(r | left.two), r & left.two)
+  across_one = ~s & (left.one ^ q)
+  down_one = across_one ^ above.one ^ left.one
+  t = choose(s, above.one & down_one, above.one | down_one)
+  Cell {
+    down: Small { one: down_one, two: is_sum(four, t, above.two), four: p & ~(above.four ^ t) },
+    across: Small { one: across_one, two: is_sum(four, r, left.two), four: s & four & ~left.four },
+  }
+}
+
+inline fn choose(lanes: u64, if_set: u64, otherwise: u64) -> u64 {
+  (lanes & if_set) | (~lanes & otherwise)
+}
+
+inline fn is_sum(total: u64, a: u64, b: u64) -> u64 { choose(a, total & ~b, ~(total ^ b)) }
+
+// Returns what a rise along an edge becomes when scores below 0 count as 0.
+inline fn floored(rise: Small, was_negative: u64, score: Counter<8>, k: Int) -> Small {
+  (one, two, is_negative) = (score.bits[0][k], score.bits[1][k], score.bits[7][k])
+
+  // A score that has just stopped being negative is 0, 1 or 2.
+  Small {
+    one: is_negative | choose(was_negative, ~one, rise.one),
+    two: choose(was_negative, ~is_negative & (one | two), rise.two),
+    four: ~was_negative & rise.four,
+  }
+}
+
+// Returns some lanes. A tune that scores `bar` or more is among them in at least one of its steps.
+pub simd fn BandSieve.step(edit self, view: View, bar: Int) -> Bits {
+  require bar > slack
+
+  simd512.enable()
+  goal = Counter<7>.filled(min(bar - slack, highest_goal))
+  var passed = no_bits
+
+  edit edge = @edge[..]
+  edge.fill(Smalls { one: [u64.max_value(); word_count] })  // The top row's cells are all 0.
+  for edit band in @bands {
+    var rises = copy band.rises, score = copy band.score
+    for row in 0..band_size { rises[row].keep(view.continuing) }
+    score.keep(view.continuing, -band_size)
+    classes = band.classes
+
+    for n in 0..edge.size {
+      var across = copy edge[n]
+      for row in 0..band_size {
+        likeness = view.by_class[classes[row]]
+        (same, near) = (copy likeness.same[n], copy likeness.near[n])
+        for k in 0..word_count {
+          cell = Cell.new(same[k], near[k], rises[row].get(k), across.get(k))
+          rises[row].set(k, cell.down)
+          across.set(k, cell.across)
+        }
+      }
+
+      for k in 0..word_count {
+        was_negative = score.bits[7][k]
+        score.add_less_one(k, across.get(k))
+        passed[k] |= score.reaches(k, goal) & ~score.bits[7][k]
+        across.set(k, floored(across.get(k), was_negative, score, k))
+      }
+
+      edge[n] = across
+    }
+
+    (band.rises, band.score) = (rises, score)
+  }
+
+  passed
+}

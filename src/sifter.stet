@@ -1,0 +1,88 @@
+// One core's share of a search. It passes each tune on to the shortlists that it may belong on.
+import ./band_sieve { BandSieve }
+import ./belt { Belt, Bits, no_bits, word_count }
+import ./shortlist { Query, Shortlist }
+
+// `passed` has the lanes whose tunes have got through the sieve.
+data Sieved { list: Size, sieve: BandSieve, passed: Bits = no_bits }
+
+pub type Sifter {
+  lists: List<Shortlist>,
+  sample_left: Int,      // A sieve needs a bar, so this many more tunes are all scored first.
+  unsieved: List<Size>,  // These lists are given every tune.
+  sieved: List<Sieved> = [],
+  belt: Belt? = none,
+}
+
+pub fn Sifter.new(queries: [Query]) -> Sifter {
+  Sifter {
+    lists: queries.map(query => Shortlist.new(query)),
+    sample_left: queries.map(sample_size).max() else 0,
+    unsieved: List.filled_by(queries.size, at => Size(at)),
+  }
+}
+
+fn sample_size(query: Query) -> Int { (query.count / 8 + 2).saturating_mul(64) }
+
+// Tunes that have got through a sieve are scored as soon as they fill a vector, to raise the bar.
+// Others wait until there are enough to sort by length.
+const small_batch = 64
+const large_batch = 1024
+
+// Only the first `size` notes are the tune's.
+pub inline fn Sifter.add(edit self, id: Size, notes: [u8], size: Size) {
+  if size < 2 { return }
+  if @sample_left == 0 { @start_sieves() }
+  @sample_left -= 1
+
+  if size > belt.most_notes {
+    for edit list in @lists { list.add(id, notes[..size], large_batch) }
+    return
+  }
+
+  for at in @unsieved { @lists[at].add(id, notes[..size], large_batch) }
+  if edit @belt is some(moving) {
+    while not moving.has_room(size) { step(edit moving, edit @sieved, edit @lists) }
+    moving.load(id, notes, size)
+  }
+}
+
+fn Sifter.start_sieves(edit self) {
+  var classes = List<belt.Class>()
+  @unsieved.clear()
+  for at, edit list in @lists {
+    list.score_waiting()
+    if BandSieve.of(list.query.fragment, list.bar) is some(sieve) {
+      @sieved.push(Sieved { list: at, sieve })
+      for interval in list.query.fragment { classes.push_unique(belt.class_of(interval)) }
+    } else {
+      @unsieved.push(at)
+    }
+  }
+
+  if not @sieved.is_empty() { @belt = Belt.new(classes) }
+}
+
+fn step(edit moving: Belt, edit sieved: [Sieved], edit lists: [Shortlist]) {
+  moving.start_step()
+  for edit entry in sieved {
+    edit list = lists[entry.list]
+    passed = entry.sieve.step(moving.view, list.bar)
+    for k in 0..word_count {
+      entry.passed[k] = (entry.passed[k] & moving.view.continuing[k]) | passed[k]
+    }
+
+    moving.each_ending(entry.passed, (id, notes) => list.add(id, notes, small_batch))
+  }
+
+  moving.finish_step()
+}
+
+// Returns a shortlist for each query.
+pub fn Sifter.finish(take self) -> List<Shortlist> {
+  if edit @belt is some(moving) {
+    while not moving.is_empty() { step(edit moving, edit @sieved, edit @lists) }
+  }
+
+  take @lists
+}
