@@ -103,7 +103,7 @@ pub simd fn BandSieve.step(edit self, view: View, bar: Int) -> Bits {
   var passed = no_bits
 
   edit edge = @edge[..]
-  edge.fill(Smalls { one: [u64.max_value(); word_count] })  // The top row's cells are all 0.
+  edge.fill(Smalls { one: belt.all_bits })  // The top row's cells are all 0.
   for edit band in @bands {
     var rises = copy band.rises, score = copy band.score
     for row in 0..band_size { rises[row].keep(view.continuing) }

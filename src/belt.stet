@@ -12,7 +12,7 @@ const tile_count = lane_count / tile.lane_count
 // One bit for each lane.
 pub type Bits = [u64; word_count]
 pub const no_bits: Bits = [0; word_count]
-const all_bits: Bits = [u64.max_value(); word_count]
+pub const all_bits: Bits = [u64.max_value(); word_count]
 
 // The sieves only look at an interval's low five bits, which can only make tunes seem more alike.
 const plane_count = 5

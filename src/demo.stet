@@ -1,4 +1,5 @@
 // Looks up the invented fragments, and says where each one's own tune came in the ranking.
+import ./alignment
 import ./invent
 import ./melody
 import ./misremember { Fragment, Slip }
@@ -22,9 +23,17 @@ fn describe(number: Int, fragment: Fragment) -> Text {
     """
 }
 
+// The demo shows the best tune, and the place of the fragment's own. A tune that scores less than
+// that one can't change either, and it's much quicker to leave those off the list.
+fn query_for(fragment: Fragment) -> Query {
+  query = Query.new(fragment.notes, list_size)
+  own_score = alignment.score(query.fragment, melody.intervals(fragment.tune.notes))
+  Query { ..query, least: max(own_score, 1) }
+}
+
 pub fn run(seed: Int, tune_count: Size = invent.tune_count) -> Text {
   fragments = misremember.fragments(seed, tune_count)
-  queries = fragments.map(fragment => Query.new(fragment.notes, list_size))
+  queries = fragments.map(query_for)
   summarize(fragments, search.run_invented(seed, tune_count, queries))
 }
 

@@ -23,3 +23,10 @@ test "counts only the fragments that found their own tune" {
 
   expect lines.last() == "Of 3 fragments, 1 put their own tune first, and 2 had it in the top 5."
 }
+
+test "the demo says what it would if it made every list in full" {
+  seed = each(1, 2)
+  fragments = misremember.fragments(seed, 12)
+  queries = fragments.map(fragment => Query.new(fragment.notes, list_size))
+  expect run(seed, 12) == summarize(fragments, search.run_invented(seed, 12, queries))
+}

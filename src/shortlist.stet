@@ -29,8 +29,8 @@ fn best_first(scores: [Int], count: Count) -> List<Size> {
   order
 }
 
-// All that a search is told about a fragment.
-pub data Query { fragment: List<Interval>, count: Count }
+// All that a search is told about a fragment. Tunes that score less than `least` aren't listed.
+pub data Query { fragment: List<Interval>, count: Count, least: Int where it >= 1 = 1 }
 
 pub fn Query.new(notes: [Pitch], count: Count) -> Query {
   Query { fragment: intervals(notes), count }
@@ -54,13 +54,13 @@ pub data Scored { id: Size, score: Int }
 
 pub type Shortlist {
   pub readonly query: Query,
-  pub readonly bar: Int = 1,  // A tune that scores less than this can't be listed.
+  pub readonly bar: Int,  // A tune that scores less than this can't be listed.
   waiting_ids: List<Size> = [],
   waiting_notes: List<List<Pitch>> = [],
   kept: List<Scored> = [],
 }
 
-pub fn Shortlist.new(query: Query) -> Shortlist { Shortlist { query } }
+pub fn Shortlist.new(query: Query) -> Shortlist { Shortlist { query, bar: query.least } }
 
 // Tunes may come in any order. They wait until `batch_size` of them can be scored together.
 pub fn Shortlist.add(edit self, id: Size, notes: [u8], batch_size: Int) {

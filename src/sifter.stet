@@ -1,10 +1,18 @@
 // One core's share of a search. It passes each tune on to the shortlists that it may belong on.
 import ./band_sieve { BandSieve }
 import ./belt { Belt, Bits, no_bits, word_count }
+import ./close_sieve { CloseSieve }
 import ./shortlist { Query, Shortlist }
 
+type Sieve = close(CloseSieve) | bands(BandSieve)
+
+fn Sieve.of(list: Shortlist) -> Sieve? {
+  if CloseSieve.of(list.query.fragment, list.bar) is some(sieve) { return :close(sieve) }
+  :bands(try BandSieve.of(list.query.fragment, list.bar))
+}
+
 // `passed` has the lanes whose tunes have got through the sieve.
-data Sieved { list: Size, sieve: BandSieve, passed: Bits = no_bits }
+data Sieved { list: Size, sieve: Sieve, passed: Bits = no_bits }
 
 pub type Sifter {
   lists: List<Shortlist>,
@@ -22,7 +30,9 @@ pub fn Sifter.new(queries: [Query]) -> Sifter {
   }
 }
 
-fn sample_size(query: Query) -> Int { (query.count / 8 + 2).saturating_mul(64) }
+fn sample_size(query: Query) -> Int {
+  if query.least > 1 { 0 } else { (query.count / 8 + 2).saturating_mul(64) }
+}
 
 // Tunes that have got through a sieve are scored as soon as they fill a vector, to raise the bar.
 // Others wait until there are enough to sort by length.
@@ -52,7 +62,7 @@ fn Sifter.start_sieves(edit self) {
   @unsieved.clear()
   for at, edit list in @lists {
     list.score_waiting()
-    if BandSieve.of(list.query.fragment, list.bar) is some(sieve) {
+    if Sieve.of(list) is some(sieve) {
       @sieved.push(Sieved { list: at, sieve })
       for interval in list.query.fragment { classes.push_unique(belt.class_of(interval)) }
     } else {
@@ -67,7 +77,11 @@ fn step(edit moving: Belt, edit sieved: [Sieved], edit lists: [Shortlist]) {
   moving.start_step()
   for edit entry in sieved {
     edit list = lists[entry.list]
-    passed = entry.sieve.step(moving.view, list.bar)
+    passed = match edit entry.sieve {
+      :close(sieve) => sieve.step(moving.view)
+      :bands(sieve) => sieve.step(moving.view, list.bar)
+    }
+
     for k in 0..word_count {
       entry.passed[k] = (entry.passed[k] & moving.view.continuing[k]) | passed[k]
     }
