@@ -1,8 +1,8 @@
 // Looks up the invented fragments, and says where each one's own tune came in the ranking.
-import ./alignment
 import ./invent
 import ./melody
 import ./misremember { Fragment, Slip }
+import ./passage
 import ./report
 import ./search { Match }
 import ./shortlist { Query }
@@ -27,7 +27,7 @@ fn describe(number: Int, fragment: Fragment) -> Text {
 // that one can't change either, and it's much quicker to leave those off the list.
 fn query_for(fragment: Fragment) -> Query {
   query = Query.new(fragment.notes, list_size)
-  own_score = alignment.score(query.fragment, melody.intervals(fragment.tune.notes))
+  own_score = passage.align(query.fragment, melody.intervals(fragment.tune.notes)).score
   Query { ..query, least: max(own_score, 1) }
 }
 

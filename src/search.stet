@@ -7,6 +7,7 @@ import parallel
 import ./alignment { Alignment, earned, is_passage }
 import ./collection { Tune }
 import ./melody { Interval, intervals }
+import ./passage
 import ./shortlist { Query, Scored, Shortlist }
 import ./sifter { Sifter }
 import ./source { Source }
@@ -54,9 +55,9 @@ spec fn is_best_passage(fragment: [Interval], tune: [Interval], found: Alignment
 }
 
 fn Match.new(fragment: [Interval], id: Size, tune: Tune) -> Match {
-  claim is_best_passage(fragment, intervals(result.tune.notes), result.alignment)
+  tested claim is_best_passage(fragment, intervals(result.tune.notes), result.alignment)
 
-  Match { id, tune, alignment: alignment.align(fragment, intervals(tune.notes)) }
+  Match { id, tune, alignment: passage.align(fragment, intervals(tune.notes)) }
 }
 
 // Returns the tunes that are most like each query's fragment, best first.

@@ -1,0 +1,145 @@
+// Finds the passage that `alignment.align` does, in one pass with vector instructions.
+//
+// It works out 32 cells of a row at a time, and keeps two bits for each, which say where a passage
+// goes from there.
+import arrays
+import masks
+import cpu/simd512
+import ./alignment { Alignment, Place, different_points, gap_points, near_points, same_points }
+import ./melody { Interval }
+
+const lane_count = 32
+type Cells = [u16; lane_count]
+
+// A larger table is left to the plain function, which needs far less memory. This many cells take
+// 4 MB, and their scores fit in 14 bits.
+const most_cells = 1 << 24
+
+// As in lanes.stet, every step pays for a gap, and a pair first gets that back in its bonus.
+const gap_cost = u16(-gap_points)
+const same_bonus = u16(same_points - gap_points)
+const near_bonus = u16(near_points - gap_points)
+const different_bonus = u16(different_points - gap_points)
+
+const padding: u16 = 1000  // This is unlike any interval.
+const gaps_to_end: Cells = arrays.filled_by(k => u16(lane_count - 1 - k) * gap_cost)
+
+// The cells from which a passage moves on in the fragment, and in the tune.
+data Moves { fragment: u32, tune: u32 }
+
+pub fn align(fragment: [Interval], tune: [Interval]) -> Alignment {
+  tested claim same as alignment.align
+
+  width = tune.size.ceil_div(lane_count)
+  if width == 0 or fragment.size > most_cells / lane_count / width {
+    return alignment.align(fragment, tune)
+  }
+
+  var moves = List.filled(fragment.size * width, Moves { fragment: 0, tune: 0 })
+  (score, start) = fill(fragment, tune, edit moves)
+  var passage: List<Place> = [start], i = start.fragment, j = start.tune
+  while i < fragment.size and j < tune.size {
+    here = moves[i * width + j / lane_count]
+    (down, across) = ((here.fragment >> (j % lane_count)) & 1, (here.tune >> (j % lane_count)) & 1)
+    if down == 0 and across == 0 { break }
+    (i, j) = (i + down, j + across)
+    passage.push(Place { fragment: i, tune: j })
+  }
+
+  Alignment { score, passage }
+}
+
+// Returns the highest cell's score and place.
+simd fn fill(fragment: [Interval], tune: [Interval], edit moves: [Moves]) -> (Int, Place) {
+  simd512.enable()
+  width = tune.size.ceil_div(lane_count)
+  var intervals = tune.map(interval => u16.wrap(interval))
+  intervals.grow_to(width * lane_count, padding)
+  var row = List.filled(intervals.size + 1, u16(0)), next_row = copy row
+  var best: u16 = 0, place = Place { fragment: 0, tune: 0 }
+
+  for i in reverse 0..fragment.size {
+    swap(edit row, edit next_row)
+    one_below = u16.wrap(fragment[i] - 1)
+    var highest = [u16(0); lane_count]
+    for block in reverse 0..width {
+      at = block * lane_count
+      (theirs, below) = (intervals[at..at + lane_count], next_row[at..at + lane_count + 1])
+      var bonus = [u16(0); lane_count]
+      var paired = copy bonus
+      var skipped = copy bonus
+      var cells = copy bonus
+      for k in 0..lane_count {
+        apart = theirs[k] -% one_below
+        bonus[k] = if apart == 1 {
+          same_bonus
+        } else if apart <= 2 {
+          near_bonus
+        } else {
+          different_bonus
+        }
+
+        paired[k] = (below[k + 1] + bonus[k]).saturating_sub(gap_cost)
+        skipped[k] = below[k].saturating_sub(gap_cost)
+        cells[k] = max(paired[k], skipped[k])
+      }
+
+      along = after_gaps(cells, row[at + lane_count])
+      for k in 0..lane_count {
+        cells[k] = max(cells[k], along[k])
+        highest[k] = max(highest[k], cells[k])
+      }
+
+      row[at..at + lane_count].copy_from(cells)
+
+      // Ties are settled as they are in `alignment.cross_row`.
+      earns = masks.bitmask_x32(k => cells[k] > 0)
+      is_alike = masks.bitmask_x32(k => (bonus[k] > different_bonus) & (cells[k] == paired[k]))
+      only_tune = masks.bitmask_x32(k => cells[k] == along[k]) & ~is_alike
+      only_fragment = masks.bitmask_x32(k => cells[k] == skipped[k]) & ~is_alike & ~only_tune
+      moves[i * width + block] = Moves {
+        fragment: earns & ~only_tune,
+        tune: earns & ~only_fragment,
+      }
+    }
+
+    var top: u16 = 0
+    for k in 0..lane_count { top = max(top, highest[k]) }
+    if top >= best {
+      best = top
+      place = Place { fragment: i, tune: row.find_unit(top) else panic("it came from this row") }
+    }
+  }
+
+  (best, place)
+}
+
+// Returns what each cell can earn by skipping notes of the tune. `beyond` is the cell after the
+// last.
+inline fn after_gaps(cells: Cells, beyond: u16) -> Cells {
+  var best =
+    look_ahead(look_ahead(look_ahead(look_ahead(look_ahead(shifted(cells, 1), 1), 2), 4), 8), 16)
+  for k in 0..lane_count {
+    best[k] = max(best[k], beyond.saturating_sub(gaps_to_end[k])).saturating_sub(gap_cost)
+  }
+
+  best
+}
+
+inline fn look_ahead(cells: Cells, gaps: Int) -> Cells {
+  var best = shifted(cells, gaps)
+  for k in 0..lane_count {
+    best[k] = max(cells[k], best[k].saturating_sub(u16(gaps) * gap_cost))
+  }
+
+  best
+}
+
+inline fn shifted(cells: Cells, distance: Int) -> Cells {
+  var later = [u16(0); lane_count]
+  for k in 0..lane_count {
+    later[k] = if k + distance < lane_count { cells[k + distance] } else { 0 }
+  }
+
+  later
+}
