@@ -72,7 +72,7 @@ const upper_names: [Str; 12] = ["C", "C#", "D", "Eb", "E", "F", "F#", "G", "G#",
 const lower_names: [Str; 12] = ["c", "c#", "d", "eb", "e", "f", "f#", "g", "g#", "a", "bb", "b"]
 
 // A black key gets the name that it most often has in fiddle keys.
-pub fn name(pitch: Pitch) -> Text {
+fn spell(pitch: Pitch) -> Text {
   octave = (Int(pitch) - middle_c).floor_div(12)
   if octave <= 0 {
     upper_names[pitch % 12] + ",".repeat(-octave)
@@ -81,7 +81,19 @@ pub fn name(pitch: Pitch) -> Text {
   }
 }
 
-pub fn format(notes: [Pitch]) -> Text { notes.map(name).join(" ") }
+const names = List.filled_by(highest - lowest + 1, key => spell(Pitch(lowest + key)))
+
+pub fn name(pitch: Pitch) -> Str { names[pitch - lowest] }
+
+pub fn format(notes: [Pitch]) -> Text {
+  var text = ""
+  for at, pitch in notes {
+    if at > 0 { text.push(' ') }
+    text.add(name(pitch))
+  }
+
+  text
+}
 
 // Interval i leads from note i to note i + 1.
 pub fn intervals(notes: [Pitch]) -> List<Interval> {
