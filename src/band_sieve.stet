@@ -4,9 +4,8 @@
 // that are one more than that. A cell then takes 12 operations for 512 tunes.
 //
 // Rises can't tell when a score falls below 0 or reaches the bar. So the scores themselves are only
-// counted along every fourth row, at the edges of *bands*, and passages have to start and end
-// there. Moving an end of a passage to the nearest edge drops one pair or adds up to two gaps, so
-// the best score found is at most 4 short of the real one.
+// counted along a few rows, at the edges of *bands*, and passages have to start and end there. The
+// best score found is at most `slack` short of the real one.
 import cpu/simd512
 import ./alignment
 import ./belt { Bits, Class, View, no_bits, word_count }
@@ -18,8 +17,12 @@ import ./tile { piece_size }
 claim alignment.same_points == 2 and alignment.near_points == 0
 claim alignment.different_points == -1 and alignment.gap_points == -1
 
-const band_size = 4
-const slack = 4
+// A band is made of strips, whose rows stay in registers.
+const strip_size = 4
+
+// An end of a passage can be moved to an edge by dropping pairs, for 2 points a row, or by adding
+// gaps, for 1. The cheaper way costs at most two thirds of the band's height.
+fn slack_for(height: Int) -> Int { 2 * (2 * height / 3) }
 
 // A score has a sign and seven bits. It passes this before it can wrap, since it gains at most 3.
 const highest_goal = 125
@@ -27,29 +30,43 @@ const highest_goal = 125
 // A row takes 320 bytes, and with more than this they would crowd the cache.
 const most_rows = 2048
 
-// Each row has its interval's class, and its last cell's rise from the cell above. `score` is the
-// bottom row's last cell, which is never less than four gaps.
-data Band { classes: [Class; band_size], rises: [Smalls; band_size], score: Counter<8> }
+// Three bits for each row of a strip. An array of Smalls wouldn't be kept in registers.
+type Rises = [Bits; 3 * strip_size]
 
-// `edge` is scratch space, for the rises across the row between two bands.
-pub type BandSieve { bands: List<Band>, edge: List<Smalls> where it.size <= piece_size }
+// Each row has its interval's class, and its last cell's rise from the cell above. If the strip
+// ends a band, `height` is the band's, and `score` is its last cell, which is at least `-height`.
+data Strip { classes: [Class; strip_size], rises: Rises, height: Int?, score: Counter<8> }
+
+pub type BandSieve {
+  strips: List<Strip>,
+  slack: Int,
+  edge: List<Smalls> where it.size <= piece_size,  // This is scratch, for the row between strips.
+}
 
 // Returns none if so many tunes would get through that it's quicker to score them all.
 pub fn BandSieve.of(fragment: [Interval], bar: Int) -> BandSieve? {
-  if not (2 * slack < bar <= 3 * highest_goal / 2) { return none }
-  if fragment.size > most_rows { return none }
+  if not (8 < bar <= 3 * highest_goal / 2) or fragment.size > most_rows { return none }
 
+  // High scores are further apart, so more slack lets few more of them through.
+  BandSieve.new(fragment, if bar < 50 { 1 } else { 2 })
+}
+
+fn BandSieve.new(fragment: [Interval], strips_in_band: Int) -> BandSieve {
   // The first and last intervals may be outside the bands, as each is one pair from an edge.
-  bands = List.filled_by(max(fragment.size - 2, 0).ceil_div(band_size), n => {
-    var classes = [Class(belt.class_count / 2); band_size]  // Spare rows get the rarest class.
-    for row, interval in fragment[1..].chunk_up_to(n, band_size) {
+  count = max(fragment.size - 2, 0).ceil_div(strip_size)
+  strips = List.filled_by(count, n => {
+    var classes = [Class(belt.class_count / 2); strip_size]  // Spare rows get the rarest class.
+    for row, interval in fragment[1..].chunk_up_to(n, strip_size) {
       classes[row] = belt.class_of(interval)
     }
 
-    Band { classes, rises: [Smalls {}; band_size], score: Counter<8>.filled(0) }
+    depth = n % strips_in_band + 1
+    height = if depth == strips_in_band or n == count - 1 { some(depth * strip_size) } else { none }
+    Strip { classes, rises: [no_bits; 3 * strip_size], height, score: Counter<8>.filled(0) }
   })
 
-  BandSieve { bands, edge: List.filled(piece_size, Smalls {}) }
+  slack = slack_for(strips_in_band * strip_size)
+  BandSieve { strips, slack, edge: List.filled(piece_size, Smalls {}) }
 }
 
 // A cell's rises from the cell above it and from the cell to its left.
@@ -96,44 +113,71 @@ inline fn floored(rise: Small, was_negative: u64, score: Counter<8>, k: Int) -> 
 
 // Returns some lanes. A tune that scores `bar` or more is among them in at least one of its steps.
 pub simd fn BandSieve.step(edit self, view: View, bar: Int) -> Bits {
-  require bar > slack
+  require bar > @slack
 
   simd512.enable()
-  goal = Counter<7>.filled(min(bar - slack, highest_goal))
+  goal = Counter<7>.filled(min(bar - @slack, highest_goal))
+  continuing = copy view.continuing
   var passed = no_bits
 
   edit edge = @edge[..]
   edge.fill(Smalls { one: belt.all_bits })  // The top row's cells are all 0.
-  for edit band in @bands {
-    var rises = copy band.rises, score = copy band.score
-    for row in 0..band_size { rises[row].keep(view.continuing) }
-    score.keep(view.continuing, -band_size)
-    classes = band.classes
-
-    for n in 0..edge.size {
-      var across = copy edge[n]
-      for row in 0..band_size {
-        likeness = view.by_class[classes[row]]
-        (same, near) = (copy likeness.same[n], copy likeness.near[n])
-        for k in 0..word_count {
-          cell = Cell.new(same[k], near[k], rises[row].get(k), across.get(k))
-          rises[row].set(k, cell.down)
-          across.set(k, cell.across)
-        }
-      }
-
-      for k in 0..word_count {
-        was_negative = score.bits[7][k]
-        score.add_less_one(k, across.get(k))
-        passed[k] |= score.reaches(k, goal) & ~score.bits[7][k]
-        across.set(k, floored(across.get(k), was_negative, score, k))
-      }
-
-      edge[n] = across
+  for edit strip in @strips {
+    var rises = [no_bits; 3 * strip_size]
+    for b in 0..3 * strip_size {
+      for k in 0..word_count { rises[b][k] = strip.rises[b][k] & continuing[k] }
     }
 
-    (band.rises, band.score) = (rises, score)
+    classes = copy strip.classes
+
+    if strip.height is some(height) {
+      var score = strip.score.only(continuing, -height)
+      for n in 0..edge.size {
+        var across = go_down(view, classes, n, edge[n], edit rises)
+        for k in 0..word_count {
+          was_negative = score.bits[7][k]
+          score.add_less_one(k, across.get(k))
+          passed[k] |= score.reaches(k, goal) & ~score.bits[7][k]
+          across.set(k, floored(across.get(k), was_negative, score, k))
+        }
+
+        edge[n] = across
+      }
+
+      for b in 0..8 { strip.score.bits[b] = score.bits[b] }
+    } else {
+      for n in 0..edge.size { edge[n] = go_down(view, classes, n, edge[n], edit rises) }
+    }
+
+    for b in 0..3 * strip_size { strip.rises[b] = rises[b] }
   }
 
   passed
+}
+
+// Works out a strip's cells for note n of the piece, and returns the rise across the last.
+inline fn go_down(
+  view: View,
+  classes: [Class; strip_size],
+  n: Int,
+  top: Smalls,
+  edit rises: Rises,
+) -> Smalls {
+  var across = Smalls {}
+  for k in 0..word_count { across.set(k, top.get(k)) }
+  for row in 0..strip_size {
+    likeness = view.by_class[classes[row]]
+    (same, near) = (copy likeness.same[n], copy likeness.near[n])
+    at = 3 * row
+    var down = Smalls { one: rises[at], two: rises[at + 1], four: rises[at + 2] }
+    for k in 0..word_count {
+      cell = Cell.new(same[k], near[k], down.get(k), across.get(k))
+      down.set(k, cell.down)
+      across.set(k, cell.across)
+    }
+
+    (rises[at], rises[at + 1], rises[at + 2]) = (down.one, down.two, down.four)
+  }
+
+  across
 }

@@ -5,11 +5,12 @@ import ./sieving { survivors, variation, wide_melody }
 
 test "every tune that reaches the bar gets through" (seed: u32) {
   var rng = random.new(seed)
-  fragment = wide_melody(edit rng, rng.between(12, 24))
+  fragment = wide_melody(edit rng, rng.between(12, 36))
   tunes = List.filled_by(40, _ => variation(edit rng, fragment))
   scores = tunes.map(tune => model.score(fragment, tune))
-  for bar in scores[..3] {
-    var sieve = BandSieve.of(intervals(fragment), bar) else continue
+  for n, bar in scores[..6] {
+    var sieve = BandSieve.new(intervals(fragment), 1 + n % 3)
+    if bar <= sieve.slack { continue }
     through = survivors(tunes, view => sieve.step(view, bar))
     for at, score in scores { expect score < bar or through.has(at) }
   }
@@ -36,4 +37,13 @@ test "a cell's rises are the textbook's" {
   expected = max(points, max(left, above) - 1)
   expect value(cell.down) - 1 == expected - above
   expect value(cell.across) - 1 == expected - left
+}
+
+test "a passage gets through wherever its ends are in their bands" {
+  var rng = random.new(1)
+  fragment = wide_melody(edit rng, each(37, 39))
+  size = each(10..22)
+  tunes = List.filled_by(fragment.size - size + 1, start => copy fragment[start..start + size])
+  var sieve = BandSieve.new(intervals(fragment), each(1, 2, 3))
+  expect survivors(tunes, view => sieve.step(view, 2 * (size - 1))).size == tunes.size
 }

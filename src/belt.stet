@@ -47,6 +47,10 @@ pub type Belt {
   ids: List<Size>,
   sizes: List<u16>,
   last_notes: [Column; tile_count] = [[0; tile.lane_count]; tile_count],
+
+  // These are scratch, with an item for each note of a piece.
+  columns: List<[Bits; tile_count]>,
+  highs: List<[Bits; 4]>,  // The lanes that have each value of a class's high two bits.
 }
 
 pub fn Belt.new(take classes: List<Class>) -> Belt {
@@ -57,6 +61,8 @@ pub fn Belt.new(take classes: List<Class>) -> Belt {
     slots: List.filled(16, empty_slot),
     ids: List.filled(lane_count, 0),
     sizes: List.filled(lane_count, 0),
+    columns: List.filled(piece_size, [no_bits; tile_count]),
+    highs: List.filled(piece_size, [no_bits; 4]),
   }
 }
 
@@ -99,32 +105,35 @@ pub inline fn Belt.load(edit self, id: Size, notes: [u8], size: Size) {
 pub simd fn Belt.start_step(edit self) {
   simd512.enable()
   slot = @slots[@now & (@slots.size - 1)]
-  var columns = [[no_bits; tile_count]; piece_size]
+  edit columns = @columns[..piece_size]
   for at, pieces in slot.tiles[..] {
     tile.each_column(pieces, edit @last_notes[at], (n, intervals) => {
       for k in 0..word_count { columns[n][at][k] = intervals.load_le64(8 * k) }
     })
   }
 
-  // These have the lanes with each value of a class's low three bits, and of its high two.
-  var low = [[no_bits; piece_size]; 8], high = [[no_bits; piece_size]; 4]
-  for n, column in columns[..] {
-    planes = exchange(exchange(exchange(column, 4, 0x0f), 2, 0x33), 1, 0x55)
-    for value in 0..8 { low[value][n] = lanes_with(planes, 0, 3, value) }
-    for value in 0..4 { high[value][n] = lanes_with(planes, 3, plane_count, value) }
+  // Each column is replaced by the lanes that have each value of a class's low three bits.
+  edit highs = @highs[..piece_size]
+  for n in 0..piece_size {
+    planes = exchange(exchange(exchange(columns[n], 4, 0x0f), 2, 0x33), 1, 0x55)
+    for value in 0..8 { columns[n][value] = lanes_with(planes, 0, 3, value) }
+    for value in 0..4 { highs[n][value] = lanes_with(planes, 3, plane_count, value) }
   }
 
   for class in @classes {
     (below, above) = (class_of(Int(class) - 1), class_of(Int(class) + 1))
     edit likeness = @view.by_class[class]
     for n in 0..piece_size {
+      (low, high) = (columns[n], highs[n])
+      var same = no_bits, near = no_bits
       for k in 0..word_count {
-        same = low[class % 8][n][k] & high[class / 8][n][k]
-        likeness.same[n][k] = same
-        likeness.near[n][k] = same
-          | (low[below % 8][n][k] & high[below / 8][n][k])
-          | (low[above % 8][n][k] & high[above / 8][n][k])
+        same[k] = low[class % 8][k] & high[class / 8][k]
+        near[k] = same[k]
+          | (low[below % 8][k] & high[below / 8][k])
+          | (low[above % 8][k] & high[above / 8][k])
       }
+
+      (likeness.same[n], likeness.near[n]) = (same, near)
     }
   }
 }

@@ -70,8 +70,7 @@ pub simd fn CloseSieve.step(edit self, view: View) -> Bits {
   }
 
   goal = Counter<5>.filled(@goal)
-  var marks = copy @marks, passed = no_bits
-  marks.keep(continuing, 0)
+  var marks = @marks.only(continuing, 0), passed = no_bits
   for n in 0..piece_size by notes_for_mark {
     for k in 0..word_count {
       marks.add_less_one(

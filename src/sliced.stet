@@ -16,13 +16,6 @@ pub inline fn Smalls.set(edit self, k: Int, to: Small) {
   (@one[k], @two[k], @four[k]) = (to.one, to.two, to.four)
 }
 
-// Sets the other lanes to 0.
-pub inline fn Smalls.keep(edit self, lanes: Bits) {
-  for k in 0..word_count {
-    @set(k, Small { one: @one[k] & lanes[k], two: @two[k] & lanes[k], four: @four[k] & lanes[k] })
-  }
-}
-
 // A number of n bits for each of the belt's lanes, lowest bit first. It wraps around.
 pub data Counter<n> { bits: [Bits; n] }
 
@@ -32,14 +25,16 @@ pub inline fn Counter.filled<n>(value: Int) -> Counter<n> {
   Counter { bits }
 }
 
-// Sets the other lanes to `value`.
-pub inline fn Counter.keep<n>(edit self, lanes: Bits, value: Int) {
-  fresh = Counter<n>.filled(value)
+// Returns these lanes' numbers, with `value` in the others.
+pub inline fn Counter.only<n>(self, lanes: Bits, value: Int) -> Counter<n> {
+  var kept = Counter<n>.filled(value)
   for b in 0..n {
     for k in 0..word_count {
-      @bits[b][k] = (@bits[b][k] & lanes[k]) | (fresh.bits[b][k] & ~lanes[k])
+      kept.bits[b][k] = (@bits[b][k] & lanes[k]) | (kept.bits[b][k] & ~lanes[k])
     }
   }
+
+  kept
 }
 
 // Adds one less than `amount` to the lanes of word k.
