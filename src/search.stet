@@ -26,10 +26,7 @@ locked port Parts = PartCounter { next }
 // One core's share of a search. It returns a shortlist for each query.
 fn search_parts(tunes: Source, queries: [Query]) -> List<Shortlist> {
   var share = Sifter.new(queries)
-  while Parts.next() is some(number) {
-    tunes.each_in_part(number, (id, notes, size) => share.add(id, notes, size))
-  }
-
+  tunes.each_tune(() => Parts.next(), (id, notes, size) => share.add(id, notes, size))
   share.finish()
 }
 

@@ -11,7 +11,7 @@ type Row = [u8; 64]
 
 // A block is read as 64 pairs of bytes. A note can only start after a separator, so each pair leads
 // to one at most. The last two pairs are only there to finish the notes before them.
-const block_size = 128
+pub const block_size = 128
 const pairs_in_step = 62
 
 // What a byte means after a note's letter is its position here, plus 1.
@@ -68,8 +68,8 @@ inline fn from_next_pair(row: Row) -> Row {
 }
 
 // Bit k of `starts` says that a word follows pair k, and that of `doubts` that it may not be a
-// note.
-data Words { pitches: Row, starts: u64, doubts: u64 }
+// note. `end` is the position of the first line feed, or is past the block if there's none.
+data Words { pitches: Row, starts: u64, doubts: u64, end: Int }
 
 // A lane of `keep` is 0 to take its pair's first byte for a separator, and otherwise 255.
 inline fn read_block(block: [u8; block_size], keep: Row) -> Words {
@@ -102,52 +102,59 @@ inline fn read_block(block: [u8; block_size], keep: Row) -> Words {
     pitches,
     starts: masks.bitmask_x64(k => starts[k] != 0),
     doubts: masks.bitmask_x64(k => doubts[k] != 0),
+    end: min(2 * first_line_feed(even), 2 * first_line_feed(odd) + 1),
   }
+}
+
+inline fn first_line_feed(row: Row) -> Int {
+  masks.first_set_bit(masks.bitmask_x64(k => row[k] == '\n'))
 }
 
 const all_but_first: Row = arrays.filled_by(k => if k == 0 { 0 } else { 255 })
 
-// Reads the line in the first `size` bytes of `text` into the start of `notes`, and returns how
-// many notes it has. The line has to be followed by a line feed, or by nothing.
-pub simd fn read_line(text: [u8], size: Size, edit notes: List<u8>) -> Size? {
-  require size == text.size or (size < text.size and text[size] == '\n')
+// `size` leaves out the line feed.
+pub data Line { size: Size, note_count: Size }
 
+// Reads the first line of `text` into the start of `notes`. The line has to end with a line feed,
+// and be followed by a block's worth of other bytes.
+pub simd fn read_line(text: [u8], edit notes: List<u8>) -> Line? {
   simd512.enable()
-  colon = try text[..size].find(':')
-  if not is_title(text[..colon]) { return none }
-  if notes.size < size / 2 + block_size { notes.grow_to(size / 2 + block_size, 0) }
-
+  var at = try title_size(text)
   var count: Size = 0, keep = all_but_first  // The first block starts at the colon.
-  for at in colon..size by 2 * pairs_in_step {
-    var block = [u8(' '); block_size]
-    if at + block_size <= text.size {
-      for k in 0..block_size { block[k] = text[at + k] }
-    } else {
-      block = padded(text[at..])
-    }
+  loop {
+    decreases text.size - at
 
+    bytes = text[at..at + block_size]
+    var block = [u8(0); block_size]
+    for k in 0..block_size { block[k] = bytes[k] }
     words = read_block(block, keep)
     keep = [255; 64]
 
     // A pair that has the line feed in it would lead to the next line's first word.
-    starts = words.starts & ((u64(1) << min((size - at) / 2, pairs_in_step)) - 1)
+    starts = words.starts & ((u64(1) << min(words.end / 2, pairs_in_step)) - 1)
     if starts & words.doubts != 0 { return none }
+    if notes.size < count + 80 { notes.grow_to(2 * count + 512, 0) }
     pack(words.pitches, starts, edit notes[count..count + 80])
     count += starts.count_ones()
+    if words.end <= 2 * pairs_in_step { return Line { size: at + words.end, note_count: count } }
+    at += 2 * pairs_in_step
   }
-
-  count
 }
 
-inline fn is_title(bytes: [u8]) -> Bool {
-  if bytes.first() is some('!'..='~') and bytes.is_ascii() { return true }
-  bytes.utf8() is some(title) and not title.is_blank()
+const title_ends = ascii_set(":\n")
+
+inline fn title_size(text: [u8]) -> Size? {
+  // Most titles are short and ASCII, and start with something visible.
+  start = text[..64]
+  stops = masks.bitmask_x64(k => (start[k] == ':') | (start[k] == '\n') | (start[k] >= 128))
+  size = masks.first_set_bit(stops)
+  if text[size] == ':' and size > 0 and text[0] is '!'..='~' { size } else { any_title_size(text) }
 }
 
-fn padded(rest: [u8]) -> [u8; block_size] {
-  var block = [u8(' '); block_size]
-  block[..rest.size].copy_from(rest)
-  block
+fn any_title_size(text: [u8]) -> Size? {
+  size = try text.find_in(title_ends)
+  title = try text[..size].utf8()
+  if text[size] == ':' and not title.is_blank() { size } else { none }
 }
 
 // Puts the lanes that `mask` picks at the start of `out`, and leaves rubbish after them.

@@ -5,19 +5,27 @@ import ./invent
 // What follows the line mustn't be read as part of it.
 fn skimmed(line: [u8], next: Str = "") -> List<u8>? {
   var notes = List<u8>()
-  count = try read_line(concat([line, next]), line.size, edit notes)
-  copy notes[..count]
+  text = concat([line, "\n", next.pad_end(block_size)])
+  read = try read_line(text, edit notes)
+  expect read.size == text.find_or_end('\n')
+  copy notes[..read.note_count]
 }
 
 fn plainly(line: [u8]) -> List<u8>? {
-  tune = try (collection.parse_line(try line.utf8()) catch _ { none })
+  tune = try (collection.parse_line(try line.cut('\n').0.utf8()) catch _ { none })
   tune.notes.map(pitch => u8(pitch))
 }
 
 test "reads ordinary lines without giving up" (seed: Int) {
   lines = invent.tunes(seed, 3).map(tune => "{tune.line().trim_end()}")
-  for line in lines + ["Sí Bheag:D|bb, f#'\tC,,\r", " Rest:", "x:b"] {
-    for next in ["", "\n", "\nA B: " + "c ".repeat(80)] {
+  for line in lines + [
+    "Sí Bheag:D|bb, f#'\tC,,\r",
+    " Rest:",
+    "x:b",
+    "x".repeat(64) + ":b",
+    "x".repeat(200) + ":b",
+  ] {
+    for next in ["", "\n", "A B: " + "c ".repeat(80)] {
       expect skimmed(line, next) is some(notes) and plainly(line) == notes
     }
   }
@@ -46,7 +54,7 @@ test "a word is read, or a mistake noticed, wherever it comes in a block" {
   word = each("f#'", "b", "f#'H", "f#H", "DE", "H")
   for gap in 0..260 {
     line = "T:" + " ".repeat(gap) + word
-    expect skimmed(line, "\nD") == plainly(line) and skimmed(line + " G") == plainly(line + " G")
+    expect skimmed(line, "D") == plainly(line) and skimmed(line + " G") == plainly(line + " G")
   }
 }
 

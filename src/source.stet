@@ -9,7 +9,7 @@ import ./skim
 pub type Source = invented(seed: Int, count: Size) | written(Book)
 
 // A collection as text. A part has the lines that start in one stretch of `part_size` bytes.
-pub data Book { storage: Storage, part_size: Size where it > 0 = 64 * 1024 }
+pub data Book { storage: Storage, part_size: Size where it > 0 = 32 * 1024 }
 pub type Storage = in_memory(Text) | in_file(file: io.File, size: Size)
 
 // A line isn't a tune, or a file was cut short. Reading it from the start will tell what's wrong.
@@ -34,23 +34,17 @@ pub fn Source.part_count(self) -> Size {
   }
 }
 
-// Passes on each tune of a part, in any order: its id, some bytes that begin with its notes, and
-// how many notes it has.
-pub fn Source.each_in_part(self, number: Size, visit: fn(Size, [u8], Size)) {
-  match self {
-    :invented(seed, count) => {
-      first = number * tunes_in_part
-      invent.each_melody(seed, first, min(first + tunes_in_part, count), visit)
-    }
-    :written(book) => {
-      var notes = List<u8>()
-      book.each_line(number, (id, text, size) => {
-        if skim.read_line(text, size, edit notes) is some(count) {
-          visit(id, notes, count)
-        } else if tune_on(text[..size]) is some(tune) {
-          visit(id, tune.notes, tune.notes.size)
-        }
-      })
+// Goes through the parts that `next_part` names. It passes on each of their tunes, in any order:
+// its id, some bytes that begin with its notes, and how many notes it has.
+pub fn Source.each_tune(self, next_part: fn() -> Size?, visit: fn(Size, [u8], Size)) {
+  var text = List<u8>(), notes = List<u8>()
+  while next_part() is some(number) {
+    match self {
+      :invented(seed, count) => {
+        first = number * tunes_in_part
+        invent.each_melody(seed, first, min(first + tunes_in_part, count), visit)
+      }
+      :written(book) => book.each_in_part(number, edit text, edit notes, visit)
     }
   }
 }
@@ -59,7 +53,8 @@ pub fn Source.fetch(self, ids: [Size]) -> List<Tune> {
   match self {
     :invented(seed, _) => parallel.map(ids, id => invent.tune(seed, id))
     :written(book) => {
-      lines = ids.map(id => book.line_at(id))
+      var text = List<u8>()
+      lines = ids.map(id => book.line_at(id, edit text))
       parallel.map(lines, line => tune_on(line) else fail Unreadable {})
     }
   }
@@ -89,48 +84,66 @@ fn Book.size(self) -> Size {
   }
 }
 
-// Returns `most` bytes, or as many as there are.
-fn Book.read(self, start: Size, most: Size) -> List<u8> {
-  size = min(most, @size() - start)
-  match @storage {
-    :in_memory(text) => copy text.bytes[start..start + size]
-    :in_file(file, _) => file.read_exact(start, size) else fail Unreadable {}
+// Reads from `start` to the end of the line that has the byte at `last`, and returns that size. The
+// bytes go at the start of `text`, followed by a line feed and at least a block of others.
+//
+// With `skip_first`, the first line may be cut short. Otherwise every part in the middle of a huge
+// line would read the rest of it.
+fn Book.read_lines(
+  self,
+  start: Size,
+  last: Size,
+  edit text: List<u8>,
+  skip_first: Bool = false,
+) -> Size {
+  var size = 0, wanted = last - start + usual_line_size
+  loop {
+    wanted = min(wanted, @size() - start)
+    text.grow_to(max(text.size, wanted + 1 + skim.block_size), 0)
+    @read(start + size, edit text[size..wanted])
+    text[wanted] = '\n'
+    end = last - start + text[last - start..].find_or_end('\n')
+    if end < wanted or start + wanted == @size() { return end }
+    if skip_first and not text[..end].has('\n') { return end }
+    (size, wanted) = (wanted, 2 * wanted - (last - start))
   }
 }
 
-fn Book.rest_of_line(self, start: Size) -> List<u8> {
-  var most = usual_line_size
-  loop {
-    var bytes = @read(start, most)
-    bytes.truncate(bytes.find_or_end('\n'))
-    if bytes.size < most { return bytes }
-    most *= 2
+fn Book.read(self, start: Size, edit into: [u8]) {
+  match @storage {
+    :in_memory(text) => into.copy_from(text.bytes[start..start + into.size])
+    :in_file(file, _) => if file.read_at(start, edit into) < into.size { fail Unreadable {} }
   }
 }
 
 // A byte order mark at the start of the book isn't part of the first title.
-fn Book.line_at(self, start: Size) -> List<u8> {
-  line = @rest_of_line(start)
-  if start == 0 and line.strip_prefix("\u{feff}") is some(rest) { return rest }
-  line
+fn Book.line_at(self, start: Size, edit text: List<u8>) -> List<u8> {
+  size = @read_lines(start, start, edit text)
+  if start == 0 and text[..size].strip_prefix("\u{feff}") is some(rest) { return rest }
+  text[..size]
 }
 
-// Passes on each line that starts in a part: its offset, some bytes that begin with it, and its
-// size.
-fn Book.each_line(self, number: Size, visit: fn(Size, [u8], Size) fails Unreadable) {
+// `text` and `notes` are scratch space.
+fn Book.each_in_part(
+  self,
+  number: Size,
+  edit text: List<u8>,
+  edit notes: List<u8>,
+  visit: fn(Size, [u8], Size),
+) {
   // The byte before the part shows whether a line starts with it.
   start = max(number * @part_size - 1, 0)
-  bytes = @read(start, (number + 1) * @part_size - start)
-  var at = if number == 0 { 0 } else { bytes.find_or_end('\n') + 1 }
-  while at < bytes.size {
-    end = at + bytes[at..].find_or_end('\n')
-    if end < bytes.size {
-      visit(start + at, bytes[at..], end - at)
+  end = min((number + 1) * @part_size, @size())
+  size = @read_lines(start, end - 1, edit text, skip_first: number > 0)
+  var at = if number == 0 { 0 } else { text.find_or_end('\n') + 1 }
+  while at < size {
+    if skim.read_line(text[at..], edit notes) is some(line) {
+      visit(start + at, notes, line.note_count)
+      at += line.size + 1
     } else {
-      line = @rest_of_line(start + at)
-      visit(start + at, line, line.size)
+      line = text[at..].cut('\n').0
+      if tune_on(line) is some(tune) { visit(start + at, tune.notes, tune.notes.size) }
+      at += line.size + 1
     }
-
-    at = end + 1
   }
 }
