@@ -1,4 +1,5 @@
 // Looks up the invented fragments, and says where each one's own tune came in the ranking.
+import parallel
 import ./invent
 import ./melody
 import ./misremember { Fragment, Slip }
@@ -33,7 +34,7 @@ fn query_for(fragment: Fragment) -> Query {
 
 pub fn run(seed: Int, tune_count: Size = invent.tune_count) -> Text {
   fragments = misremember.fragments(seed, tune_count)
-  queries = fragments.map(query_for)
+  queries = parallel.map(fragments, query_for)
   summarize(fragments, search.run_invented(seed, tune_count, queries))
 }
 

@@ -33,7 +33,7 @@ test "the lanes invent the same notes as one tune at a time" (seed: Int, first: 
 test "the lanes notice a draw that the library would reject" {
   var streams = Streams.new(1, [0, 1, 2, 3, 4, 5, 6, 7])
   _ = streams.below(7)
-  expect least(streams.least_product) >= most_choices
+  expect least(streams.margin) >= most_choices
   streams.c[3] = streams.a[3] ^ streams.b[3]
   if each(false, true) {
     _ = streams.wander([0; lane_count], low_part, 1)
@@ -41,5 +41,11 @@ test "the lanes notice a draw that the library would reject" {
     for _ in 0..2 { _ = streams.below(7) }
   }
 
-  expect least(streams.least_product) < most_choices
+  expect least(streams.margin) < most_choices
+}
+
+test "a choice of 24 rejects no draw that has one of the bits that the lanes look at" {
+  // Each product that's a multiple of 8 comes from eight draws, and only 0 and 8 are too low.
+  draw = (u64(each(0..8)) << 61) | u64(each(0, 0x0aaa_aaaa_aaaa_aaab))
+  expect draw *% 24 < 16 and draw & clear_if_rejected == 0
 }

@@ -9,8 +9,8 @@ const lane_numbers: Row = [0, 1, 2, 3, 4, 5, 6, 7]
 // promises that its numbers won't change.
 //
 // `Rng.below(n)` draws again if the low half of its product is below 2^64 % n, which almost never
-// happens. The lanes don't, so `least_product` shows whether they may have gone astray.
-type Streams { a: Row, b: Row, c: Row, d: Row, least_product: Row }
+// happens. The lanes don't, so they may have gone astray if `margin` falls below `most_choices`.
+type Streams { a: Row, b: Row, c: Row, d: Row, margin: Row }
 
 // Returns one of the four words that a stream starts with.
 inline fn seed_word(seed: Int, numbers: Row, word: u64) -> Row {
@@ -31,7 +31,7 @@ inline fn Streams.new(seed: Int, numbers: Row) -> Streams {
     b: seed_word(seed, numbers, 1),
     c: seed_word(seed, numbers, 2),
     d: seed_word(seed, numbers, 3),
-    least_product: [u64.max_value(); lane_count],
+    margin: [u64.max_value(); lane_count],
   }
 }
 
@@ -61,15 +61,21 @@ inline fn Streams.below(edit self, n: Int) -> Row {
     @set(k, @get(k).next())
     product = (x >> 32) * u64(n) + (((x & 0xffff_ffff) * u64(n)) >> 32)  // These are its top bits.
     row[k] = product >> 32
-    @least_product[k] = min(@least_product[k], product <<% 32)
+    @margin[k] = min(@margin[k], product <<% 32)
   }
 
   row
 }
 
 // Up to 16 degrees of the scale for each lane, in four bits each, counted from the register's
-// lowest. `bits` is how many bits are in use.
-data Phrase { degrees: Row, bits: Row, last: Row }
+// lowest. The last degree is in the lowest bits, and `bits` is how many are in use.
+data Phrase { degrees: Row, bits: Row }
+
+inline fn Phrase.last(self) -> Row {
+  var row = @degrees
+  for k in 0..lane_count { row[k] &= 15 }
+  row
+}
 
 fn pack(numbers: [Int]) -> u64 {
   var packed: u64 = 0
@@ -79,11 +85,21 @@ fn pack(numbers: [Int]) -> u64 {
 
 const packed_moves = pack(moves)
 
+// A choice of 24 only rejects a draw whose low 61 bits are 0 or 0x0aaa_aaaa_aaaa_aaab. Neither has
+// any of these bits.
+const clear_if_rejected: u64 = 0x1555_5555_5555_5554
+
 inline fn Streams.wander(edit self, from: Row, register: Register, beats: Int) -> Phrase {
   top = u64(register.high - register.low)
-  var phrase = Phrase { degrees: [0; lane_count], bits: [0; lane_count], last: from }
-  var downward = @below(2)
-  for k in 0..lane_count { downward[k] = downward[k] -% 1 }  // All of its bits are set, or none.
+  var phrase = Phrase { degrees: [0; lane_count], bits: [0; lane_count] }
+
+  // A lane's spot is its degree on the way up, and `mirror` less that on the way down. So a move
+  // always adds to it, and has gone too far if its low five bits are past `top`.
+  mirror = 32 + top
+  var spots = @below(2)
+  for k in 0..lane_count {
+    spots[k] = if spots[k] == 0 { mirror -% from[k] } else { from[k] }
+  }
 
   for _ in 0..beats {
     for k in 0..lane_count {
@@ -91,19 +107,17 @@ inline fn Streams.wander(edit self, from: Row, register: Register, beats: Int) -
       second = first.next()
       third = second.next()
       is_held = first.draw() <= u64.max_value() / 24
-      turn = if second.draw() <= u64.max_value() / 3 { ~downward[k] } else { downward[k] }
+      turns = second.draw() <= u64.max_value() / 3
       move = (packed_moves >> Int((third.draw() >> 58) & 60)) & 15
 
       // A choice of three only rejects a draw of 0, and a choice of 16 rejects nothing.
-      @least_product[k] = min(@least_product[k], min(first.draw() *% 24, second.draw()))
+      @margin[k] = min(@margin[k], min(first.draw() & clear_if_rejected, second.draw()))
       @set(k, if is_held { second } else { third.next() })
 
-      step = (move ^ turn) -% turn
-      is_outside = phrase.last[k] +% step > top
-      degree = if is_outside { phrase.last[k] -% step } else { phrase.last[k] +% step }
-      longer = phrase.degrees[k] | (degree <<% Int(phrase.bits[k] & 63))
-      downward[k] = if is_held { downward[k] } else if is_outside { ~turn } else { turn }
-      phrase.last[k] = if is_held { phrase.last[k] } else { degree }
+      ahead = if turns { mirror -% spots[k] } else { spots[k] }
+      spot = (if (ahead +% move) & 31 > top { mirror -% ahead } else { ahead }) +% move
+      longer = (phrase.degrees[k] <<% 4) | min(spot, mirror -% spot)
+      spots[k] = if is_held { spots[k] } else { spot }
       phrase.degrees[k] = if is_held { phrase.degrees[k] } else { longer }
       phrase.bits[k] = if is_held { phrase.bits[k] } else { phrase.bits[k] +% 4 }
     }
@@ -117,7 +131,7 @@ const registers = [low_part, high_part]
 // The three ways for each register's part to come home, in 16 bits each.
 const cadences = registers.map(register => {
   home = (if register.low > 0 { 7 } else { 0 }) - register.low
-  pack([-1, 1, 2].flat_map(step => [home + step, home, home, 0]))
+  pack([-1, 1, 2].flat_map(step => [home, home, home + step, 0]))
 })
 
 // The pitch of each degree, for each mode, tonic and register in turn.
@@ -138,16 +152,16 @@ inline fn sketch(seed: Int, numbers: Row, beats: Int) -> Sketch? {
   mode = streams.below(modes.size)
   tonic = streams.below(tonics.size)
   zeros = [u64(0); lane_count]
-  var phrases = [[Phrase { degrees: zeros, bits: zeros, last: zeros }; 3]; 2]
+  var phrases = [[Phrase { degrees: zeros, bits: zeros }; 3]; 2]
   for at, register in registers {
     start = streams.below(register.high - register.low + 1)
     call = streams.wander(start, register, beats)
-    answer = streams.wander(call.last, register, beats)
-    var ending = streams.wander(call.last, register, beats - 3)
+    answer = streams.wander(call.last(), register, beats)
+    var ending = streams.wander(call.last(), register, beats - 3)
     choice = streams.below(3)
     for k in 0..lane_count {
       cadence = (cadences[at] >> Int((choice[k] <<% 4) & 63)) & 0xffff
-      ending.degrees[k] |= cadence <<% Int(ending.bits[k] & 63)
+      ending.degrees[k] = (ending.degrees[k] << 12) | cadence
       ending.bits[k] += 12
     }
 
@@ -155,7 +169,7 @@ inline fn sketch(seed: Int, numbers: Row, beats: Int) -> Sketch? {
     phrases[at] = [call, answer, ending]
   }
 
-  if least(streams.least_product) < most_choices { return none }
+  if least(streams.margin) < most_choices { return none }
   Sketch { mode, tonic, phrases }
 }
 
@@ -175,11 +189,14 @@ inline fn Sketch.write(self, lane: Int, edit notes: [Pitch; most_notes]) -> Size
     table = pitch_tables[2 * key + at]
     var pitches = [table; 3]
     for n in 0..3 {
-      packed = @phrases[at][n].degrees[lane]
+      phrase = @phrases[at][n]
+
+      // The first is now on top.
+      packed = phrase.degrees[lane].rotate_right(Int(phrase.bits[lane] % 64))
       var halves = [u8(0); 16], degrees = [u8(0); 16]
       halves.store_le64(0, packed)
       halves.store_le64(8, packed >> 4)
-      for k in 0..16 { degrees[k] = halves[k % 2 * 8 + k / 2] }
+      for k in 0..16 { degrees[k] = halves[15 - k % 2 * 8 - k / 2] }
       for k in 0..16 { pitches[n][k] = table[degrees[k] & 15] }
     }
 
@@ -194,6 +211,8 @@ inline fn Sketch.write(self, lane: Int, edit notes: [Pitch; most_notes]) -> Size
   size
 }
 
+const half_bars = Dance.all.map(dance => dance.notes_in_bar / 2)
+
 // Returns the tunes' numbers, listed by half of how many notes they have in a bar.
 inline fn by_bar_size(seed: Int, first: Size, end: Size) -> List<List<Size>> {
   var lists = List.filled(5, List<Size>())
@@ -202,8 +221,8 @@ inline fn by_bar_size(seed: Int, first: Size, end: Size) -> List<List<Size>> {
     for k in 0..lane_count { numbers[k] = u64(start) +% lane_numbers[k] }
     var streams = Streams.new(seed, numbers)
     dances = streams.below(Dance.all.size)
-    for k in 0..min(lane_count, end - start) {
-      lists[Dance.all[Int(dances[k])].notes_in_bar / 2].push(start + k)
+    for number in start..min(start + lane_count, end) {
+      lists[half_bars[Int(dances[number - start])]].push(number)
     }
   }
 
