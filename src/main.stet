@@ -87,11 +87,11 @@ fn find(words: [Text], options: Find) -> u8 {
 
   if matches.is_empty() { return report_error(1, "no tune has any of those intervals") }
 
-  for at, found in matches {
-    if at > 0 { print("\n") }
-    print(report.describe(at + 1, fragment, found.tune, found.alignment))
-  }
+  reports = List.filled_by(matches.size, at => {
+    report.describe(at + 1, fragment, matches[at].tune, matches[at].alignment)
+  })
 
+  print(reports.join("\n"))
   0
 }
 

@@ -10,6 +10,7 @@ import ./melody { Interval }
 
 const lane_count = 32
 type Cells = [u16; lane_count]
+const zeros: Cells = [0; lane_count]
 
 // A larger table is left to the plain function, which needs far less memory. This many cells take
 // 4 MB, and their scores fit in 14 bits.
@@ -50,77 +51,90 @@ pub fn align(fragment: [Interval], tune: [Interval]) -> Alignment {
 }
 
 // Returns the highest cell's score and place.
-simd fn fill(fragment: [Interval], tune: [Interval], edit moves: [Moves]) -> (Int, Place) {
-  simd512.enable()
+fn fill(fragment: [Interval], tune: [Interval], edit moves: [Moves]) -> (Int, Place) {
   width = tune.size.ceil_div(lane_count)
-  var intervals = tune.map(interval => u16.wrap(interval))
-  intervals.grow_to(width * lane_count, padding)
-  var row = List.filled(intervals.size + 1, u16(0)), next_row = copy row
+  var blocks = List.filled(width, [padding; lane_count]), row = List.filled(width, zeros)
+  for j, interval in tune { blocks[j / lane_count][j % lane_count] = u16.wrap(interval) }
+
   var best: u16 = 0, place = Place { fragment: 0, tune: 0 }
-
   for i in reverse 0..fragment.size {
-    swap(edit row, edit next_row)
-    one_below = u16.wrap(fragment[i] - 1)
-    var highest = [u16(0); lane_count]
-    for block in reverse 0..width {
-      at = block * lane_count
-      (theirs, below) = (intervals[at..at + lane_count], next_row[at..at + lane_count + 1])
-      var bonus = [u16(0); lane_count]
-      var paired = copy bonus
-      var skipped = copy bonus
-      var cells = copy bonus
-      for k in 0..lane_count {
-        apart = theirs[k] -% one_below
-        bonus[k] = if apart == 1 {
-          same_bonus
-        } else if apart <= 2 {
-          near_bonus
-        } else {
-          different_bonus
-        }
-
-        paired[k] = (below[k + 1] + bonus[k]).saturating_sub(gap_cost)
-        skipped[k] = below[k].saturating_sub(gap_cost)
-        cells[k] = max(paired[k], skipped[k])
-      }
-
-      along = after_gaps(cells, row[at + lane_count])
-      for k in 0..lane_count {
-        cells[k] = max(cells[k], along[k])
-        highest[k] = max(highest[k], cells[k])
-      }
-
-      row[at..at + lane_count].copy_from(cells)
-
-      // Ties are settled as they are in `alignment.cross_row`.
-      earns = masks.bitmask_x32(k => cells[k] > 0)
-      is_alike = masks.bitmask_x32(k => (bonus[k] > different_bonus) & (cells[k] == paired[k]))
-      only_tune = masks.bitmask_x32(k => cells[k] == along[k]) & ~is_alike
-      only_fragment = masks.bitmask_x32(k => cells[k] == skipped[k]) & ~is_alike & ~only_tune
-      moves[i * width + block] = Moves {
-        fragment: earns & ~only_tune,
-        tune: earns & ~only_fragment,
-      }
-    }
-
-    var top: u16 = 0
-    for k in 0..lane_count { top = max(top, highest[k]) }
-    if top >= best {
-      best = top
-      place = Place { fragment: i, tune: row.find_unit(top) else panic("it came from this row") }
+    if step_back(fragment[i], blocks, edit row, edit moves.chunk(i, width), edit best) is some(j) {
+      place = Place { fragment: i, tune: j }
     }
   }
 
   (best, place)
 }
 
-// Returns what each cell can earn by skipping notes of the tune. `beyond` is the cell after the
-// last.
+// Turns a row into the one before it. If its highest cell is at least `best`, that becomes the
+// best, and this returns its first position.
+simd fn step_back(
+  interval: Interval,
+  tune: [Cells],
+  edit row: [Cells],
+  edit moves: [Moves],
+  edit best: u16,
+) -> Size? {
+  require row.size == tune.size, moves.size == tune.size
+
+  simd512.enable()
+  one_below = u16.wrap(interval - 1)
+  var highest = zeros, after = zeros, below_after = zeros
+  for block in reverse 0..tune.size {
+    var theirs = zeros, below = zeros, diagonal = zeros
+    for k in 0..lane_count { (theirs[k], below[k]) = (tune[block][k], row[block][k]) }
+    for k in 0..lane_count {
+      diagonal[k] = if k + 1 < lane_count { below[k + 1] } else { below_after[k + 1 - lane_count] }
+    }
+
+    var bonus = zeros, paired = zeros, skipped = zeros, cells = zeros
+    for k in 0..lane_count {
+      bonus[k] = bonus_for(theirs[k] -% one_below)
+      paired[k] = (diagonal[k] + bonus[k]).saturating_sub(gap_cost)
+      skipped[k] = below[k].saturating_sub(gap_cost)
+      cells[k] = max(paired[k], skipped[k])
+    }
+
+    along = after_gaps(cells, after[0])
+    for k in 0..lane_count {
+      cells[k] = max(cells[k], along[k])
+      highest[k] = max(highest[k], cells[k])
+    }
+
+    // Ties are settled as they are in `alignment.cross_row`.
+    earns = masks.bitmask_x32(k => cells[k] > 0)
+    is_alike = masks.bitmask_x32(k => (bonus[k] > different_bonus) & (cells[k] == paired[k]))
+    only_tune = masks.bitmask_x32(k => cells[k] == along[k]) & ~is_alike
+    only_fragment = masks.bitmask_x32(k => cells[k] == skipped[k]) & ~is_alike & ~only_tune
+    moves[block] = Moves { fragment: earns & ~only_tune, tune: earns & ~only_fragment }
+    (row[block], after, below_after) = (cells, cells, below)
+  }
+
+  var top: u16 = 0
+  for k in 0..lane_count { top = max(top, highest[k]) }
+  if top < best { return none }
+
+  best = top
+  for block, cells in row {
+    found = masks.bitmask_x32(k => cells[k] == top)
+    if found != 0 { return block * lane_count + found.trailing_zeros() }
+  }
+
+  panic("the highest cell came from this row")
+}
+
+// `apart` is 1 for the same interval, and 0 or 2 for a near one.
+inline fn bonus_for(apart: u16) -> u16 {
+  if apart == 1 { same_bonus } else if apart <= 2 { near_bonus } else { different_bonus }
+}
+
+// Returns what each cell can earn by skipping notes of the tune. `beyond` follows the last cell.
 inline fn after_gaps(cells: Cells, beyond: u16) -> Cells {
-  var best =
-    look_ahead(look_ahead(look_ahead(look_ahead(look_ahead(shifted(cells, 1), 1), 2), 4), 8), 16)
+  nearby = look_ahead(look_ahead(shifted(cells, 1), 1), 2)
+  var best = look_ahead(look_ahead(look_ahead(nearby, 4), 8), 16)
   for k in 0..lane_count {
-    best[k] = max(best[k], beyond.saturating_sub(gaps_to_end[k])).saturating_sub(gap_cost)
+    from_beyond = beyond.saturating_sub(gaps_to_end[k])
+    best[k] = max(best[k], from_beyond).saturating_sub(gap_cost)
   }
 
   best
@@ -136,7 +150,7 @@ inline fn look_ahead(cells: Cells, gaps: Int) -> Cells {
 }
 
 inline fn shifted(cells: Cells, distance: Int) -> Cells {
-  var later = [u16(0); lane_count]
+  var later = zeros
   for k in 0..lane_count {
     later[k] = if k + distance < lane_count { cells[k + distance] } else { 0 }
   }
