@@ -8,7 +8,7 @@
 // best score found is at most `slack` short of the real one.
 import cpu/simd512
 import ./alignment
-import ./belt { Bits, Class, View, no_bits, word_count }
+import ./belt { Bits, Class, Likeness, View, no_bits, word_count }
 import ./melody { Interval }
 import ./sliced { Counter, Small, Smalls }
 import ./tile { piece_size }
@@ -128,12 +128,12 @@ pub simd fn BandSieve.step(edit self, view: View, bar: Int) -> Bits {
       for k in 0..word_count { rises[b][k] = strip.rises[b][k] & continuing[k] }
     }
 
-    classes = copy strip.classes
+    rows = strip.rows(view)
 
     if strip.height is some(height) {
       var score = strip.score.only(continuing, -height)
       for n in 0..edge.size {
-        var across = go_down(view, classes, n, edge[n], edit rises)
+        var across = go_down(rows, n, edge[n], edit rises)
         for k in 0..word_count {
           was_negative = score.bits[7][k]
           score.add_less_one(k, across.get(k))
@@ -146,7 +146,7 @@ pub simd fn BandSieve.step(edit self, view: View, bar: Int) -> Bits {
 
       for b in 0..8 { strip.score.bits[b] = score.bits[b] }
     } else {
-      for n in 0..edge.size { edge[n] = go_down(view, classes, n, edge[n], edit rises) }
+      for n in 0..edge.size { edge[n] = go_down(rows, n, edge[n], edit rises) }
     }
 
     for b in 0..3 * strip_size { strip.rises[b] = rises[b] }
@@ -155,29 +155,35 @@ pub simd fn BandSieve.step(edit self, view: View, bar: Int) -> Bits {
   passed
 }
 
+type Rows = (read Likeness, read Likeness, read Likeness, read Likeness)
+
+inline fn Strip.rows(self, view: View) -> Rows {
+  from view
+
+  [a, b, c, d] = @classes
+  (view.likeness(a), view.likeness(b), view.likeness(c), view.likeness(d))
+}
+
 // Works out a strip's cells for note n of the piece, and returns the rise across the last.
-inline fn go_down(
-  view: View,
-  classes: [Class; strip_size],
-  n: Int,
-  top: Smalls,
-  edit rises: Rises,
-) -> Smalls {
+inline fn go_down(rows: Rows, n: Int, top: Smalls, edit rises: Rises) -> Smalls {
   var across = Smalls {}
   for k in 0..word_count { across.set(k, top.get(k)) }
-  for row in 0..strip_size {
-    likeness = view.by_class[classes[row]]
-    (same, near) = (copy likeness.same[n], copy likeness.near[n])
-    at = 3 * row
-    var down = Smalls { one: rises[at], two: rises[at + 1], four: rises[at + 2] }
-    for k in 0..word_count {
-      cell = Cell.new(same[k], near[k], down.get(k), across.get(k))
-      down.set(k, cell.down)
-      across.set(k, cell.across)
-    }
+  fill_cell(rows.0, n, 0, edit rises, edit across)
+  fill_cell(rows.1, n, 1, edit rises, edit across)
+  fill_cell(rows.2, n, 2, edit rises, edit across)
+  fill_cell(rows.3, n, 3, edit rises, edit across)
+  across
+}
 
-    (rises[at], rises[at + 1], rises[at + 2]) = (down.one, down.two, down.four)
+inline fn fill_cell(likeness: Likeness, n: Int, row: Int, edit rises: Rises, edit across: Smalls) {
+  (same, near) = (copy likeness.same[n], copy likeness.near[n])
+  at = 3 * row
+  var down = Smalls { one: rises[at], two: rises[at + 1], four: rises[at + 2] }
+  for k in 0..word_count {
+    cell = Cell.new(same[k], near[k], down.get(k), across.get(k))
+    down.set(k, cell.down)
+    across.set(k, cell.across)
   }
 
-  across
+  (rises[at], rises[at + 1], rises[at + 2]) = (down.one, down.two, down.four)
 }

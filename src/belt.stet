@@ -27,7 +27,10 @@ pub data Likeness { same: [Bits; piece_size], near: [Bits; piece_size] }
 
 // What the sieves see of each lane's next 16 notes. `continuing` has the lanes that are partway
 // through a tune. Before a tune's first interval and after its last, there may be any others.
-pub data View { by_class: List<Likeness> where it.size == class_count, continuing: Bits }
+pub data View { likenesses: List<Likeness>, positions: [u8; class_count], continuing: Bits }
+
+// The classes that the belt wasn't made for share a last item, which has no lanes.
+pub inline fn View.likeness(self, class: Class) -> read Likeness { @likenesses[@positions[class]] }
 
 // The pieces for one step. Lane n is in tile n % 8. `ending` has the lanes whose tunes end there.
 data Slot { tiles: [Tile; tile_count], ending: Bits }
@@ -55,8 +58,14 @@ pub type Belt {
 
 pub fn Belt.new(take classes: List<Class>) -> Belt {
   unlike = Likeness { same: [no_bits; piece_size], near: [no_bits; piece_size] }
+  var positions = [u8(classes.size); class_count]
+  for at, class in classes { positions[class] = u8(at) }
   Belt {
-    view: View { by_class: List.filled(class_count, unlike), continuing: no_bits },
+    view: View {
+      likenesses: List.filled(classes.size + 1, unlike),
+      positions,
+      continuing: no_bits,
+    },
     classes,
     slots: List.filled(16, empty_slot),
     ids: List.filled(lane_count, 0),
@@ -120,9 +129,9 @@ pub simd fn Belt.start_step(edit self) {
     for value in 0..4 { highs[n][value] = lanes_with(planes, 3, plane_count, value) }
   }
 
-  for class in @classes {
+  for at, class in @classes {
     (below, above) = (class_of(Int(class) - 1), class_of(Int(class) + 1))
-    edit likeness = @view.by_class[class]
+    edit likeness = @view.likenesses[at]
     for n in 0..piece_size {
       (low, high) = (columns[n], highs[n])
       var same = no_bits, near = no_bits

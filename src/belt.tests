@@ -41,7 +41,7 @@ test "the view shows where each lane's intervals are the same as a class, or nea
       for at in max(start, 1)..start + 16 {
         for class in classes {
           apart = (Int(notes[at]) - notes[at - 1] - class).floor_mod(32)
-          likeness = belt.view.by_class[class]
+          likeness = belt.view.likeness(class)
           expect has_lane(likeness.same[at % 16], lane) == (apart == 0)
           expect has_lane(likeness.near[at % 16], lane) == (apart is 0 | 1 | 31)
         }

@@ -19,9 +19,10 @@ claim alignment.different_points <= 0 and alignment.gap_points <= -1
 
 const notes_for_mark = 4
 
-// A run that's this much longer than the points to spare stops all but about one tune in 500. With
-// half as much, about one in five gets through.
-const margin = 8
+// How much longer the run is than the points to spare. The usual margin lets about one invented
+// tune in 2,000 through. Below the least one, so many get through that the other sieve is quicker.
+const margin = 10
+const least_margin = 4
 
 // Marks have five bits. They pass this before they can wrap, since they gain at most 3 at a time.
 const highest_goal = 29
@@ -37,7 +38,7 @@ pub fn CloseSieve.of(fragment: [Interval], bar: Int) -> CloseSieve? {
   (misses, extras) = (spare / 2, spare % 2)
   size = min((spare + extras + margin).round_up(notes_for_mark) - extras, fragment.size)
   goal = size - misses - (size + extras).ceil_div(notes_for_mark)
-  if size < spare + margin / 2 or goal > highest_goal { return none }
+  if size < spare + least_margin or goal > highest_goal { return none }
 
   CloseSieve {
     classes: fragment[..size].map(interval => belt.class_of(interval)),
@@ -55,7 +56,7 @@ pub simd fn CloseSieve.step(edit self, view: View) -> Bits {
 
   continuing = copy view.continuing
   for row, class in @classes {
-    same = view.by_class[class].same
+    same = view.likeness(class).same
     var down = copy @rises[row]
     for k in 0..word_count { down[k] &= continuing[k] }
     for n in 0..piece_size {

@@ -17,7 +17,7 @@ test "every tune that reaches the bar gets through" (seed: u32) {
 
 test "a tune that loses its points in the costliest way gets through, wherever it starts" {
   var rng = random.new(1)
-  misses = each(0, 1, 2, 3, 44)
+  misses = each(0, 1, 2, 3, 40)  // The last leads to the highest goal.
   fragment = wide_melody(edit rng, 2 * misses + each(6..=13))
   tunes = List.filled_by(17, n => wide_melody(edit rng, n) + fragment[misses..])
   bar = 2 * (fragment.size - 1 - misses)

@@ -5,7 +5,7 @@
 import parallel
 import cpu/simd512
 import ./alignment { different_points, gap_points, near_points, same_points }
-import ./melody { Interval, Pitch }
+import ./melody { Interval }
 import ./tile { Column, Tile, lane_count, piece_size }
 
 // How many of the fragment's intervals go along the tunes in one pass. Their cells stay in
@@ -26,7 +26,7 @@ const near_bonus = u8(near_points - gap_points)
 claim different_points == gap_points  // So any other pair gets no bonus.
 
 // Lays out the intervals of the tunes at the positions in `members`, with a tune in each lane.
-simd fn columns_of(tunes: [List<Pitch>], members: [Int]) -> List<Column> {
+simd fn columns_of(tunes: [[u8]], members: [Int]) -> List<Column> {
   require members.size <= lane_count
 
   simd512.enable()
@@ -145,8 +145,9 @@ fn group_scores(columns: [Column], strips: [Strip]) -> [Int; lane_count] {
     else panic("a score of 2^32 takes a table of 2^60 cells, which no run can finish")
 }
 
-// Returns every tune's score, in their order.
-pub fn scores(fragment: [Interval], tunes: [List<Pitch>]) -> List<Int> {
+// Returns every tune's score, in their order. Their notes have to be MIDI numbers of a piano's
+// keys.
+pub fn scores(fragment: [Interval], tunes: [[u8]]) -> List<Int> {
   strips = strips_of(fragment)
   var order = List.filled_by(tunes.size, at => Int(at))
   if tunes.size > lane_count { order.sort_by_int(at => -tunes[at].size) }

@@ -2,8 +2,14 @@ import random
 import ./melody { Pitch, intervals }
 import ./model
 
+fn as_bytes(tunes: [List<Pitch>]) -> List<[u8]> {
+  var all = List<[u8]>()
+  for tune in tunes { all.push(tune) }
+  all
+}
+
 fn scores_of(fragment: [Pitch], tunes: [List<Pitch>]) -> List<Int> {
-  scores(intervals(fragment), tunes)
+  scores(intervals(fragment), as_bytes(tunes))
 }
 
 fn model_scores(fragment: [Pitch], tunes: [List<Pitch>]) -> List<Int> {
@@ -34,7 +40,7 @@ test "lanes of every width give the same scores" (seed: u32) {
   var rng = random.new(seed)
   fragment = model.narrow_melody(edit rng, rng.below(20))
   tunes = narrow_tunes(edit rng, lane_count, 30)
-  columns = columns_of(tunes, List.filled_by(lane_count, k => Int(k)))
+  columns = columns_of(as_bytes(tunes), List.filled_by(lane_count, k => Int(k)))
   strips = strips_of(intervals(fragment))
   expected = model_scores(fragment, tunes)
   expect sweep(columns, strips, u8.max_value()) is some(narrow) and narrow[..] == expected
@@ -66,7 +72,8 @@ test "every interval is told from every other, and from the padding" {
 // Filling 16 bits takes 32,768 notes, which slow/largest.sh tries. This lowers the limit instead.
 test "wide lanes give up once a score nears their limit, and not before" {
   tune = List.filled(each(150..=153), Interval(0))
-  columns = columns_of([List.filled(tune.size + 1, Pitch(60))], [0])
+  notes = List.filled(tune.size + 1, u8(60))
+  columns = columns_of([notes[..]], [0])
   expected = if tune.size < 152 { some(2 * tune.size) } else { none }
   expect sweep(columns, strips_of(tune), u16(305)).map(scores => scores[0]) == expected
   expect sweep(columns, strips_of(tune), u32(305)).map(scores => scores[0]) == expected

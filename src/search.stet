@@ -12,35 +12,48 @@ import ./shortlist { Query, Scored, Shortlist }
 import ./sifter { Sifter }
 import ./source { Source }
 
-// Hands out each part's number once.
-type PartCounter { count: Size, taken: Size = 0 }
+// What the cores share: the parts that are left, and the best tunes so far for each query.
+type SharedBoard { part_count: Size, parts_taken: Size = 0, lists: List<Shortlist> }
 
-fn PartCounter.next(edit self) -> Size? {
-  if @taken >= @count { return none }
-  @taken += 1
-  @taken - 1
+fn SharedBoard.next_part(edit self) -> Size? {
+  if @parts_taken >= @part_count { return none }
+  @parts_taken += 1
+  @parts_taken - 1
 }
 
-locked port Parts = PartCounter { next }
+// Takes a core's best tunes for one query, and returns the bar that all of theirs have set.
+fn SharedBoard.post(edit self, query: Size, take tunes: List<Scored>) -> Int {
+  @lists[query].keep(tunes)
+  @lists[query].bar
+}
 
-// One core's share of a search. It returns a shortlist for each query.
+fn SharedBoard.take_lists(edit self) -> List<Shortlist> { replace(edit @lists, []) }
+
+locked port Board = SharedBoard { next_part, post, take_lists }
+
+// One core's share of a search. It returns what it hasn't posted for each query.
 fn search_parts(tunes: Source, queries: [Query]) -> List<Shortlist> {
-  var share = Sifter.new(queries)
-  tunes.each_tune(() => Parts.next(), (id, notes, size) => share.add(id, notes, size))
+  var share = Sifter.new(queries), buffers = source.Buffers {}
+  while Board.next_part() is some(number) {
+    tunes.each_in_part(number, edit buffers, (id, notes, size) => share.add(id, notes, size))
+    share.trade((query, best) => Board.post(query, best))
+  }
+
   share.finish()
 }
 
 fn shortlists(tunes: Source, queries: [Query]) -> List<Shortlist> {
-  count = tunes.part_count()
-  var merged = queries.map(query => Shortlist.new(query))
-  with Parts = PartCounter { count } {
-    shares = cores.map(List.filled(min(cores.count(), count), 0), _ => search_parts(tunes, queries))
+  part_count = tunes.part_count()
+  workers = List.filled(min(cores.count(), part_count), 0)
+  with Board = SharedBoard { part_count, lists: queries.map(query => Shortlist.new(query)) } {
+    shares = cores.map(workers, _ => search_parts(tunes, queries))
+    var merged = Board.take_lists()
     for share in take shares {
       for at, list in take share { merged[at].merge(list) }
     }
-  }
 
-  merged
+    merged
+  }
 }
 
 pub data Match { id: Size, tune: Tune, alignment: Alignment }

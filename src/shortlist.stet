@@ -52,11 +52,13 @@ pub proof fn key_never_changes_the_query(
 // A tune's id says where to find it again. Ids rise in the collection's order.
 pub data Scored { id: Size, score: Int }
 
+data Waiting { id: Size, size: Size }
+
 pub type Shortlist {
   pub readonly query: Query,
   pub readonly bar: Int,  // A tune that scores less than this can't be listed.
-  waiting_ids: List<Size> = [],
-  waiting_notes: List<List<Pitch>> = [],
+  waiting: List<Waiting> = [],
+  waiting_notes: List<u8> = [],  // These are the waiting tunes' notes, one tune after another.
   kept: List<Scored> = [],
 }
 
@@ -64,35 +66,51 @@ pub fn Shortlist.new(query: Query) -> Shortlist { Shortlist { query, bar: query.
 
 // Tunes may come in any order. They wait until `batch_size` of them can be scored together.
 pub fn Shortlist.add(edit self, id: Size, notes: [u8], batch_size: Int) {
-  @waiting_ids.push(id)
-  @waiting_notes.push(notes.map(note => Pitch(note)))
-  if @waiting_ids.size >= batch_size { @score_waiting() }
+  @waiting.push(Waiting { id, size: notes.size })
+  @waiting_notes.extend(notes)
+  if @waiting.size >= batch_size { @score_waiting() }
 }
 
 pub fn Shortlist.score_waiting(edit self) {
-  scores = lanes.scores(@query.fragment, @waiting_notes)
-  for at, score in scores {
-    if score >= @bar { @kept.push(Scored { id: @waiting_ids[at], score }) }
+  var tunes = List<[u8]>(), start = 0
+  for tune in @waiting {
+    tunes.push(@waiting_notes[start..start + tune.size])
+    start += tune.size
   }
 
-  @waiting_ids.clear()
+  scores = lanes.scores(@query.fragment, tunes)
+  @keep(List.filled_by(scores.size, at => Scored { id: @waiting[at].id, score: scores[at] }))
+  @waiting.clear()
   @waiting_notes.clear()
+}
+
+pub fn Shortlist.keep(edit self, tunes: [Scored]) {
+  before = @kept.size
+  for tune in tunes {
+    if tune.score >= @bar { @kept.push(tune) }
+  }
 
   // A long list is left to grow by an eighth, so that it isn't sorted again for every batch.
-  if @kept.size - @query.count >= @query.count / 8 { @keep_best() }
+  if @kept.size > before and @kept.size - @query.count >= @query.count / 8 { @keep_best() }
+}
+
+// Gives up the tunes that it has kept to another list, which returns its own bar.
+pub fn Shortlist.trade(edit self, post: fn([Scored]) -> Int) {
+  @bar = max(@bar, post(@kept))
+  @kept.clear()
 }
 
 fn Shortlist.keep_best(edit self) {
   @kept.sort_by(tune => tune.id)
   @kept = best_first(@kept.map(tune => tune.score), @query.count).map(at => @kept[at])
-  if @kept.get(@query.count - 1) is some(last) { @bar = last.score }
+  if @kept.get(@query.count - 1) is some(last) { @bar = max(@bar, last.score) }
 }
 
 // Takes over what was kept from another part of the collection.
 pub fn Shortlist.merge(edit self, take other: Shortlist) {
   @bar = max(@bar, other.bar)
   @kept.append(take other.kept)
-  @waiting_ids.append(take other.waiting_ids)
+  @waiting.append(take other.waiting)
   @waiting_notes.append(take other.waiting_notes)
 }
 

@@ -2,7 +2,7 @@
 import ./band_sieve { BandSieve }
 import ./belt { Belt, Bits, no_bits, word_count }
 import ./close_sieve { CloseSieve }
-import ./shortlist { Query, Shortlist }
+import ./shortlist { Query, Scored, Shortlist }
 
 type Sieve = close(CloseSieve) | bands(BandSieve)
 
@@ -31,7 +31,7 @@ pub fn Sifter.new(queries: [Query]) -> Sifter {
 }
 
 fn sample_size(query: Query) -> Int {
-  if query.least > 1 { 0 } else { (query.count / 8 + 2).saturating_mul(64) }
+  if query.least > 1 { 0 } else { (query.count / 24 + 1).saturating_mul(64) }
 }
 
 // Tunes that have got through a sieve are scored as soon as they fill a vector, to raise the bar.
@@ -90,6 +90,14 @@ fn step(edit moving: Belt, edit sieved: [Sieved], edit lists: [Shortlist]) {
   }
 
   moving.finish_step()
+}
+
+// Hands over each query's best tunes so far, in return for a bar. A query that came with a high bar
+// has little to gain from that.
+pub fn Sifter.trade(edit self, post: fn(Size, [Scored]) -> Int) {
+  for at, edit list in @lists {
+    if list.query.least == 1 { list.trade(best => post(at, best)) }
+  }
 }
 
 // Returns a shortlist for each query.

@@ -1,7 +1,6 @@
 import random
 import ./melody { Pitch }
 import ./model
-import ./shortlist { Scored }
 import ./sieving { variation, wide_melody }
 
 fn textbook_ranking(fragment: [Pitch], tunes: [List<Pitch>], count: Int) -> List<Scored> {
@@ -11,20 +10,33 @@ fn textbook_ranking(fragment: [Pitch], tunes: [List<Pitch>], count: Int) -> List
 
 test "sieves leave the rankings as the textbook has them" (seed: u32) {
   var rng = random.new(seed)
-  fragments = [wide_melody(edit rng, rng.between(12, 20)), wide_melody(edit rng, 3)]
+
+  // The first fragment has close matches, the second has loose ones, and the third is too short.
+  close = wide_melody(edit rng, rng.between(12, 20))
+  fragments = [close, close + wide_melody(edit rng, rng.between(24, 27)), wide_melody(edit rng, 3)]
   tunes = List.filled_by(800, id => match id {
-    700 | 750 => wide_melody(edit rng, [300, 1100][rng.below(2)]) + fragments[0]
-    _ if id % 5 == 0 => variation(edit rng, fragments[0])
+    0..=11 => copy close[2..]
+    700 | 750 => wide_melody(edit rng, [300, 1100][rng.below(2)]) + close
+    _ if id % 9 == 0 => variation(edit rng, close)
     else => wide_melody(edit rng, rng.below(20))
   })
 
   count = rng.between(1, 12)
-  var share = Sifter.new(fragments.map(fragment => Query.new(fragment, count)))
-  for id, notes in tunes { share.add(id, notes, notes.size) }
-  expect share.sieved.size == 1 and share.unsieved == [1]
+  queries = fragments.map(fragment => Query.new(fragment, count))
+  var share = Sifter.new(queries), board = queries.map(query => Shortlist.new(query))
+  for id, notes in tunes {
+    share.add(id, notes, notes.size)
+    if id % 300 == 0 {
+      share.trade((at, best) => {
+        board[at].keep(best)
+        board[at].bar
+      })
+    }
+  }
 
-  var lists = share.finish()
-  for at, fragment in fragments {
-    expect lists[at].ranking() == textbook_ranking(fragment, tunes, count)
+  expect share.sieved.map(entry => entry.sieve is :close(_)) == [true, false]
+  for at, list in take share.finish() {
+    board[at].merge(list)
+    expect board[at].ranking() == textbook_ranking(fragments[at], tunes, count)
   }
 }

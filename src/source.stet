@@ -34,18 +34,18 @@ pub fn Source.part_count(self) -> Size {
   }
 }
 
-// Goes through the parts that `next_part` names. It passes on each of their tunes, in any order:
-// its id, some bytes that begin with its notes, and how many notes it has.
-pub fn Source.each_tune(self, next_part: fn() -> Size?, visit: fn(Size, [u8], Size)) {
-  var text = List<u8>(), notes = List<u8>()
-  while next_part() is some(number) {
-    match self {
-      :invented(seed, count) => {
-        first = number * tunes_in_part
-        invent.each_melody(seed, first, min(first + tunes_in_part, count), visit)
-      }
-      :written(book) => book.each_in_part(number, edit text, edit notes, visit)
+// Space that a core uses again for each part.
+pub data Buffers { text: List<u8> = [], notes: List<u8> = [] }
+
+// Passes on each tune of a part, in any order: its id, some bytes that begin with its notes, and
+// how many notes it has.
+pub fn Source.each_in_part(self, number: Size, edit buffers: Buffers, visit: fn(Size, [u8], Size)) {
+  match self {
+    :invented(seed, count) => {
+      first = number * tunes_in_part
+      invent.each_melody(seed, first, min(first + tunes_in_part, count), visit)
     }
+    :written(book) => book.each_in_part(number, edit buffers.text, edit buffers.notes, visit)
   }
 }
 

@@ -1,8 +1,11 @@
 // Goes through every part, and then fetches each tune by its id.
 fn all_tunes(tunes: Source) -> List<Tune> {
   var visited = List<(Size, List<u8>)>()
-  var parts = List.filled_by(tunes.part_count(), number => Size(number))
-  tunes.each_tune(() => parts.pop(), (id, notes, size) => visited.push((id, notes[..size])))
+  var buffers = Buffers {}
+  for number in reverse 0..tunes.part_count() {
+    tunes.each_in_part(number, edit buffers, (id, notes, size) => visited.push((id, notes[..size])))
+  }
+
   visited.sort_by(tune => tune.0)
   fetched = tunes.fetch(visited.map(tune => tune.0))
   expect fetched.map(tune => tune.notes.map(pitch => u8(pitch))) == visited.map(tune => tune.1)
