@@ -2,7 +2,6 @@
 //
 // It works out 32 cells of a row at a time, and keeps two bits for each, which say where a passage
 // goes from there.
-import arrays
 import masks
 import cpu/simd512
 import ./alignment { Alignment, Place, different_points, gap_points, near_points, same_points }
@@ -23,7 +22,13 @@ const near_bonus = u16(near_points - gap_points)
 const different_bonus = u16(different_points - gap_points)
 
 const padding: u16 = 1000  // This is unlike any interval.
-const gaps_to_end: Cells = arrays.filled_by(k => u16(lane_count - 1 - k) * gap_cost)
+const gaps_to_end = costs_to_last_lane()
+
+fn costs_to_last_lane() -> Cells {
+  var costs = zeros
+  for k in 0..lane_count { costs[k] = u16(lane_count - 1 - k) * gap_cost }
+  costs
+}
 
 // The cells from which a passage moves on in the fragment, and in the tune.
 data Moves { fragment: u32, tune: u32 }

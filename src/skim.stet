@@ -2,12 +2,17 @@
 //
 // It gives up on anything else, such as a mistake or a note of over three characters, and leaves
 // that line to `collection.parse_line`.
-import arrays
 import masks
 import cpu/simd512
 import ./melody { Pitch }
 
 type Row = [u8; 64]
+
+fn row_of(item: fn(Int) -> u8) -> Row {
+  var row = [u8(0); 64]
+  for k in 0..64 { row[k] = item(k) }
+  row
+}
 
 // A block is read as 64 pairs of bytes. A note can only start after a separator, so each pair leads
 // to one at most. The last two pairs are only there to finish the notes before them.
@@ -20,7 +25,7 @@ const separator: u8 = 0
 const flat: u8 = 2
 const other: u8 = 5
 
-const kinds: Row = arrays.filled_by(byte => {
+const kinds = row_of(byte => {
   if melody.separators.has(u8(byte)) { return separator }
   signs.find(u8(byte)).map(at => u8(at + 1)) else other
 })
@@ -39,14 +44,14 @@ fn pitch_of(word: Str) -> Pitch? {
 }
 
 // This is indexed by a byte less 64.
-const letter_pitches: Row = arrays.filled_by(at => pitch_of("{Char(u8(64 + at))}") else refused)
+const letter_pitches = row_of(at => pitch_of("{Char(u8(64 + at))}") else refused)
 
 fn sign_of(kind: Int) -> Str {
   if kind == 0 { " " } else { signs.slice(kind - 1, kind) else "?" }
 }
 
 // How far the two bytes after a letter move it, indexed by their kinds as two octal digits.
-const shifts: Row = arrays.filled_by(at => {
+const shifts = row_of(at => {
   if at / 8 == Int(separator) { return 0 }
   pitch_of("C{sign_of(at / 8)}{sign_of(at % 8)}").map(pitch => pitch -% 60) else refused
 })
@@ -110,7 +115,7 @@ inline fn first_line_feed(row: Row) -> Int {
   masks.first_set_bit(masks.bitmask_x64(k => row[k] == '\n'))
 }
 
-const all_but_first: Row = arrays.filled_by(k => if k == 0 { 0 } else { 255 })
+const all_but_first = row_of(k => if k == 0 { 0 } else { 255 })
 
 // `size` leaves out the line feed.
 pub data Line { size: Size, note_count: Size }
