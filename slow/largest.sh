@@ -9,10 +9,16 @@ trap 'rm -r "$dir"' EXIT
 "$program" tunes > "$dir/tunes"
 sed 's/.*: //' "$dir/tunes" | tr ' ' '\n' > "$dir/notes"
 
-echo "Every tune's vector score is the plain one, which the program checks as it lists them."
-for size in 30 127 129 1000; do
-  head -n "$size" "$dir/notes" | "$program" find --top 20000 > "$dir/out"
+echo "Every tune scores the same by itself, which the program checks as it lists them."
+echo "A short list, which uses the sieves, is the start of the whole one, which doesn't."
+for size in 12 30 64 127 129 400 1000; do
+  head -n "$size" "$dir/notes" > "$dir/fragment"
+  "$program" find --top 20000 < "$dir/fragment" > "$dir/out"
   test "$(grep -c '^   scores' "$dir/out")" -eq 20000
+  for top in 1 5 50; do
+    "$program" find --tunes "$dir/tunes" --top "$top" < "$dir/fragment" > "$dir/short"
+    sed "/^$((top + 1))\. /,\$d" "$dir/out" | sed '$d' | cmp - "$dir/short"
+  done
 done
 
 echo "A score that's too large for 16 bits is exact, and so are those beside it."

@@ -28,7 +28,7 @@ fn slack_for(height: Int) -> Int { 2 * (2 * height / 3) }
 const highest_goal = 125
 
 // A row takes 320 bytes, and with more than this they would crowd the cache.
-const most_rows = 2048
+pub const most_rows = 2048
 
 // Three bits for each row of a strip. An array of Smalls wouldn't be kept in registers.
 type Rises = [Bits; 3 * strip_size]

@@ -5,7 +5,8 @@
 import parallel
 import cpu/simd512
 import ./alignment { different_points, gap_points, near_points, same_points }
-import ./melody { Interval }
+import ./melody { Interval, Pitch }
+import ./passage
 import ./tile { Column, Tile, lane_count, piece_size }
 
 // How many of the fragment's intervals go along the tunes in one pass. Their cells stay in
@@ -145,6 +146,21 @@ fn group_scores(columns: [Column], strips: [Strip]) -> [Int; lane_count] {
     else panic("a score of 2^32 takes a table of 2^60 cells, which no run can finish")
 }
 
+// A group takes as much time and memory as if all its tunes were the longest. So if a few huge
+// tunes have most of its notes, this scores each by itself. Otherwise it returns none.
+fn scores_one_by_one(fragment: [Interval], tunes: [[u8]], members: [Int]) -> [Int; lane_count]? {
+  sizes = members.map(member => Int(tunes[member].size))
+  longest = try sizes.max()
+  if longest < 4096 or sizes.sum() > 6 * longest { return none }
+
+  var all = [0; lane_count]
+  for lane, member in members {
+    all[lane] = try passage.score_of(fragment, melody.intervals(tunes[member].map(n => Pitch(n))))
+  }
+
+  all
+}
+
 // Returns every tune's score, in their order. Their notes have to be MIDI numbers of a piano's
 // keys.
 pub fn scores(fragment: [Interval], tunes: [[u8]]) -> List<Int> {
@@ -152,7 +168,10 @@ pub fn scores(fragment: [Interval], tunes: [[u8]]) -> List<Int> {
   var order = List.filled_by(tunes.size, at => Int(at))
   if tunes.size > lane_count { order.sort_by_int(at => -tunes[at].size) }
   groups = order.chunks(lane_count).list()
-  by_group = parallel.map(groups, members => group_scores(columns_of(tunes, members), strips))
+  by_group = parallel.map(groups, members => {
+    scores_one_by_one(fragment, tunes, members)
+      else group_scores(columns_of(tunes, members), strips)
+  })
 
   var all = List.filled(tunes.size, 0)
   for n, member in order { all[member] = by_group[n / lane_count][n % lane_count] }

@@ -78,3 +78,10 @@ test "wide lanes give up once a score nears their limit, and not before" {
   expect sweep(columns, strips_of(tune), u16(305)).map(scores => scores[0]) == expected
   expect sweep(columns, strips_of(tune), u32(305)).map(scores => scores[0]) == expected
 }
+
+test "a huge tune and the short ones beside it get the textbook's scores" {
+  var rng = random.new(1)
+  fragment = model.narrow_melody(edit rng, 20)
+  tunes = narrow_tunes(edit rng, 5, 40) + [[], model.narrow_melody(edit rng, each(4095, 4096))]
+  expect scores_of(fragment, tunes) == model_scores(fragment, tunes)
+}

@@ -69,8 +69,10 @@ fn search_file(file: cli.File, query: Query) -> List<Match> {
   if (search_in_place(file.path(), query) catch _ { none }) is some(matches) { return matches }
 
   text = io.read_text(file.path()) catch e { fail Failure.bad_input("{e}") }
-  search.run(Source.of_text(text), [query])[0] catch _ {
-    _ = collection.parse(text) catch e { fail Failure.bad_input("{file.text()}: {e}") }
+  book = Source.of_text(text)
+  search.run(book, [query])[0] catch _ {
+    whole = book.text() else panic("it was made from a text")
+    _ = collection.parse(whole) catch e { fail Failure.bad_input("{file.text()}: {e}") }
     panic("only a bad line makes a text unreadable")
   }
 }

@@ -33,6 +33,8 @@ fn costs_to_last_lane() -> Cells {
 // The cells from which a passage moves on in the fragment, and in the tune.
 data Moves { fragment: u32, tune: u32 }
 
+const no_moves = Moves { fragment: 0, tune: 0 }
+
 pub fn align(fragment: [Interval], tune: [Interval]) -> Alignment {
   tested claim same as alignment.align
 
@@ -41,7 +43,7 @@ pub fn align(fragment: [Interval], tune: [Interval]) -> Alignment {
     return alignment.align(fragment, tune)
   }
 
-  var moves = List.filled(fragment.size * width, Moves { fragment: 0, tune: 0 })
+  var moves = List.filled(fragment.size * width, no_moves)
   (score, start) = fill(fragment, tune, edit moves)
   var passage: List<Place> = [start], i = start.fragment, j = start.tune
   while i < fragment.size and j < tune.size {
@@ -55,12 +57,32 @@ pub fn align(fragment: [Interval], tune: [Interval]) -> Alignment {
   Alignment { score, passage }
 }
 
+// Returns just the score, for a table of any size, or none if it might not fit in a lane.
+pub fn score_of(fragment: [Interval], tune: [Interval]) -> Int? {
+  if tune.is_empty() { return 0 }
+  if same_points * min(fragment.size, tune.size) > u16.max_value() - same_bonus { return none }
+
+  blocks = blocks_of(tune)
+  var row = List.filled(blocks.size, zeros), moves = List.filled(blocks.size, no_moves)
+  var best: u16 = 0
+  for interval in reverse fragment {
+    _ = step_back(interval, blocks, edit row, edit moves, edit best)
+  }
+
+  best
+}
+
+fn blocks_of(tune: [Interval]) -> List<Cells> {
+  var blocks = List.filled(tune.size.ceil_div(lane_count), [padding; lane_count])
+  for j, interval in tune { blocks[j / lane_count][j % lane_count] = u16.wrap(interval) }
+  blocks
+}
+
 // Returns the highest cell's score and place.
 fn fill(fragment: [Interval], tune: [Interval], edit moves: [Moves]) -> (Int, Place) {
-  width = tune.size.ceil_div(lane_count)
-  var blocks = List.filled(width, [padding; lane_count]), row = List.filled(width, zeros)
-  for j, interval in tune { blocks[j / lane_count][j % lane_count] = u16.wrap(interval) }
-
+  blocks = blocks_of(tune)
+  width = blocks.size
+  var row = List.filled(width, zeros)
   var best: u16 = 0, place = Place { fragment: 0, tune: 0 }
   for i in reverse 0..fragment.size {
     if step_back(fragment[i], blocks, edit row, edit moves.chunk(i, width), edit best) is some(j) {
@@ -80,7 +102,7 @@ simd fn step_back(
   edit moves: [Moves],
   edit best: u16,
 ) -> Size? {
-  require row.size == tune.size, moves.size == tune.size
+  require tune.size > 0, row.size == tune.size, moves.size == tune.size
 
   simd512.enable()
   one_below = u16.wrap(interval - 1)

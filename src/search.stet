@@ -44,9 +44,13 @@ fn search_parts(tunes: Source, queries: [Query]) -> List<Shortlist> {
 
 fn shortlists(tunes: Source, queries: [Query]) -> List<Shortlist> {
   part_count = tunes.part_count()
-  workers = List.filled(min(cores.count(), part_count), 0)
   with Board = SharedBoard { part_count, lists: queries.map(query => Shortlist.new(query)) } {
-    shares = cores.map(workers, _ => search_parts(tunes, queries))
+    shares: List<List<Shortlist>> = if part_count <= 1 {
+      [search_parts(tunes, queries)]
+    } else {
+      cores.map(List.filled(min(cores.count(), part_count), 0), _ => search_parts(tunes, queries))
+    }
+
     var merged = Board.take_lists()
     for share in take shares {
       for at, list in take share { merged[at].merge(list) }

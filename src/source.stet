@@ -22,6 +22,11 @@ const usual_line_size = 1024
 
 pub fn Source.of_text(take text: Text) -> Source { :written(Book { storage: :in_memory(text) }) }
 
+// Returns what `of_text` was given.
+pub fn Source.text(self) -> Str? {
+  if self is :written(book) and book.storage is :in_memory(text) { text } else { none }
+}
+
 pub fn Source.of_file(take file: io.File) -> Source {
   size = file.size()
   :written(Book { storage: :in_file(file, size) })

@@ -8,7 +8,7 @@ sed -n '40,540s/.*: //p' tunes > fragment
 line=$(sed -n 40p tunes)
 size=$(echo "${line#*: }" | wc -w)
 
-# The program checks each listed tune's vector score against a plain alignment.
+# The program checks each listed tune's score against an alignment with that tune alone.
 "$PROGRAM" find --tunes book --top 40 < fragment > out
 test "$(grep -c '^   scores' out)" -eq 40
 test "$(head -n 1 out)" = "1. ${line%%:*}"
