@@ -49,3 +49,12 @@ test "a choice of 24 rejects no draw that has one of the bits that the lanes loo
   draw = (u64(each(0..8)) << 61) | u64(each(0, 0x0aaa_aaaa_aaaa_aaab))
   expect draw *% 24 < 16 and draw & clear_if_rejected == 0
 }
+
+test "a tune that the lanes are unsure of is invented by itself" {
+  seed = 460_007_385  // The first beat's draw has none of the bits in `clear_if_rejected`.
+  expect sketch(seed, [0; lane_count], 8) is none
+
+  var melodies = List<List<Pitch>>()
+  each_melody(seed, 0, 1, (_, notes, size) => melodies.push(notes[..size]))
+  expect melodies == [tune(seed, 0).notes]
+}

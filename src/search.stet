@@ -71,7 +71,13 @@ spec fn is_best_passage(fragment: [Interval], tune: [Interval], found: Alignment
 fn Match.new(fragment: [Interval], id: Size, tune: Tune) -> Match {
   tested claim is_best_passage(fragment, intervals(result.tune.notes), result.alignment)
 
-  Match { id, tune, alignment: passage.align(fragment, intervals(tune.notes)) }
+  theirs = intervals(tune.notes)
+  found = passage.align(fragment, theirs)
+  if alignment.step_points(fragment, theirs, found.passage).sum() != found.score {
+    panic("a passage doesn't earn its score")
+  }
+
+  Match { id, tune, alignment: found }
 }
 
 // Returns the tunes that are most like each query's fragment, best first.
