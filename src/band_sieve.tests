@@ -47,3 +47,11 @@ test "a passage gets through wherever its ends are in their bands" {
   var sieve = BandSieve.new(intervals(fragment), each(1, 2, 3))
   expect survivors(tunes, view => sieve.step(view, 2 * (size - 1))).size == tunes.size
 }
+
+test "unlike tunes don't get through a bar that's far below a perfect score" {
+  var rng = random.new(1)
+  fragment = wide_melody(edit rng, 60)
+  tunes = [copy fragment[40..]] + List.filled_by(100, _ => wide_melody(edit rng, 40))
+  var sieve = BandSieve.of(intervals(fragment), 30) else panic("it suits this bar")
+  expect survivors(tunes, view => sieve.step(view, 30)) == Set.of([0])
+}
