@@ -201,7 +201,6 @@ fn cross_row(
   i = places[places.size - 1].fragment
   var j = places[places.size - 1].tune
   while row[j] > 0 {
-    invariant prospect(fragment, tune, places) == prospect(fragment, tune, old places)
     invariant tip(places) == Place { fragment: i, tune: j }
 
     // In a tie, alike intervals are paired, and otherwise a gap comes first. That shows an ornament

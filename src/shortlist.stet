@@ -46,6 +46,7 @@ pub proof fn key_never_changes_the_query(
 
   claim Query.new(moved, count) == Query.new(notes, count)
 
+  // A query has only the intervals between the notes.
   melody.intervals_ignore_key(notes, moved, semitones)
 }
 
