@@ -2,6 +2,7 @@ import random
 import ./melody { Pitch }
 import ./model
 import ./shortlist { Count }
+import ./sieving { variation, wide_melody }
 import ./source { Book }
 
 fn narrow_tunes(edit rng: random.Rng) -> List<Tune> {
@@ -13,10 +14,30 @@ fn narrow_tunes(edit rng: random.Rng) -> List<Tune> {
   tunes
 }
 
+fn in_parts(tunes: [Tune], part_size: Int) -> Source {
+  :written(Book { storage: :in_memory(tunes.map(tune => tune.line()).join("")), part_size })
+}
+
 // The parts are small, so that several cores share them.
 fn look_up(tunes: [Tune], fragment: [Pitch], count: Count) -> List<Match> {
-  book = Book { storage: :in_memory(tunes.map(tune => tune.line()).join("")), part_size: 200 }
-  run(:written(book), [Query.new(fragment, count)])[0]
+  run(in_parts(tunes, 200), [Query.new(fragment, count)])[0]
+}
+
+// Picks the textbook's best score again and again, and returns the titles and scores.
+fn textbook_list(tunes: [Tune], fragment: [Pitch], count: Count) -> List<(Text, Int)> {
+  var scores = tunes.map(tune => model.score(fragment, tune.notes))
+  var listed = List<(Text, Int)>()
+  while listed.size < count and scores.max() is some(best) and best > 0 {
+    first = scores.find(best) else panic("the best score is some tune's")
+    listed.push((tunes[first].title, best))
+    scores[first] = 0
+  }
+
+  listed
+}
+
+fn titles_and_scores(matches: [Match]) -> List<(Text, Int)> {
+  matches.map(found => (found.tune.title, found.alignment.score))
 }
 
 test "lists what picking the textbook's best score again and again would" (
@@ -26,16 +47,69 @@ test "lists what picking the textbook's best score again and again would" (
   var rng = random.new(seed)
   tunes = narrow_tunes(edit rng)
   fragment = model.narrow_melody(edit rng, rng.below(12))
-  var scores = tunes.map(tune => model.score(fragment, tune.notes))
-  var expected = List<(Text, Int)>()
-  while expected.size < count and scores.max() is some(best) and best > 0 {
-    first = scores.find(best) else panic("the best score is some tune's")
-    expected.push(("{first}", best))
-    scores[first] = 0
+  expect titles_and_scores(look_up(tunes, fragment, count)) == textbook_list(tunes, fragment, count)
+}
+
+// There are enough of these for every core to start its sieves. Many tie, and the best come last.
+fn sievable_tunes(edit rng: random.Rng, fragment: [Pitch]) -> List<Tune> {
+  List.filled_by(700, n => {
+    notes = match n {
+      _ if n % 10 == 0 => copy fragment[2..]
+      _ if n % 10 == 5 and n > 500 => variation(edit rng, fragment)
+      else => wide_melody(edit rng, rng.between(2, 12))
+    }
+
+    Tune { title: "{n}", notes }
+  })
+}
+
+// The first fragment suits the close sieve, and the second the band sieve.
+fn sievable_fragments(edit rng: random.Rng) -> List<List<Pitch>> {
+  close = wide_melody(edit rng, rng.between(12, 16))
+  [close, wide_melody(edit rng, 20) + close]
+}
+
+// Outside a simulation, a test's first core takes every part.
+test "cores that sieve list what the textbook does, in whatever order they run" {
+  set_time_limit(120s)
+  var rng = random.new(1)
+  fragments = sievable_fragments(edit rng)
+  tunes = sievable_tunes(edit rng, fragments[0])
+  book = in_parts(tunes, 500)
+  expected = fragments.map(fragment => textbook_list(tunes, fragment, 5))
+  simulate(only: [], () => {
+    expect run(book, fragments.map(notes => Query.new(notes, 5))).map(titles_and_scores) == expected
+  })
+}
+
+test "three cores that all sieve, and share their bar, list what the textbook does" (seed: u32) {
+  set_time_limit(120s)
+  var rng = random.new(seed)
+  fragments = sievable_fragments(edit rng)
+  tunes = sievable_tunes(edit rng, fragments[0])
+  count = rng.between(1, 6)
+  queries = fragments.map(fragment => Query.new(fragment, count))
+  var board = SharedBoard { part_count: 35, lists: queries.map(query => Shortlist.new(query)) }
+  var shares = List.filled_by(3, _ => Sifter.new(queries))
+  while board.next_part() is some(number) {
+    // Each core gets enough parts to start its sieves, and the rest go to any.
+    edit share = shares[if number < 12 { number % 3 } else { rng.below(3) }]
+    for id in 20 * number..20 * (number + 1) {
+      share.add(id, tunes[id].notes, tunes[id].notes.size)
+    }
+
+    share.trade((query, best) => board.post(query, best))
   }
 
-  expect look_up(tunes, fragment, count).map(found => (found.tune.title, found.alignment.score))
-    == expected
+  var lists = board.take_lists()
+  for share in take shares {
+    for at, list in take share.finish() { lists[at].merge(list) }
+  }
+
+  for at, fragment in fragments {
+    expect lists[at].ranking().map(tune => (tunes[tune.id].title, tune.score))
+      == textbook_list(tunes, fragment, count)
+  }
 }
 
 test "a fragment that's typed in any key finds the same matches" {
