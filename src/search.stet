@@ -4,7 +4,7 @@
 // ids of its best tunes. The few that end up listed are fetched again.
 import cores
 import parallel
-import ./alignment { Alignment, earned, is_passage }
+import ./alignment { Alignment, is_best_passage }
 import ./collection { Tune }
 import ./melody { Interval, intervals }
 import ./passage
@@ -61,12 +61,6 @@ fn shortlists(tunes: Source, queries: [Query]) -> List<Shortlist> {
 }
 
 pub data Match { id: Size, tune: Tune, alignment: Alignment }
-
-spec fn is_best_passage(fragment: [Interval], tune: [Interval], found: Alignment) -> Bool {
-  is_passage(fragment, tune, found.passage)
-    and earned(fragment, tune, found.passage) == found.score
-    and found.score == alignment.score(fragment, tune)
-}
 
 fn Match.new(fragment: [Interval], id: Size, tune: Tune) -> Match {
   tested claim is_best_passage(fragment, intervals(result.tune.notes), result.alignment)
