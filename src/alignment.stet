@@ -27,7 +27,7 @@ pub spec fn stated_pair_points(a: Int, b: Int) -> Int {
 // The table's cell for note i of the fragment and note j of the tune.
 pub spec fn cell(fragment: [Interval], tune: [Interval], i: Int, j: Int) -> Int {
   decreases fragment.size + tune.size - i - j
-  claim result >= 0
+  claim 0 <= result <= 2 * max(min(fragment.size - i, tune.size - j), 0)
 
   if not (0 <= i < fragment.size and 0 <= j < tune.size) { return 0 }
   paired = stated_pair_points(fragment[i], tune[j]) + cell(fragment, tune, i + 1, j + 1)
