@@ -95,10 +95,28 @@ pub fn format(notes: [Pitch]) -> Text {
   text
 }
 
+// Every byte is the MIDI number of a piano's key.
+pub spec fn is_playable(notes: [u8]) -> Bool {
+  every note in notes { lowest <= note <= highest }
+}
+
+// The intervals of some notes that are held as bytes.
+pub spec fn intervals_of(notes: [u8]) -> [Interval] {
+  opaque
+
+  claim result.size == max(notes.size - 1, 0)
+  claim if is_playable(notes) {
+    every i in 0..result.size { result[i] == notes[i + 1] - notes[i] }
+  }
+
+  range_list(0, notes.size - 1).map(i => Interval((Int(notes[i + 1]) - notes[i]).clamp(-87, 87)))
+}
+
 // Interval i leads from note i to note i + 1.
 pub fn intervals(notes: [Pitch]) -> List<Interval> {
   claim result.size == max(notes.size - 1, 0)
   claim every i in 0..result.size { result[i] == notes[i + 1] - notes[i] }
+  claim result == intervals_of(notes)
 
   List.filled_by(max(notes.size - 1, 0), i => Interval(Int(notes[i + 1]) - Int(notes[i])))
 }

@@ -4,9 +4,9 @@
 // ids of its best tunes. The few that end up listed are fetched again.
 import cores
 import parallel
-import ./alignment { Alignment, is_best_passage }
+import ./alignment { Alignment, is_best_passage, is_shown }
 import ./collection { Tune }
-import ./melody { Interval, intervals }
+import ./melody { Interval, intervals, intervals_of }
 import ./passage
 import ./shortlist { Query, Scored, Shortlist }
 import ./sifter { Sifter }
@@ -62,20 +62,31 @@ fn shortlists(tunes: Source, queries: [Query]) -> List<Shortlist> {
 
 pub data Match { id: Size, tune: Tune, alignment: Alignment }
 
+// The passage is one of the tune's, it earns the score, and the score is the plain alignment's.
+pub spec fn Match.is_right(self, fragment: [Interval]) -> Bool {
+  is_best_passage(fragment, intervals_of(@tune.notes), @alignment)
+    and is_shown(fragment, intervals_of(@tune.notes), @alignment)
+}
+
 fn Match.new(fragment: [Interval], id: Size, tune: Tune) -> Match {
-  tested claim is_best_passage(fragment, intervals(result.tune.notes), result.alignment)
+  claim result.is_right(fragment) and result.id == id
 
   theirs = intervals(tune.notes)
   found = passage.align(fragment, theirs)
-  if alignment.step_points(fragment, theirs, found.passage).sum() != found.score {
-    panic("a passage doesn't earn its score")
-  }
-
+  proof alignment.shown_is_best(fragment, theirs, found)
   Match { id, tune, alignment: found }
+}
+
+pub spec fn are_right(lists: [List<Match>], queries: [Query]) -> Bool {
+  lists.size == queries.size and every at, matches in lists {
+    every found in matches { found.is_right(queries[at].fragment) }
+  }
 }
 
 // Returns the tunes that are most like each query's fragment, best first.
 pub fn run(tunes: Source, queries: [Query]) -> List<List<Match>> {
+  claim if succeeds { are_right(result, queries) }
+
   var rankings = List.filled(queries.size, List<Scored>())
   listed = tunes.fail_if_changed(() => {
     var lists = shortlists(tunes, queries)
@@ -92,5 +103,7 @@ pub fn run(tunes: Source, queries: [Query]) -> List<List<Match>> {
 }
 
 pub fn run_invented(seed: Int, tune_count: Size, queries: [Query]) -> List<List<Match>> {
+  claim are_right(result, queries)
+
   run(:invented(seed, tune_count), queries) catch _ { panic("invented tunes aren't read") }
 }
