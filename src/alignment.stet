@@ -24,6 +24,12 @@ pub spec fn stated_pair_points(a: Int, b: Int) -> Int {
   if a == b { 2 } else if a == b + 1 or b == a + 1 { 0 } else { -1 }
 }
 
+// The points for pairing interval i with interval j. Padding beyond either melody matches nothing.
+pub spec fn points_at(fragment: [Interval], tune: [Interval], i: Int, j: Int) -> Int {
+  is_pair = 0 <= i < fragment.size and 0 <= j < tune.size
+  if is_pair { stated_pair_points(fragment[i], tune[j]) } else { -1 }
+}
+
 // The table's cell for note i of the fragment and note j of the tune.
 pub spec fn cell(fragment: [Interval], tune: [Interval], i: Int, j: Int) -> Int {
   decreases fragment.size + tune.size - i - j

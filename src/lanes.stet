@@ -2,10 +2,13 @@
 //
 // Tunes are sorted by length and taken 64 at a time, so that little of a group is padding. A group
 // is scored in 8-bit lanes, and again in wider ones if a score might not have fitted.
+part proofs/lanes
+
 import parallel
 import cpu/simd512
-import ./alignment { different_points, gap_points, near_points, same_points }
-import ./melody { Interval, Pitch }
+import ./alignment { different_points, gap_points, near_points, same_points, true_score }
+import ./forward { ending }
+import ./melody { Interval, Pitch, intervals_of, is_playable }
 import ./passage
 import ./tile { Column, Tile, lane_count, piece_size }
 
@@ -29,6 +32,7 @@ claim different_points == gap_points  // So any other pair gets no bonus.
 // Lays out the intervals of the tunes at the positions in `members`, with a tune in each lane.
 simd fn columns_of(tunes: [[u8]], members: [Int]) -> List<Column> {
   require members.size <= lane_count
+  claim every lane, member in members { lane_has(result, lane, tunes[member]) }
 
   simd512.enable()
   longest = members.map(member => tunes[member].size).max() else 0
@@ -36,7 +40,17 @@ simd fn columns_of(tunes: [[u8]], members: [Int]) -> List<Column> {
   var pieces: Tile = [0; lane_count * piece_size], last = [u8(0); lane_count]
   var sizes = [u8(0); lane_count]
   for start in 0..longest by piece_size {
+    invariant columns.size == longest.round_up(piece_size)
+    invariant every lane, member in members {
+      lane_has_up_to(columns, lane, tunes[member], start)
+        and (not (0 < start <= tunes[member].size) or last[lane] == tunes[member][start - 1])
+    }
+
     for lane, member in members {
+      invariant every done in 0..lane {
+        has_piece(pieces, done, sizes[done], tunes[members[done]], start)
+      }
+
       rest = tunes[member][min(start, tunes[member].size)..]
       sizes[lane] = u8(min(rest.size, piece_size))
       edit piece = pieces[tile.offset(lane)..tile.offset(lane) + piece_size]
@@ -47,17 +61,40 @@ simd fn columns_of(tunes: [[u8]], members: [Int]) -> List<Column> {
       }
     }
 
-    edit out = columns[start..start + piece_size]
-    tile.each_column(pieces, edit last, (n, intervals) => {
-      for k in 0..lane_count {
-        out[n][k] = if u8(n) < sizes[k] { intervals[k] } else { tune_padding }
+    spec earlier = columns
+    turn_pieces(pieces, sizes, edit last, edit columns[start..start + piece_size])
+    prove every lane, member in members {
+      lane_has_up_to(columns, lane, tunes[member], start + piece_size)
+    } by {
+      prove lane_has_up_to(earlier, lane, tunes[member], start)
+      prove has_piece(pieces, lane, sizes[lane], tunes[member], start)
+      prove every at in max(start, 1)..start + piece_size {
+        columns[at][lane] == byte_to(tunes[member], at)
+      } by {
+        prove columns[at] == columns[start..start + piece_size][at - start]
       }
-    })
+    }
   }
 
   columns.truncate(longest)
   if longest > 0 { columns[0] = [tune_padding; lane_count] }  // Nothing leads to a first note.
   columns
+}
+
+// Writes a column for each place in the pieces. A lane gets padding after its `sizes` notes.
+inline fn turn_pieces(pieces: Tile, sizes: Column, edit last: Column, edit out: [Column]) {
+  require out.size == piece_size
+  claim every k in 0..lane_count { last[k] == tile.note_in(pieces, k, piece_size - 1) }
+  claim are_turned(out, piece_size, pieces, sizes, old last)
+
+  spec before = last
+  tile.each_column(pieces, edit last, (n, intervals) => {
+    invariant are_turned(out, n, pieces, sizes, before)
+
+    for k in 0..lane_count {
+      out[n][k] = if u8(n) < sizes[k] { intervals[k] } else { tune_padding }
+    }
+  })
 }
 
 // An unsigned number that a lane can hold. A sum may wrap, and `sweep` then gives no answer.
@@ -90,12 +127,52 @@ u32 is Cell {
 type Strip = [u8; strip_size]
 
 fn strips_of(fragment: [Interval]) -> List<Strip> {
+  claim are_strips(result, fragment, fragment.size)
+
   var strips = List.filled(fragment.size.ceil_div(strip_size), [fragment_padding - 1; strip_size])
   for at, interval in fragment {
+    invariant are_strips(strips, fragment, at)
+
     strips[at / strip_size][at % strip_size] = u8.wrap(interval - 1)
   }
 
   strips
+}
+
+// Works out a cell in every lane. It becomes `left` for the next column, and `above` for the next
+// row.
+inline fn fill_cells<T: Cell + Number>(
+  column: Column,
+  one_below: u8,
+  edit diagonal: [T; lane_count],
+  edit left: [T; lane_count],
+  edit above: [T; lane_count],
+  edit best: [T; lane_count],
+) {
+  claim diagonal == old left and above == left
+  claim every k in 0..lane_count { best[k] == max((old best)[k], left[k]) }
+
+  // It's the textbook's cell, unless a sum wraps.
+  claim every k in 0..lane_count {
+    if (old diagonal)[k].plus(same_bonus) > (old diagonal)[k] {
+      left[k].as_int() == next_cell(
+        (old diagonal)[k].as_int() + byte_points(column[k], one_below),
+        (old left)[k].as_int(),
+        (old above)[k].as_int(),
+      )
+    }
+  }
+
+  for k in 0..lane_count {
+    apart = column[k] -% one_below
+    unless_same = if apart <= 2 { diagonal[k].plus(near_bonus) } else { diagonal[k] }
+    paired = if apart == 1 { diagonal[k].plus(same_bonus) } else { unless_same }
+    cell = max(max(paired, left[k]), above[k]).minus(gap_cost)
+    diagonal[k] = left[k]
+    left[k] = cell
+    above[k] = cell
+    best[k] = max(best[k], cell)
+  }
 }
 
 // Returns each lane's score, or none if a sum may have passed `limit`, the largest T.
@@ -104,25 +181,81 @@ simd fn sweep<T: Cell + Number>(
   strips: [Strip],
   limit: T,
 ) -> [Int; lane_count]? {
+  claim if result is some(found) {
+    every k in 0..lane_count { is_highest(columns, strips, k, found[k]) }
+  }
+
   simd512.enable()
   zero: T = 0
   ceiling = limit.minus(same_bonus - 1)  // Any cell that's below this has room for a bonus.
   var last_row = List.filled(columns.size, [zero; lane_count]), best = [zero; lane_count]
-  for strip in strips {
+  for s, strip in strips {
+    invariant last_row.size == columns.size
+    invariant every k in 0..lane_count {
+      (best[k] < ceiling or s == 0)
+        and is_highest_so_far(columns, strips, k, s, 0, best[k].as_int())
+        and every c in 0..columns.size {
+          last_row[c][k].as_int() == lane_cell(columns, strips, k, strip_size * s, c + 1)
+        }
+    }
+
     var left = [[zero; lane_count]; strip_size], corner = [zero; lane_count]
     for at, column in columns {
+      invariant last_row.size == columns.size
+      invariant every c in at..columns.size {
+        every k in 0..lane_count {
+          last_row[c][k].as_int() == lane_cell(columns, strips, k, strip_size * s, c + 1)
+            and last_row[c][k] <= best[k]
+        }
+      }
+
+      invariant every k in 0..lane_count {
+        corner[k].as_int() == lane_cell(columns, strips, k, strip_size * s, at)
+          and corner[k] <= best[k]
+      }
+
+      invariant every k in 0..lane_count {
+        if best[k] < ceiling {
+          is_highest_so_far(columns, strips, k, s, at, best[k].as_int())
+            and (every row in 0..strip_size {
+              left[row][k].as_int() == lane_cell(columns, strips, k, strip_size * s + row + 1, at)
+                and left[row][k] <= best[k]
+            })
+            and every c in 0..at {
+              last_row[c][k].as_int() == lane_cell(columns, strips, k, strip_size * (s + 1), c + 1)
+            }
+        }
+      }
+
       var above = last_row[at], diagonal = copy corner
       corner = above
+      spec (old_left, old_best) = (left, best)
       for row in 0..strip_size {
-        for k in 0..lane_count {
-          apart = column[k] -% strip[row]
-          unless_same = if apart <= 2 { diagonal[k].plus(near_bonus) } else { diagonal[k] }
-          paired = if apart == 1 { diagonal[k].plus(same_bonus) } else { unless_same }
-          cell = max(max(paired, left[row][k]), above[k]).minus(gap_cost)
-          diagonal[k] = left[row][k]
-          left[row][k] = cell
-          above[k] = cell
-          best[k] = max(best[k], cell)
+        invariant every k in 0..lane_count { best[k] >= old_best[k] }
+        invariant every r in row..strip_size { left[r] == old_left[r] }
+        invariant every k in 0..lane_count {
+          if best[k] < ceiling {
+            above[k].as_int() == lane_cell(columns, strips, k, strip_size * s + row, at + 1)
+              and diagonal[k].as_int() == lane_cell(columns, strips, k, strip_size * s + row, at)
+              and diagonal[k] <= best[k]
+              and (best[k] == old_best[k] or is_a_cell(columns, strips, k, best[k].as_int()))
+              and every r in 0..row {
+                left[r][k].as_int() == lane_cell(columns, strips, k, strip_size * s + r + 1, at + 1)
+                  and left[r][k] <= best[k]
+              }
+          }
+        }
+
+        spec (was_left, was_best) = (left[row], best)
+        fill_cells(column, strip[row], edit diagonal, edit left[row], edit above, edit best)
+        prove every k in 0..lane_count {
+          if was_best[k] < ceiling {
+            above[k].as_int() == lane_cell(columns, strips, k, strip_size * s + row + 1, at + 1)
+              and is_a_cell(columns, strips, k, above[k].as_int())
+          }
+        } by {
+          prove was_left[k].as_int() == lane_cell(columns, strips, k, strip_size * s + row + 1, at)
+          cell_from_neighbors(columns, strips, k, s, row, at)
         }
       }
 
@@ -130,7 +263,12 @@ simd fn sweep<T: Cell + Number>(
     }
 
     var highest = zero
-    for k in 0..lane_count { highest = max(highest, best[k]) }
+    for k in 0..lane_count {
+      invariant every done in 0..k { best[done] <= highest }
+
+      highest = max(highest, best[k])
+    }
+
     if highest >= ceiling { return none }
   }
 
@@ -140,6 +278,8 @@ simd fn sweep<T: Cell + Number>(
 }
 
 fn group_scores(columns: [Column], strips: [Strip]) -> [Int; lane_count] {
+  claim every k in 0..lane_count { is_highest(columns, strips, k, result[k]) }
+
   sweep(columns, strips, u8.max_value())
     else sweep(columns, strips, u16.max_value())
     else sweep(columns, strips, u32.max_value())
@@ -149,13 +289,43 @@ fn group_scores(columns: [Column], strips: [Strip]) -> [Int; lane_count] {
 // A group takes as much time and memory as if all its tunes were the longest. So if a few huge
 // tunes have most of its notes, this scores each by itself. Otherwise it returns none.
 fn scores_one_by_one(fragment: [Interval], tunes: [[u8]], members: [Int]) -> [Int; lane_count]? {
+  claim if result is some(found) { are_scores(fragment, tunes, members, found) }
+
   sizes = members.map(member => Int(tunes[member].size))
   longest = try sizes.max()
   if longest < 4096 or sizes.sum() > 6 * longest { return none }
 
   var all = [0; lane_count]
   for lane, member in members {
-    all[lane] = try passage.score_of(fragment, melody.intervals(tunes[member].map(n => Pitch(n))))
+    invariant are_scores(fragment, tunes, members[..lane], all)
+
+    notes = tunes[member].map(n => Pitch(n))
+    prove intervals_of(notes) == intervals_of(tunes[member])
+    all[lane] = try passage.score_of(fragment, melody.intervals(notes))
+  }
+
+  all
+}
+
+// Scores the tunes at the positions in `members`. `strips` are the fragment's.
+fn scores_together(
+  fragment: [Interval],
+  strips: [Strip],
+  tunes: [[u8]],
+  members: [Int],
+) -> [Int; lane_count] {
+  proved require are_strips(strips, fragment, fragment.size)
+  claim are_scores(fragment, tunes, members, result)
+
+  if scores_one_by_one(fragment, tunes, members) is some(all) { return all }
+  columns = columns_of(tunes, members)
+  all = group_scores(columns, strips)
+  prove every lane, member in members {
+    if is_playable(tunes[member]) {
+      all[lane] == true_score(fragment, intervals_of(tunes[member]))
+    }
+  } by {
+    highest_is_the_score(columns, strips, lane, fragment, tunes[member], all[lane])
   }
 
   all
@@ -164,16 +334,29 @@ fn scores_one_by_one(fragment: [Interval], tunes: [[u8]], members: [Int]) -> [In
 // Returns every tune's score, in their order. Their notes have to be MIDI numbers of a piano's
 // keys.
 pub fn scores(fragment: [Interval], tunes: [[u8]]) -> List<Int> {
+  claim result.size == tunes.size
+  claim every at, tune in tunes {
+    if is_playable(tune) { result[at] == true_score(fragment, intervals_of(tune)) }
+  }
+
   strips = strips_of(fragment)
   var order = List.filled_by(tunes.size, at => Int(at))
   if tunes.size > lane_count { order.sort_by_int(at => -tunes[at].size) }
-  groups = order.chunks(lane_count).list()
-  by_group = parallel.map(groups, members => {
-    scores_one_by_one(fragment, tunes, members)
-      else group_scores(columns_of(tunes, members), strips)
+  by_group = parallel.filled_by(tunes.size.ceil_div(lane_count), group => {
+    scores_together(fragment, strips, tunes, order.chunk_up_to(group, lane_count))
   })
 
   var all = List.filled(tunes.size, 0)
-  for n, member in order { all[member] = by_group[n / lane_count][n % lane_count] }
+  for n, member in order {
+    invariant all.size == tunes.size
+    invariant every done in order[..n] {
+      if is_playable(tunes[done]) { all[done] == true_score(fragment, intervals_of(tunes[done])) }
+    }
+
+    prove order.chunk_up_to(n / lane_count, lane_count)[n % lane_count] == member
+    all[member] = by_group[n / lane_count][n % lane_count]
+  }
+
+  prove every at in 0..tunes.size { order.has(at) }
   all
 }

@@ -7,7 +7,9 @@ part proofs/passage
 import masks
 import cpu/simd512
 import ./alignment { Alignment, Place, different_points, gap_points, near_points, same_points }
-import ./alignment { cell, is_peak_from, is_shown, shown_move, starts_shown, tip, true_score }
+import ./alignment {
+  cell, is_peak_from, is_shown, points_at, shown_move, starts_shown, tip, true_score,
+}
 import ./melody { Interval }
 
 const lane_count = 32

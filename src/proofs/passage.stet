@@ -103,11 +103,6 @@ spec fn follows_rule(
       }
 }
 
-spec fn points_at(fragment: [Interval], tune: [Interval], i: Int, j: Int) -> Int {
-  is_pair = 0 <= i < fragment.size and 0 <= j < tune.size
-  if is_pair { alignment.stated_pair_points(fragment[i], tune[j]) } else { -1 }
-}
-
 proof fn block_is_right(
   fragment: [Interval],
   tune: [Interval],
