@@ -43,7 +43,7 @@ pub spec fn cell(fragment: [Interval], tune: [Interval], i: Int, j: Int) -> Int 
 
 // The highest of row i's first `count` cells.
 spec fn best_in_row(fragment: [Interval], tune: [Interval], i: Int, count: Int) -> Int {
-  claim result >= 0
+  claim 0 <= result <= 2 * max(fragment.size - i, 0)
   claim every j in 0..count { cell(fragment, tune, i, j) <= result }
   claim result == 0 or any j in 0..count { cell(fragment, tune, i, j) == result }
 
@@ -52,7 +52,7 @@ spec fn best_in_row(fragment: [Interval], tune: [Interval], i: Int, count: Int) 
 }
 
 spec fn best_in_rows(fragment: [Interval], tune: [Interval], count: Int) -> Int {
-  claim result >= 0
+  claim 0 <= result <= 2 * fragment.size
   claim every i in 0..count { best_in_row(fragment, tune, i, tune.size) <= result }
   claim result == 0 or any i in 0..count { best_in_row(fragment, tune, i, tune.size) == result }
 
@@ -64,7 +64,7 @@ spec fn best_in_rows(fragment: [Interval], tune: [Interval], count: Int) -> Int 
 pub spec fn true_score(fragment: [Interval], tune: [Interval]) -> Int {
   opaque
 
-  claim result >= 0
+  claim 0 <= result <= 2 * fragment.size
 
   best_in_rows(fragment, tune, fragment.size)
 }

@@ -8,7 +8,7 @@ import ./alignment { Alignment, is_best_passage, is_shown }
 import ./collection { Tune }
 import ./melody { Interval, intervals, intervals_of }
 import ./passage
-import ./shortlist { Query, Scored, Shortlist }
+import ./shortlist { Query, Scored, Shortlist, is_ranking }
 import ./sifter { Sifter }
 import ./source { Source }
 
@@ -23,8 +23,13 @@ fn SharedBoard.next_part(edit self) -> Size? {
 
 // Takes a core's best tunes for one query, and returns the bar that all of theirs have set.
 fn SharedBoard.post(edit self, query: Size, take tunes: List<Scored>) -> Int {
+  claim @lists.size == old @lists.size
+  claim every at, list in @lists { shortlist.loses_nothing((old @lists)[at], list) }
+  claim every tune in tunes { @lists[query].covers(tune) }
+  claim result == @lists[query].bar()
+
   @lists[query].keep(tunes)
-  @lists[query].bar
+  @lists[query].bar()
 }
 
 fn SharedBoard.take_lists(edit self) -> List<Shortlist> { replace(edit @lists, []) }
@@ -52,8 +57,8 @@ fn shortlists(tunes: Source, queries: [Query]) -> List<Shortlist> {
     }
 
     var merged = Board.take_lists()
-    for share in take shares {
-      for at, list in take share { merged[at].merge(list) }
+    for share in shares {
+      for at, list in share { merged[at].merge(list) }
     }
 
     merged
@@ -77,9 +82,12 @@ fn Match.new(fragment: [Interval], id: Size, tune: Tune) -> Match {
   Match { id, tune, alignment: found }
 }
 
+spec fn Match.scored(self) -> Scored { Scored { id: @id, score: @alignment.score } }
+
 pub spec fn are_right(lists: [List<Match>], queries: [Query]) -> Bool {
   lists.size == queries.size and every at, matches in lists {
-    every found in matches { found.is_right(queries[at].fragment) }
+    is_ranking(matches.map(found => found.scored()), queries[at])
+      and every found in matches { found.is_right(queries[at].fragment) }
   }
 }
 
@@ -87,19 +95,41 @@ pub spec fn are_right(lists: [List<Match>], queries: [Query]) -> Bool {
 pub fn run(tunes: Source, queries: [Query]) -> List<List<Match>> {
   claim if succeeds { are_right(result, queries) }
 
-  var rankings = List.filled(queries.size, List<Scored>())
+  var rankings = List<List<Scored>>()
   listed = tunes.fail_if_changed(() => {
-    var lists = shortlists(tunes, queries)
-    parallel.each_index(lists.size, at => { rankings[at] = lists[at].ranking() })
+    rankings = rank(shortlists(tunes, queries), queries)
     rankings.map(ranking => tunes.fetch(ranking.map(scored => scored.id)))
   })
 
-  parallel.filled_by(queries.size, at => parallel.filled_by(listed[at].size, rank => {
-    scored = rankings[at][rank]
-    found = Match.new(queries[at].fragment, scored.id, listed[at][rank])
-    if found.alignment.score != scored.score { panic("a tune scores differently by itself") }
+  parallel.filled_by(queries.size, at => matches_for(queries[at], rankings[at], listed[at]))
+}
+
+fn rank(take lists: List<Shortlist>, queries: [Query]) -> List<List<Scored>> {
+  require lists.size == queries.size, every at, list in lists { list.query == queries[at] }
+  claim result.size == queries.size
+  claim every at, ranking in result { is_ranking(ranking, queries[at]) }
+
+  var rankings = List.filled(queries.size, List<Scored>())
+  parallel.each_index(lists.size, at => {
+    invariant every done in 0..at { is_ranking(rankings[done], queries[done]) }
+    invariant every next in at..lists.size { lists[next].query == queries[next] }
+
+    rankings[at] = lists[at].ranking()
+  })
+
+  rankings
+}
+
+// `tunes` are the ranked ones, which have been fetched again.
+fn matches_for(query: Query, ranking: [Scored], tunes: [Tune]) -> List<Match> {
+  claim result.map(found => found.scored()) == ranking
+  claim every found in result { found.is_right(query.fragment) }
+
+  parallel.filled_by(ranking.size, at => {
+    found = Match.new(query.fragment, ranking[at].id, tunes[at])
+    if found.alignment.score != ranking[at].score { panic("a tune scores differently by itself") }
     found
-  }))
+  })
 }
 
 pub fn run_invented(seed: Int, tune_count: Size, queries: [Query]) -> List<List<Match>> {

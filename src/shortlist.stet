@@ -1,6 +1,7 @@
 // Keeps the tunes that may be among the best for one fragment, as a collection goes by.
+import ./alignment { true_score }
 import ./lanes
-import ./melody { Interval, Pitch, intervals, is_transposed }
+import ./melody { Interval, Pitch, intervals, intervals_of, is_playable, is_transposed }
 
 // How many tunes to list.
 pub type Count = Int where it >= 1
@@ -14,7 +15,9 @@ spec fn outranks(scores: [Int], a: Int, b: Int) -> Bool {
 fn best_first(scores: [Int], count: Count) -> List<Size> {
   claim result.size <= count
   claim every at in result { at < scores.size and scores[at] > 0 }
-  claim every k in 1..result.size { outranks(scores, result[k - 1], result[k]) }
+  claim every later in 0..result.size {
+    every earlier in 0..later { outranks(scores, result[earlier], result[later]) }
+  }
 
   // A tune is left out only if it scores nothing, or the list is full of better ones.
   claim every other in 0..scores.size {
@@ -53,71 +56,251 @@ pub proof fn key_never_changes_the_query(
 // A tune's id says where to find it again. Ids rise in the collection's order.
 pub data Scored { id: Size, score: Int }
 
-data Waiting { id: Size, size: Size }
+pub spec fn ranks_above(a: Scored, b: Scored) -> Bool {
+  a.score > b.score or (a.score == b.score and a.id < b.id)
+}
+
+fn Scored.is_above(self, other: Scored) -> Bool {
+  claim result == ranks_above(self, other)
+
+  (@score, other.id) > (other.score, @id)
+}
+
+// No tune with this score ranks below this.
+fn last_with(score: Int) -> Scored { Scored { id: 1 << 56, score } }
+
+// `start` and `end` say where its notes are in `waiting_notes`.
+data Waiting { id: Size, start: Size, end: Size }
 
 pub type Shortlist {
   pub readonly query: Query,
-  pub readonly bar: Int,  // A tune that scores less than this can't be listed.
+  cutoff: Scored,  // A tune that ranks below this can't be listed.
   waiting: List<Waiting> = [],
-  waiting_notes: List<u8> = [],  // These are the waiting tunes' notes, one tune after another.
+  waiting_notes: List<u8> = [],
   kept: List<Scored> = [],
 }
+  claim @cutoff.score >= @query.least
+  claim every tune in @kept { tune.score >= @query.least }
+  claim every tune in @waiting { tune.start <= tune.end <= @waiting_notes.size }
 
-pub fn Shortlist.new(query: Query) -> Shortlist { Shortlist { query, bar: query.least } }
+// A tune that scores less than this can't be listed.
+pub fn Shortlist.bar(self) -> Int { @cutoff.score }
+
+// `tune` is what these notes score.
+pub spec fn is_scored(tune: Scored, fragment: [Interval], id: Int, notes: [u8]) -> Bool {
+  tune.id == id and is_playable(notes) and tune.score == true_score(fragment, intervals_of(notes))
+}
+
+spec fn Shortlist.is_waiting(self, tune: Scored) -> Bool {
+  any next in @waiting {
+    is_scored(tune, @query.fragment, next.id, @waiting_notes[next.start..next.end])
+  }
+}
+
+// The list has the tune, or has ruled it out. `ranking` says what that's worth.
+pub spec fn Shortlist.covers(self, tune: Scored) -> Bool {
+  ranks_above(@cutoff, tune) or @kept.has(tune) or @is_waiting(tune)
+}
+
+pub spec fn loses_nothing(before: Shortlist, after: Shortlist) -> Bool {
+  after.query == before.query and after.bar() >= before.bar() and every tune: Scored {
+    if before.covers(tune) { after.covers(tune) }
+  }
+}
+
+// The bar only rises if a full list of tunes reaches it.
+pub spec fn bar_is_earned(before: Shortlist, after: Shortlist) -> Bool {
+  after.cutoff == before.cutoff
+    or (after.kept.size == after.query.count
+      and every tune in after.kept { not ranks_above(after.cutoff, tune) })
+}
+
+pub fn Shortlist.new(query: Query) -> Shortlist {
+  claim result.query == query and result.bar() == query.least
+
+  Shortlist { query, cutoff: last_with(query.least) }
+}
 
 // Tunes may come in any order. They wait until `batch_size` of them can be scored together.
 pub fn Shortlist.add(edit self, id: Size, notes: [u8], batch_size: Int) {
-  @waiting.push(Waiting { id, size: notes.size })
-  @waiting_notes.extend(notes)
+  claim loses_nothing(old self, self) and bar_is_earned(old self, self)
+  claim every tune: Scored {
+    if is_scored(tune, @query.fragment, id, notes) { @covers(tune) }
+  }
+
+  @hold(id, notes)
   if @waiting.size >= batch_size { @score_waiting() }
 }
 
+fn Shortlist.hold(edit self, id: Size, notes: [u8]) {
+  claim loses_nothing(old self, self) and @cutoff == old @cutoff and @kept == old @kept
+  claim every tune: Scored {
+    if is_scored(tune, @query.fragment, id, notes) { @covers(tune) }
+  }
+
+  start = @waiting_notes.size
+  @waiting_notes.extend(notes)
+  @waiting.push(Waiting { id, start, end: @waiting_notes.size })
+  prove @waiting_notes[start..@waiting_notes.size] == notes
+  prove @waiting[@waiting.size - 1].id == id
+  prove every at, next in old @waiting {
+    @waiting[at] == next
+      and @waiting_notes[next.start..next.end] == (old @waiting_notes)[next.start..next.end]
+  }
+}
+
 pub fn Shortlist.score_waiting(edit self) {
-  var tunes = List<[u8]>(), start = 0
-  for tune in @waiting {
-    tunes.push(@waiting_notes[start..start + tune.size])
-    start += tune.size
+  claim loses_nothing(old self, self) and bar_is_earned(old self, self) and @waiting.is_empty()
+
+  var tunes = List<[u8]>()
+  for at, tune in @waiting {
+    invariant tunes.size == at
+    invariant every k in 0..at {
+      tunes[k] == @waiting_notes[@waiting[k].start..@waiting[k].end]
+    }
+
+    tunes.push(@waiting_notes[tune.start..tune.end])
   }
 
   scores = lanes.scores(@query.fragment, tunes)
-  @keep(List.filled_by(scores.size, at => Scored { id: @waiting[at].id, score: scores[at] }))
+  scored = List.filled_by(scores.size, at => Scored { id: @waiting[at].id, score: scores[at] })
+  prove every tune: Scored {
+    if @is_waiting(tune) { scored.has(tune) }
+  } by {
+    prove every at in 0..scored.size {
+      if is_scored(tune, @query.fragment, @waiting[at].id, tunes[at]) { scored[at] == tune }
+    }
+  }
+
   @waiting.clear()
   @waiting_notes.clear()
+  @keep(scored)
 }
 
 pub fn Shortlist.keep(edit self, tunes: [Scored]) {
+  claim loses_nothing(old self, self) and bar_is_earned(old self, self)
+  claim every tune in tunes { @covers(tune) }
+  claim @waiting == old @waiting
+
   before = @kept.size
-  for tune in tunes {
-    if tune.score >= @bar { @kept.push(tune) }
+  for at, tune in tunes {
+    invariant every had in old @kept { @kept.has(had) }
+    invariant every given in tunes[..at] { given.score < @cutoff.score or @kept.has(given) }
+
+    if tune.score >= @cutoff.score { @kept.push(tune) }
   }
 
   // A long list is left to grow by an eighth, so that it isn't sorted again for every batch.
   if @kept.size > before and @kept.size - @query.count >= @query.count / 8 { @keep_best() }
 }
 
-// Gives up the tunes that it has kept to another list, which returns its own bar.
-pub fn Shortlist.trade(edit self, post: fn([Scored]) -> Int) {
-  @bar = max(@bar, post(@kept))
-  @kept.clear()
+// Gives up the tunes that it has kept, for another list to keep.
+pub fn Shortlist.hand_over(edit self) -> List<Scored> {
+  claim @query == old @query and @bar() == (old self).bar()
+  claim every tune: Scored {
+    if (old self).covers(tune) { @covers(tune) or result.has(tune) }
+  }
+
+  replace(edit @kept, [])
+}
+
+// Takes on another list's bar. If the tunes that set it never arrive, `ranking` panics.
+pub fn Shortlist.raise_bar(edit self, bar: Int) {
+  claim loses_nothing(old self, self) and @bar() == max((old self).bar(), bar)
+
+  if bar > @cutoff.score { @cutoff = last_with(bar) }
+}
+
+spec fn is_in_order(tunes: [Scored]) -> Bool {
+  every later in 0..tunes.size {
+    every earlier in 0..later { not ranks_above(tunes[later], tunes[earlier]) }
+  }
 }
 
 fn Shortlist.keep_best(edit self) {
-  @kept.sort_by(tune => tune.id)
-  @kept = best_first(@kept.map(tune => tune.score), @query.count).map(at => @kept[at])
-  if @kept.get(@query.count - 1) is some(last) { @bar = max(@bar, last.score) }
+  claim loses_nothing(old self, self) and bar_is_earned(old self, self)
+  claim @waiting == old @waiting
+  claim @kept.size <= @query.count and is_in_order(@kept)
+  claim every tune in @kept { (old @kept).has(tune) }
+
+  @kept = best_of(replace(edit @kept, []), @query.count)
+  if @kept.get(@query.count - 1) is some(last) and last.is_above(@cutoff) { @cutoff = last }
+}
+
+fn best_of(take tunes: List<Scored>, count: Count) -> List<Scored> {
+  proved require every tune in tunes { tune.score > 0 }
+  claim result.size <= count and is_in_order(result)
+  claim every tune in result { (old tunes).has(tune) }
+  claim every tune in old tunes {
+    result.has(tune) or (result.size == count and ranks_above(result[count - 1], tune))
+  }
+
+  tunes.sort_by(tune => tune.id)
+  order = best_first(tunes.map(tune => tune.score), count)
+  best = order.map(at => tunes[at])
+  prove every at in 0..tunes.size {
+    best.has(tunes[at]) or (best.size == count and ranks_above(best[count - 1], tunes[at]))
+  } by {
+    if order.find(at) is some(k) {
+      prove best[k] == tunes[at]
+    } else {
+      prove best[count - 1] == tunes[order[count - 1]]
+    }
+  }
+
+  best
 }
 
 // Takes over what was kept from another part of the collection.
-pub fn Shortlist.merge(edit self, take other: Shortlist) {
-  @bar = max(@bar, other.bar)
-  @kept.append(take other.kept)
-  @waiting.append(take other.waiting)
-  @waiting_notes.append(take other.waiting_notes)
+pub fn Shortlist.merge(edit self, other: Shortlist) {
+  require other.query == @query
+  claim loses_nothing(old self, self) and loses_nothing(other, self)
+  claim @bar() == max((old self).bar(), other.bar())
+
+  if other.cutoff.is_above(@cutoff) { @cutoff = other.cutoff }
+  @kept.extend(other.kept)
+  spec joined = self
+  for at, next in other.waiting {
+    invariant loses_nothing(joined, self) and @cutoff == joined.cutoff
+    invariant every tune: Scored {
+      every done in other.waiting[..at] {
+        if is_scored(tune, @query.fragment, done.id, other.waiting_notes[done.start..done.end]) {
+          @covers(tune)
+        }
+      }
+    }
+
+    @hold(next.id, other.waiting_notes[next.start..next.end])
+  }
+}
+
+// The best comes first, no tune is there twice, and there are no more than the query asks for.
+pub spec fn is_ranking(tunes: [Scored], query: Query) -> Bool {
+  tunes.size <= query.count
+    and (every tune in tunes { tune.score >= query.least })
+    and every k in 1..tunes.size { ranks_above(tunes[k - 1], tunes[k]) }
 }
 
 // Returns the best tunes, best first.
 pub fn Shortlist.ranking(edit self) -> List<Scored> {
+  claim is_ranking(result, old @query)
+
+  // A tune is left out only if it scores too little, or the list is full of better ones.
+  claim every tune: Scored {
+    if (old self).covers(tune) and tune.score >= @query.least and not result.has(tune) {
+      result.size == @query.count and every listed in result { ranks_above(listed, tune) }
+    }
+  }
+
   @score_waiting()
   @keep_best()
+
+  // These can only fail if tunes are lost or repeated on their way between lists.
+  is_filled = @kept.get(@query.count - 1) == @cutoff
+  if not is_filled and @cutoff != last_with(@query.least) { panic("too few tunes reach the bar") }
+  for k in 1..@kept.size {
+    if @kept[k] == @kept[k - 1] { panic("a tune is listed twice") }
+  }
+
   @kept
 }

@@ -7,8 +7,8 @@ import ./shortlist { Query, Scored, Shortlist }
 type Sieve = close(CloseSieve) | bands(BandSieve)
 
 fn Sieve.of(list: Shortlist) -> Sieve? {
-  if CloseSieve.of(list.query.fragment, list.bar) is some(sieve) { return :close(sieve) }
-  :bands(try BandSieve.of(list.query.fragment, list.bar))
+  if CloseSieve.of(list.query.fragment, list.bar()) is some(sieve) { return :close(sieve) }
+  :bands(try BandSieve.of(list.query.fragment, list.bar()))
 }
 
 // `passed` has the lanes whose tunes have got through the sieve.
@@ -81,7 +81,7 @@ fn step(edit moving: Belt, edit sieved: [Sieved], edit lists: [Shortlist]) {
     edit list = lists[entry.list]
     passed = match edit entry.sieve {
       :close(sieve) => sieve.step(moving.view)
-      :bands(sieve) => sieve.step(moving.view, list.bar)
+      :bands(sieve) => sieve.step(moving.view, list.bar())
     }
 
     for k in 0..word_count {
@@ -96,9 +96,9 @@ fn step(edit moving: Belt, edit sieved: [Sieved], edit lists: [Shortlist]) {
 
 // Hands over each query's best tunes so far, in return for a bar. A query that came with a high bar
 // has little to gain from that.
-pub fn Sifter.trade(edit self, post: fn(Size, [Scored]) -> Int) {
+pub fn Sifter.trade(edit self, post: fn(Size, take List<Scored>) -> Int) {
   for at, edit list in @lists {
-    if list.query.least == 1 { list.trade(best => post(at, best)) }
+    if list.query.least == 1 { list.raise_bar(post(at, list.hand_over())) }
   }
 }
 

@@ -29,7 +29,7 @@ test "sieves leave the rankings as the textbook has them" (seed: u32) {
     if id % 300 == 0 {
       share.trade((at, best) => {
         board[at].keep(best)
-        board[at].bar
+        board[at].bar()
       })
     }
   }
