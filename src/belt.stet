@@ -3,16 +3,22 @@
 // A lane takes a new tune as soon as its last one has ended, so lengths needn't match.
 import masks
 import cpu/simd512
+import ./alignment { points_at }
+import ./melody { Interval }
 import ./tile { Column, Tile, piece_size }
 
 pub const word_count = 8
-const lane_count = 64 * word_count
+pub const lane_count = 64 * word_count
 const tile_count = lane_count / tile.lane_count
 
 // One bit for each lane.
 pub type Bits = [u64; word_count]
 pub const no_bits: Bits = [0; word_count]
 pub const all_bits: Bits = [u64.max_value(); word_count]
+
+pub spec fn is_set(bits: Bits, lane: Int) -> Bool {
+  0 <= lane < lane_count and has_bit(bits[lane / 64], lane % 64)
+}
 
 // The sieves only look at an interval's low five bits, which can only make tunes seem more alike.
 const plane_count = 5
@@ -25,12 +31,43 @@ pub fn class_of(interval: Int) -> Class { Class(interval.floor_mod(class_count))
 // most a semitone from it.
 pub data Likeness { same: [Bits; piece_size], near: [Bits; piece_size] }
 
+// What a sieve gives for pairing the class with a lane's interval at note n.
+pub spec fn Likeness.points(self, lane: Int, n: Int) -> Int {
+  if not (0 <= n < piece_size) { return -1 }
+  if is_set(@same[n], lane) { 2 } else if is_set(@near[n], lane) { 0 } else { -1 }
+}
+
 // What the sieves see of each lane's next 16 notes. `continuing` has the lanes that are partway
 // through a tune. Before a tune's first interval and after its last, there may be any others.
 pub data View { likenesses: List<Likeness>, positions: [u8; class_count], continuing: Bits }
 
 // The classes that the belt wasn't made for share a last item, which has no lanes.
 pub inline fn View.likeness(self, class: Class) -> read Likeness { @likenesses[@positions[class]] }
+
+pub spec fn View.points(self, class: Class, lane: Int, n: Int) -> Int {
+  claim -1 <= result <= 2
+
+  if @positions[class] < @likenesses.size {
+    @likenesses[@positions[class]].points(lane, n)
+  } else {
+    -1
+  }
+}
+
+// The lane has the tune's notes from `start` on, and no pair seems to earn less than it does.
+pub spec fn View.shows(
+  self,
+  lane: Int,
+  fragment: [Interval],
+  tune: [Interval],
+  start: Int,
+) -> Bool {
+  start >= 0 and is_set(@continuing, lane) == (start > 0) and every i in 0..fragment.size {
+    every n in 0..piece_size {
+      points_at(fragment, tune, i, start + n - 1) <= @points(class_of(fragment[i]), lane, n)
+    }
+  }
+}
 
 // The pieces for one step. Lane n is in tile n % 8. `ending` has the lanes whose tunes end there.
 data Slot { tiles: [Tile; tile_count], ending: Bits }

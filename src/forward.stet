@@ -62,3 +62,27 @@ pub proof fn endings_limit_the_score(fragment: [Interval], tune: [Interval], mos
 
   alignment.score_is_at_most(fragment, tune, most)
 }
+
+// If no cell of row `first` is above `most`, each row after that adds 2 at most.
+pub proof fn later_rows_gain_two(
+  fragment: [Interval],
+  tune: [Interval],
+  first: Int,
+  most: Int,
+  i: Int,
+  j: Int,
+) {
+  require every at in 0..tune.size + 1 { ending(fragment, tune, first, at) <= most }
+  require 0 <= first <= i, 0 <= j <= tune.size
+  decreases i + j
+
+  claim ending(fragment, tune, i, j) <= most + 2 * (i - first)
+
+  prove ending(fragment, tune, first, 0) <= most
+
+  if i > first and j > 0 {
+    later_rows_gain_two(fragment, tune, first, most, i - 1, j - 1)
+    later_rows_gain_two(fragment, tune, first, most, i - 1, j)
+    later_rows_gain_two(fragment, tune, first, most, i, j - 1)
+  }
+}
