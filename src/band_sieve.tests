@@ -10,7 +10,7 @@ test "every tune that reaches the bar gets through" (seed: u32) {
   scores = tunes.map(tune => model.score(fragment, tune))
   for n, bar in scores[..6] {
     var sieve = BandSieve.new(intervals(fragment), 1 + n % 3)
-    if bar <= sieve.slack { continue }
+    if bar <= sieve.slack() { continue }
     through = survivors(tunes, view => sieve.step(view, bar))
     for at, score in scores { expect score < bar or through.has(at) }
   }

@@ -12,6 +12,10 @@ pub spec fn Small.value(self, bit: Int) -> Int {
 // A Small for each word of the belt's lanes.
 pub data Smalls { one: Bits = no_bits, two: Bits = no_bits, four: Bits = no_bits }
 
+pub spec fn Smalls.value(self, lane: Int) -> Int {
+  Int(is_set(@one, lane)) + 2 * Int(is_set(@two, lane)) + 4 * Int(is_set(@four, lane))
+}
+
 pub inline fn Smalls.get(self, k: Int) -> Small {
   Small { one: @one[k], two: @two[k], four: @four[k] }
 }
@@ -29,6 +33,8 @@ spec fn Counter.digit<n>(self, b: Int, k: Int, bit: Int) -> Int {
 
 // The number in one bit of word k. No counter has more than eight bits.
 pub spec fn Counter.in_word<n>(self, k: Int, bit: Int) -> Int {
+  claim 0 <= result < 256
+
   @digit(0, k, bit)
     + 2 * @digit(1, k, bit)
     + 4 * @digit(2, k, bit)
