@@ -6,11 +6,12 @@
 // Rises can't tell when a score falls below 0 or reaches the bar. So the scores themselves are only
 // counted along a few rows, at the edges of *bands*, and passages have to start and end there. The
 // best score found is at most `slack` short of the real one.
-part proofs/band_sieve
+part proofs/band_sieve, proofs/band_slack
 
 import cpu/simd512
 import ./alignment
 import ./belt { Bits, Class, Likeness, View, is_set, lane_count, no_bits, word_count }
+import ./forward { ending }
 import ./melody { Interval }
 import ./sliced { Counter, Small, Smalls }
 import ./tile { piece_size }
@@ -209,7 +210,8 @@ inline fn follow_edge(
   }
 }
 
-// Returns some lanes. A tune that scores `bar` or more is among them in at least one of its steps.
+// Returns some lanes. A tune that scores `bar` or more is among them in at least one of its steps,
+// as `step_clears_a_piece` and `cleared_tune_misses_the_bar` show.
 pub simd fn BandSieve.step(edit self, view: View, bar: Int) -> Bits {
   require bar > @slack()
   claim is_step(old self, view, bar, self, result)

@@ -1,4 +1,4 @@
-// A step's bits are the rises of a table, `level`.
+// A step's bits are the rises of a table, `level`. band_slack.stet compares that with the real one.
 part of band_sieve
 
 // How many rows of its band are in the first i.
