@@ -1,6 +1,8 @@
 // Carries 512 tunes past the sieves, 16 notes at a time, with one tune in each bit of a vector.
 //
 // A lane takes a new tune as soon as its last one has ended, so lengths needn't match.
+part proofs/belt
+
 import masks
 import cpu/simd512
 import ./alignment { points_at }
@@ -77,6 +79,9 @@ const empty_slot = Slot { tiles: [[0; 1024]; tile_count], ending: no_bits }
 // The belt takes 512 bytes for each note of its longest tune. Longer ones have to go around it.
 pub const most_notes = 1024
 
+// A tune that's on the belt. It went on after `start` steps.
+pub spec data Rider { id: Int, notes: List<u8>, start: Int }
+
 pub type Belt {
   pub readonly view: View,
   classes: List<Class>,  // The view is only filled in for these.
@@ -91,9 +96,39 @@ pub type Belt {
   // These are scratch, with an item for each note of a piece.
   columns: List<[Bits; tile_count]>,
   highs: List<[Bits; 4]>,  // The lanes that have each value of a class's high two bits.
+
+  riders: ProofOnly<List<Rider?>> = proof_only(range_list(0, lane_count).map(_ => nobody())),
+}
+  claim @slots.size is 16 | 32 | 64
+  claim @ids.size == lane_count and @sizes.size == lane_count and @riders.size == lane_count
+  claim every lane in 0..lane_count {
+    is_set(@free, lane) == (@riders[lane] is none) and carries(@slots, @now, lane, @riders[lane])
+  }
+  claim every lane in 0..lane_count {
+    if @riders[lane] is some(rider) {
+      @ids[lane] == rider.id
+        and @sizes[lane] == rider.notes.size
+        and is_set(@view.continuing, lane) == (rider.start < @now)
+    } else {
+      not is_set(@view.continuing, lane)
+    }
+  }
+
+pub spec fn Belt.rider(self, lane: Int) -> Rider? {
+  if 0 <= lane < lane_count { @riders[lane] } else { none }
+}
+
+// How many of a rider's notes the earlier steps have shown.
+pub spec fn Belt.shown(self, rider: Rider) -> Int { piece_size * (@now - rider.start) }
+
+// This step is the rider's last.
+pub spec fn Belt.is_ending(self, rider: Rider) -> Bool {
+  @shown(rider) + piece_size >= rider.notes.size
 }
 
 pub fn Belt.new(take classes: List<Class>) -> Belt {
+  claim every lane in 0..lane_count { result.rider(lane) is none }
+
   unlike = Likeness { same: [no_bits; piece_size], near: [no_bits; piece_size] }
   var positions = [u8(classes.size); class_count]
   for at, class in classes { positions[class] = u8(at) }
@@ -112,45 +147,140 @@ pub fn Belt.new(take classes: List<Class>) -> Belt {
   }
 }
 
-pub fn Belt.is_empty(self) -> Bool { @free_count == lane_count }
+pub fn Belt.is_empty(self) -> Bool {
+  claim if result {
+    every lane in 0..lane_count { @rider(lane) is none }
+  }
+
+  @free == all_bits
+}
 
 // The ring can only grow while it's empty.
 pub fn Belt.has_room(self, size: Size) -> Bool {
-  @is_empty() or (@free_count > 0 and size <= @slots.size * piece_size)
+  (@free_count > 0 and size <= @slots.size * piece_size) or @is_empty()
 }
 
 // Only the first `size` notes are the tune's. It's quicker if there are 15 more.
 pub inline fn Belt.load(edit self, id: Size, notes: [u8], size: Size) {
   require 0 < size <= min(notes.size, most_notes), @has_room(size)
 
-  while size > @slots.size * piece_size { @slots.grow_by(@slots.size, empty_slot) }
-  word = @free.find_where(bits => bits != 0) else panic("there's room")
-  bit = masks.first_set_bit(@free[word])
-  @free[word] = masks.clear_first_set_bit(@free[word])
-  @free_count -= 1
-  lane = 64 * word + bit
-  (@ids[lane], @sizes[lane]) = (id, u16(size))
+  claim @now == old @now
+  claim any lane in 0..lane_count {
+    (old self).rider(lane) is none
+      and @riders
+        == (old @riders).with_item_at(lane, Rider { id, notes: notes[..size], start: @now })
+  }
 
-  edit slots = @slots[..]
-  (now, at) = (@now, tile.offset(lane / tile_count))
-  count = size.ceil_div(piece_size)
-  for n in 0..count {
-    edit piece = slots[(now + n) & (slots.size - 1)].tiles[lane % tile_count][at..at + piece_size]
-    rest = notes[n * piece_size..]
-    if rest.size >= piece_size {
-      piece.copy_from(rest[..piece_size])
-    } else {
-      piece[..rest.size].copy_from(rest)
+  while size > @slots.size * piece_size {
+    invariant @slots.size is 16 | 32 | 64
+    invariant every lane in 0..lane_count { carries(@slots, @now, lane, @riders[lane]) }
+
+    spec smaller = @slots
+    @slots.grow_by(@slots.size, empty_slot)
+    prove every lane in 0..lane_count { carries(@slots, @now, lane, @riders[lane]) } by {
+      prove (old self).rider(lane) is none
+      prove carries(smaller, @now, lane, none)
     }
   }
 
-  slots[(now + count - 1) & (slots.size - 1)].ending[word] |= u64(1) << bit
+  lane = take_first(edit @free)
+  @free_count -= 1
+  (@ids[lane], @sizes[lane]) = (id, u16(size))
+  spec before = @slots
+  put_tune(edit @slots, @now, lane, notes, size)
+  prove carries(before, @now, lane, none)
+  prove every other in 0..lane_count {
+    if other != lane { carries(@slots, @now, other, @riders[other]) }
+  } by {
+    other_lanes_stay(before, @slots, @now, lane, other, @riders[other])
+  }
+
+  @riders = proof_only(@riders.with_item_at(lane, Rider { id, notes: notes[..size], start: @now }))
+}
+
+// Clears the first lane that's set, and returns it.
+inline fn take_first(edit lanes: Bits) -> Size {
+  claim is_set(old lanes, result)
+  claim every lane in 0..lane_count {
+    is_set(lanes, lane) == (is_set(old lanes, lane) and lane != result)
+  }
+
+  word = lanes.find_where(bits => bits != 0) else panic("there's room")
+  bit = masks.first_set_bit(lanes[word])
+  lanes[word] = masks.clear_first_set_bit(lanes[word])
+  64 * word + bit
+}
+
+// Returns the position of a step's slot in a ring of this size.
+inline fn slot_for(step: Int, ring_size: Int) -> Int {
+  proved require ring_size is 16 | 32 | 64 and step >= 0
+  claim result == position(step, ring_size)
+
+  step & (ring_size - 1)
+}
+
+// Puts the first `size` notes in a lane, with a piece in each slot from step `now`'s on.
+inline fn put_tune(edit slots: [Slot], now: Size, lane: Size, notes: [u8], size: Size) {
+  proved require slots.size is 16 | 32 | 64 and lane < lane_count
+  proved require 0 < size <= min(notes.size, slots.size * piece_size)
+  claim keeps_other_lanes(old slots, slots, lane)
+  claim every id: Size {
+    if carries(old slots, now, lane, none) {
+      carries(slots, now, lane, Rider { id, notes: notes[..size], start: now })
+    }
+  }
+
+  count = size.ceil_div(piece_size)
+  for n in 0..count {
+    invariant keeps_other_lanes(old slots, slots, lane)
+    invariant every at, slot in slots { slot.ending == (old slots)[at].ending }
+    invariant every done in 0..n {
+      has_piece(slots[position(now + done, slots.size)], lane, notes[..size], done)
+    }
+
+    prove every done in 0..n {
+      position(now + done, slots.size) != position(now + n, slots.size)
+    }
+
+    put_piece(edit slots[slot_for(now + n, slots.size)], lane, notes[n * piece_size..])
+    prove has_piece(slots[position(now + n, slots.size)], lane, notes[..size], n)
+  }
+
+  spec filled = slots
+  set_lane(edit slots[slot_for(now + count - 1, slots.size)].ending, lane)
+  prove every at, slot in slots { slot.tiles == filled[at].tiles }
+}
+
+inline fn put_piece(edit slot: Slot, lane: Size, rest: [u8]) {
+  proved require lane < lane_count
+  claim slot.ending == (old slot).ending
+  claim every n in 0..min(rest.size, piece_size) { slot.note(lane, n) == rest[n] }
+  claim every other in 0..lane_count { other == lane or is_same_piece(old slot, slot, other) }
+
+  at = tile.offset(lane / tile_count)
+  edit piece = slot.tiles[lane % tile_count][at..at + piece_size]
+  if rest.size >= piece_size {
+    piece.copy_from(rest[..piece_size])
+  } else {
+    piece[..rest.size].copy_from(rest)
+  }
+}
+
+inline fn set_lane(edit lanes: Bits, lane: Size) {
+  proved require lane < lane_count
+  claim every other in 0..lane_count {
+    is_set(lanes, other) == (is_set(old lanes, other) or other == lane)
+  }
+
+  lanes[lane / 64] |= u64(1) << (lane % 64)
 }
 
 // Brings each lane's next piece into view. `finish_step` has to follow.
 pub simd fn Belt.start_step(edit self) {
+  claim @riders == old @riders and @now == old @now
+
   simd512.enable()
-  slot = @slots[@now & (@slots.size - 1)]
+  slot = @slots[slot_for(@now, @slots.size)]
   edit columns = @columns[..piece_size]
   for at, pieces in slot.tiles[..] {
     tile.each_column(pieces, edit @last_notes[at], (n, intervals) => {
@@ -214,40 +344,105 @@ inline fn lanes_with(planes: [Bits; 8], first: Int, end: Int, value: Int) -> Bit
   lanes
 }
 
-// Passes on the id and the notes of each tune that ends in this step, in one of `lanes`.
-pub fn Belt.each_ending(self, lanes: Bits, visit: fn(Size, [u8])) {
-  ending = @slots[@now & (@slots.size - 1)].ending
+// Returns those of `lanes` whose tunes end in this step.
+pub fn Belt.ending_among(self, lanes: Bits) -> List<Size> {
+  claim every lane in result { @rider(lane) is some(rider) and @is_ending(rider) }
+  claim every lane in 0..lane_count {
+    if is_set(lanes, lane) and @rider(lane) is some(rider) and @is_ending(rider) {
+      result.has(lane)
+    }
+  }
+
+  proof ending_lanes(self)
+  lanes_in_both(lanes, @slots[slot_for(@now, @slots.size)].ending)
+}
+
+inline fn lanes_in_both(a: Bits, b: Bits) -> List<Size> {
+  claim every lane in result { is_set(b, lane) }
+  claim every lane in 0..lane_count {
+    if is_set(a, lane) and is_set(b, lane) { result.has(lane) }
+  }
+
+  var lanes = List<Size>()
   for word in 0..word_count {
-    var bits = lanes[word] & ending[word]
+    invariant every lane in lanes { is_set(b, lane) }
+    invariant every lane in 0..64 * word {
+      if is_set(a, lane) and is_set(b, lane) { lanes.has(lane) }
+    }
+
+    var bits = a[word] & b[word]
     while bits != 0 {
-      lane = 64 * word + masks.first_set_bit(bits)
-      visit(@ids[lane], @notes_ending_in(lane))
+      invariant every lane in lanes { is_set(b, lane) }
+      invariant every bit in 0..64 {
+        if has_bit(bits, bit) { has_bit(b[word], bit) }
+      }
+
+      invariant every lane in 0..64 * (word + 1) {
+        if is_set(a, lane) and is_set(b, lane) {
+          lanes.has(lane) or (lane >= 64 * word and has_bit(bits, lane % 64))
+        }
+      }
+
+      lanes.push(64 * word + masks.first_set_bit(bits))
       bits = masks.clear_first_set_bit(bits)
     }
   }
+
+  lanes
 }
 
-fn Belt.notes_ending_in(self, lane: Size) -> List<u8> {
+// Returns the id and the notes of a lane's tune, in its last step.
+pub fn Belt.tune_in(self, lane: Size) -> (Size, List<u8>) {
+  proved require @rider(lane) is some(rider) and @is_ending(rider)
+  claim @rider(lane) is some(rider) and result.0 == rider.id and result.1 == rider.notes
+
+  spec rider = @rider(lane) else Rider { id: 0, notes: [], start: 0 }
+  prove carries(@slots, @now, lane, rider)
   at = tile.offset(lane / tile_count)
   count = Int(@sizes[lane]).ceil_div(piece_size)
+  prove rider.start == @now + 1 - count
   var notes = List.filled(count * piece_size, u8(0))
   for n in 0..count {
-    slot = @slots[(@now + 1 - count + n) & (@slots.size - 1)]
+    invariant notes.size == count * piece_size
+    invariant every done in 0..min(n * piece_size, rider.notes.size) {
+      notes[done] == rider.notes[done]
+    }
+
+    slot = @slots[slot_for(@now + 1 - count + n, @slots.size)]
+    prove has_piece(slot, lane, rider.notes, n)
     notes.chunk(n, piece_size).copy_from(slot.tiles[lane % tile_count][at..at + piece_size])
+    prove every done in n * piece_size..(n + 1) * piece_size {
+      notes[done] == slot.note(lane, done - n * piece_size)
+    }
   }
 
   notes.truncate(@sizes[lane])
-  notes
+  (@ids[lane], notes)
 }
 
 // Frees the lanes whose tunes have ended.
 pub fn Belt.finish_step(edit self) {
-  ending = replace(edit @slots[@now & (@slots.size - 1)].ending, no_bits)
-  for k in 0..word_count {
-    @free[k] |= ending[k]
-    @free_count += ending[k].count_ones()
-    @view.continuing[k] = ~@free[k]
+  claim @now == old @now + 1
+  claim every lane in 0..lane_count { @rider(lane) == (old self).staying((old self).rider(lane)) }
+
+  proof ending_lanes(self)
+  spec before = self
+  ending = replace(edit @slots[slot_for(@now, @slots.size)].ending, no_bits)
+  for k in 0..word_count { @free[k] |= ending[k] }
+  for k in 0..word_count { @view.continuing[k] = ~@free[k] }
+  for bits in ending { @free_count += bits.count_ones() }
+  prove every k in 0..word_count {
+    @free[k] == before.free[k] | ending[k] and @view.continuing[k] == ~@free[k]
+  }
+
+  prove every lane in 0..lane_count {
+    is_set(@free, lane) == (is_set(before.free, lane) or is_set(ending, lane))
+      and is_set(@view.continuing, lane) != is_set(@free, lane)
   }
 
   @now += 1
+  @riders = proof_only(before.riders.map(rider => before.staying(rider)))
+  prove every lane in 0..lane_count { carries(@slots, @now, lane, @riders[lane]) } by {
+    lane_moves_on(before, @slots, lane)
+  }
 }

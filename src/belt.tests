@@ -6,7 +6,7 @@ fn any_notes(edit rng: random.Rng, size: Int) -> List<u8> {
 
 fn step(edit belt: Belt, edit ended: List<(Size, List<u8>)>) {
   belt.start_step()
-  belt.each_ending(all_bits, (id, notes) => ended.push((id, notes)))
+  for lane in belt.ending_among(all_bits) { ended.push(belt.tune_in(lane)) }
   belt.finish_step()
 }
 

@@ -14,7 +14,7 @@ pub fn survivors(tunes: [List<Pitch>], step: fn(View) -> Bits) -> Set<Int> {
     moving.start_step()
     now = step(moving.view)
     for k in 0..8 { passed[k] = (passed[k] & moving.view.continuing[k]) | now[k] }
-    moving.each_ending(passed, (id, _) => { _ = through.add(id) })
+    for lane in moving.ending_among(passed) { _ = through.add(moving.tune_in(lane).0) }
     moving.finish_step()
   }
 

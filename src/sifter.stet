@@ -88,7 +88,10 @@ fn step(edit moving: Belt, edit sieved: [Sieved], edit lists: [Shortlist]) {
       entry.passed[k] = (entry.passed[k] & moving.view.continuing[k]) | passed[k]
     }
 
-    moving.each_ending(entry.passed, (id, notes) => list.add(id, notes, small_batch))
+    for lane in moving.ending_among(entry.passed) {
+      (id, notes) = moving.tune_in(lane)
+      list.add(id, notes, small_batch)
+    }
   }
 
   moving.finish_step()
