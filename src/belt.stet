@@ -1,7 +1,7 @@
 // Carries 512 tunes past the sieves, 16 notes at a time, with one tune in each bit of a vector.
 //
 // A lane takes a new tune as soon as its last one has ended, so lengths needn't match.
-part proofs/belt
+part proofs/belt, proofs/belt_view
 
 import masks
 import cpu/simd512
@@ -71,6 +71,12 @@ pub spec fn View.shows(
   }
 }
 
+// Eight bits for each lane. They start as a byte in its tile's row, and end as a bit in each row.
+type Planes = [Bits; 8]
+
+// Each lane's note before the piece that's next in view, by its tile.
+type LastNotes = [Column; tile_count]
+
 // The pieces for one step. Lane n is in tile n % 8. `ending` has the lanes whose tunes end there.
 data Slot { tiles: [Tile; tile_count], ending: Bits }
 
@@ -84,21 +90,24 @@ pub spec data Rider { id: Int, notes: List<u8>, start: Int }
 
 pub type Belt {
   pub readonly view: View,
-  classes: List<Class>,  // The view is only filled in for these.
-  slots: List<Slot>,     // This is a ring, whose size is a power of two.
-  now: Size = 0,         // The number of steps so far.
+  pub readonly classes: List<Class>,  // The view is only filled in for these.
+  slots: List<Slot>,                  // This is a ring, whose size is a power of two.
+  now: Size = 0,                      // The number of steps so far.
   free: Bits = all_bits,
   free_count: Size = lane_count,
   ids: List<Size>,
   sizes: List<u16>,
-  last_notes: [Column; tile_count] = [[0; tile.lane_count]; tile_count],
+  last_notes: LastNotes = [[0; tile.lane_count]; tile_count],
 
   // These are scratch, with an item for each note of a piece.
-  columns: List<[Bits; tile_count]>,
+  columns: List<Planes>,
   highs: List<[Bits; 4]>,  // The lanes that have each value of a class's high two bits.
 
   riders: ProofOnly<List<Rider?>> = proof_only(range_list(0, lane_count).map(_ => nobody())),
+  pub readonly is_stepping: ProofOnly<Bool> = proof_only(false),
 }
+  claim @view.likenesses.size == @classes.size + 1
+  claim every class in @classes { @classes.get(@view.positions[class]) == class }
   claim @slots.size is 16 | 32 | 64
   claim @ids.size == lane_count and @sizes.size == lane_count and @riders.size == lane_count
   claim every lane in 0..lane_count {
@@ -112,6 +121,9 @@ pub type Belt {
     } else {
       not is_set(@view.continuing, lane)
     }
+  }
+  claim every lane in 0..lane_count {
+    has_last_note(@last_notes, @now + Int(@is_stepping), lane, @riders[lane])
   }
 
 pub spec fn Belt.rider(self, lane: Int) -> Rider? {
@@ -128,10 +140,16 @@ pub spec fn Belt.is_ending(self, rider: Rider) -> Bool {
 
 pub fn Belt.new(take classes: List<Class>) -> Belt {
   claim every lane in 0..lane_count { result.rider(lane) is none }
+  claim result.classes == old classes and not result.is_stepping
 
   unlike = Likeness { same: [no_bits; piece_size], near: [no_bits; piece_size] }
   var positions = [u8(classes.size); class_count]
-  for at, class in classes { positions[class] = u8(at) }
+  for at, class in classes {
+    invariant every done in classes[..at] { classes.get(positions[done]) == done }
+
+    positions[class] = u8(at)
+  }
+
   Belt {
     view: View {
       likenesses: List.filled(classes.size + 1, unlike),
@@ -163,8 +181,9 @@ pub fn Belt.has_room(self, size: Size) -> Bool {
 // Only the first `size` notes are the tune's. It's quicker if there are 15 more.
 pub inline fn Belt.load(edit self, id: Size, notes: [u8], size: Size) {
   require 0 < size <= min(notes.size, most_notes), @has_room(size)
+  proved require not @is_stepping
 
-  claim @now == old @now
+  claim @now == old @now and @classes == old @classes and not @is_stepping
   claim any lane in 0..lane_count {
     (old self).rider(lane) is none
       and @riders
@@ -277,46 +296,184 @@ inline fn set_lane(edit lanes: Bits, lane: Size) {
 
 // Brings each lane's next piece into view. `finish_step` has to follow.
 pub simd fn Belt.start_step(edit self) {
-  claim @riders == old @riders and @now == old @now
+  proved require not @is_stepping
+  claim @riders == old @riders and @now == old @now and @classes == old @classes and @is_stepping
+  claim every lane in 0..lane_count {
+    if @rider(lane) is some(rider) { @view.has_notes(@classes, lane, rider.notes, @shown(rider)) }
+  }
 
   simd512.enable()
+  spec before = self
   slot = @slots[slot_for(@now, @slots.size)]
   edit columns = @columns[..piece_size]
-  for at, pieces in slot.tiles[..] {
-    tile.each_column(pieces, edit @last_notes[at], (n, intervals) => {
-      for k in 0..word_count { columns[n][at][k] = intervals.load_le64(8 * k) }
-    })
-  }
-
-  // Each column is replaced by the lanes that have each value of a class's low three bits.
   edit highs = @highs[..piece_size]
-  for n in 0..piece_size {
-    planes = exchange(exchange(exchange(columns[n], 4, 0x0f), 2, 0x33), 1, 0x55)
-    for value in 0..8 { columns[n][value] = lanes_with(planes, 0, 3, value) }
-    for value in 0..4 { highs[n][value] = lanes_with(planes, 3, plane_count, value) }
+  gather_intervals(slot, edit @last_notes, edit columns)
+  spec intervals = columns
+  split_classes(edit columns, edit highs)
+  compare(@classes, columns, highs, edit @view.likenesses, proof_only(intervals))
+
+  @is_stepping = proof_only(true)
+  prove every lane in 0..lane_count {
+    has_last_note(@last_notes, @now + 1, lane, @riders[lane])
+      and if @riders[lane] is some(rider) {
+        @view.has_notes(@classes, lane, rider.notes, before.shown(rider))
+      }
+  } by {
+    lane_comes_into_view(before, intervals, @view, @last_notes, lane)
+  }
+}
+
+// Puts each lane's interval for note n of its piece in a byte of column n.
+inline fn gather_intervals(slot: Slot, edit last: LastNotes, edit columns: [Planes]) {
+  proved require columns.size == piece_size
+  claim every lane in 0..lane_count { is_gathered(slot, old last, columns, last, lane) }
+
+  for at, pieces in slot.tiles[..] {
+    invariant every later in at..tile_count { last[later] == (old last)[later] }
+    invariant every done in 0..at {
+      every k in 0..tile.lane_count {
+        last[done][k] == tile.note_in(slot.tiles[done], k, piece_size - 1)
+          and every n in 0..piece_size {
+            byte_in(columns[n][done], k)
+              == tile.interval_in(slot.tiles[done], (old last)[done], k, n)
+          }
+      }
+    }
+
+    gather_tile(pieces, at, edit last[at], edit columns)
+  }
+}
+
+inline fn gather_tile(pieces: Tile, at: Size, edit last: Column, edit columns: [Planes]) {
+  proved require columns.size == piece_size and at < tile_count
+  claim every k in 0..tile.lane_count { last[k] == tile.note_in(pieces, k, piece_size - 1) }
+  claim every n in 0..piece_size {
+    every k in 0..tile.lane_count {
+      byte_in(columns[n][at], k) == tile.interval_in(pieces, old last, k, n)
+    }
   }
 
-  for at, class in @classes {
-    (below, above) = (class_of(Int(class) - 1), class_of(Int(class) + 1))
-    edit likeness = @view.likenesses[at]
-    for n in 0..piece_size {
-      (low, high) = (columns[n], highs[n])
-      var same = no_bits, near = no_bits
-      for k in 0..word_count {
-        same[k] = low[class % 8][k] & high[class / 8][k]
-        near[k] = same[k]
-          | (low[below % 8][k] & high[below / 8][k])
-          | (low[above % 8][k] & high[above / 8][k])
-      }
+  claim every n in 0..piece_size {
+    every other in 0..tile_count { other == at or columns[n][other] == (old columns)[n][other] }
+  }
 
+  spec (first, had) = (last, columns)
+  tile.each_column(pieces, edit last, (n, intervals) => {
+    invariant every done in 0..n {
+      every k in 0..tile.lane_count {
+        byte_in(columns[done][at], k) == tile.interval_in(pieces, first, k, done)
+      }
+    }
+
+    invariant every m in 0..piece_size {
+      every other in 0..tile_count { other == at or columns[m][other] == had[m][other] }
+    }
+
+    columns[n][at] = as_words(intervals)
+  })
+}
+
+inline fn as_words(bytes: Column) -> Bits {
+  claim every k in 0..tile.lane_count { byte_in(result, k) == bytes[k] }
+
+  var words = no_bits
+  for k in 0..word_count { words[k] = bytes.load_le64(8 * k) }
+  words
+}
+
+// Each column is replaced by the lanes that have each value of a class's low three bits.
+inline fn split_classes(edit columns: [Planes], edit highs: [[Bits; 4]]) {
+  proved require columns.size == piece_size and highs.size == piece_size
+  claim every n in 0..piece_size { is_split((old columns)[n], columns[n], highs[n]) }
+
+  for n in 0..piece_size {
+    invariant every later in n..piece_size { columns[later] == (old columns)[later] }
+    invariant every done in 0..n { is_split((old columns)[done], columns[done], highs[done]) }
+
+    split_column(edit columns[n], edit highs[n])
+  }
+}
+
+inline fn split_column(edit column: Planes, edit high: [Bits; 4]) {
+  claim is_split(old column, column, high)
+
+  planes = to_planes(column)
+  for value in 0..8 { column[value] = lanes_with(planes, 0, 3, value) }
+  for value in 0..4 { high[value] = lanes_with(planes, 3, plane_count, value) }
+  proof planes_spell_classes(old column, planes)
+}
+
+// Fills in each class's likeness.
+inline fn compare(
+  classes: [Class],
+  lows: [Planes],
+  highs: [[Bits; 4]],
+  edit likenesses: [Likeness],
+  intervals: ProofOnly<List<Planes>>,
+) {
+  proved require intervals.size == piece_size
+    and lows.size == piece_size
+    and highs.size == piece_size
+  proved require every n in 0..piece_size { is_split(intervals[n], lows[n], highs[n]) }
+  proved require likenesses.size >= classes.size
+  claim every at, class in classes { is_likeness(intervals, class, likenesses[at], piece_size) }
+
+  for at, class in classes {
+    invariant every done in 0..at {
+      is_likeness(intervals, classes[done], likenesses[done], piece_size)
+    }
+
+    (below, above) = (class_of(Int(class) - 1), class_of(Int(class) + 1))
+    edit likeness = likenesses[at]
+    for n in 0..piece_size {
+      invariant is_likeness(intervals, class, likeness, n)
+
+      (low, high) = (lows[n], highs[n])
+      same = lanes_in_class(low, high, class)
+      near = any_of(same, lanes_in_class(low, high, below), lanes_in_class(low, high, above))
+      proof neighbors_are_near(intervals[n], low, high, class, same, near)
       (likeness.same[n], likeness.near[n]) = (same, near)
     }
   }
 }
 
+inline fn lanes_in_class(low: Planes, high: [Bits; 4], class: Class) -> Bits {
+  claim every lane in 0..lane_count { is_set(result, lane) == is_in_class(low, high, class, lane) }
+
+  var lanes = no_bits
+  for k in 0..word_count { lanes[k] = low[class % 8][k] & high[class / 8][k] }
+  lanes
+}
+
+inline fn any_of(a: Bits, b: Bits, c: Bits) -> Bits {
+  claim every lane in 0..lane_count {
+    is_set(result, lane) == (is_set(a, lane) or is_set(b, lane) or is_set(c, lane))
+  }
+
+  var lanes = no_bits
+  for k in 0..word_count { lanes[k] = a[k] | b[k] | c[k] }
+  lanes
+}
+
+// Plane b has bit b of each lane's interval.
+inline fn to_planes(column: Planes) -> Planes {
+  claim are_planes(column, result)
+
+  planes = exchange(exchange(exchange(column, 4, 0x0f), 2, 0x33), 1, 0x55)
+  prove every b in 0..8 {
+    every k in 0..word_count {
+      every bit in 0..64 {
+        has_bit(planes[b][k], bit) == has_bit(column[bit % 8][k], bit / 8 * 8 + b)
+      }
+    }
+  }
+
+  planes
+}
+
 // Swaps bits with the row that's `distance` away. Doing so for 4, 2 and 1 moves bit b of a byte in
 // row r to bit r of that byte in row b.
-inline fn exchange(rows: [Bits; 8], distance: Int, low_bits: u64) -> [Bits; 8] {
+inline fn exchange(rows: Planes, distance: Int, low_bits: u64) -> Planes {
   mask = low_bits * 0x0101_0101_0101_0101
   var out = [no_bits; 8]
   for r in 0..8 {
@@ -333,15 +490,34 @@ inline fn exchange(rows: [Bits; 8], distance: Int, low_bits: u64) -> [Bits; 8] {
 }
 
 // Returns the lanes whose bits from `first` up to `end` spell `value`.
-inline fn lanes_with(planes: [Bits; 8], first: Int, end: Int, value: Int) -> Bits {
-  var lanes = all_bits
-  for b in first..end {
-    for k in 0..word_count {
-      lanes[k] &= if (value >> (b - first)) & 1 == 1 { planes[b][k] } else { ~planes[b][k] }
+inline fn lanes_with(planes: Planes, first: Int, end: Int, value: Int) -> Bits {
+  proved require (first == 0 and end == 3 and 0 <= value < 8)
+    or (first == 3 and end == 5 and 0 <= value < 4)
+  claim every lane in 0..lane_count {
+    is_set(result, lane) == (spelled(planes, first, end, lane) == value)
+  }
+
+  var lanes = no_bits
+  for k in 0..word_count {
+    third = if first + 2 < end {
+      with_bit(planes[first + 2][k], value >= 4)
+    } else {
+      u64.max_value()
     }
+
+    lanes[k] = with_bit(planes[first][k], value % 2 == 1)
+      & with_bit(planes[first + 1][k], value % 4 >= 2)
+      & third
   }
 
   lanes
+}
+
+// Returns the lanes of a word whose bit is 1, or else those whose bit is 0.
+inline fn with_bit(word: u64, is_one: Bool) -> u64 {
+  claim every bit in 0..64 { has_bit(result, bit) == (has_bit(word, bit) == is_one) }
+
+  if is_one { word } else { ~word }
 }
 
 // Returns those of `lanes` whose tunes end in this step.
@@ -422,7 +598,8 @@ pub fn Belt.tune_in(self, lane: Size) -> (Size, List<u8>) {
 
 // Frees the lanes whose tunes have ended.
 pub fn Belt.finish_step(edit self) {
-  claim @now == old @now + 1
+  proved require @is_stepping
+  claim @now == old @now + 1 and @classes == old @classes and not @is_stepping
   claim every lane in 0..lane_count { @rider(lane) == (old self).staying((old self).rider(lane)) }
 
   proof ending_lanes(self)
@@ -441,6 +618,7 @@ pub fn Belt.finish_step(edit self) {
   }
 
   @now += 1
+  @is_stepping = proof_only(false)
   @riders = proof_only(before.riders.map(rider => before.staying(rider)))
   prove every lane in 0..lane_count { carries(@slots, @now, lane, @riders[lane]) } by {
     lane_moves_on(before, @slots, lane)

@@ -21,6 +21,7 @@ pub type Sifter {
   sieved: List<Sieved> = [],
   belt: Belt? = none,
 }
+  claim if @belt is some(moving) { not moving.is_stepping }
 
 pub fn Sifter.new(queries: [Query]) -> Sifter {
   Sifter {
@@ -76,6 +77,9 @@ fn Sifter.start_sieves(edit self) {
 }
 
 fn step(edit moving: Belt, edit sieved: [Sieved], edit lists: [Shortlist]) {
+  proved require not moving.is_stepping
+  claim not moving.is_stepping
+
   moving.start_step()
   for edit entry in sieved {
     edit list = lists[entry.list]
