@@ -178,17 +178,20 @@ pub fn Belt.has_room(self, size: Size) -> Bool {
   (@free_count > 0 and size <= @slots.size * piece_size) or @is_empty()
 }
 
+// The tune has taken a free lane, and the other lanes are as they were.
+pub spec fn is_loaded(before: Belt, after: Belt, id: Int, notes: [u8]) -> Bool {
+  after.now == before.now and after.classes == before.classes and any lane in 0..lane_count {
+    before.rider(lane) is none
+      and after.riders == before.riders.with_item_at(lane, Rider { id, notes, start: before.now })
+  }
+}
+
 // Only the first `size` notes are the tune's. It's quicker if there are 15 more.
 pub inline fn Belt.load(edit self, id: Size, notes: [u8], size: Size) {
   require 0 < size <= min(notes.size, most_notes), @has_room(size)
   proved require not @is_stepping
 
-  claim @now == old @now and @classes == old @classes and not @is_stepping
-  claim any lane in 0..lane_count {
-    (old self).rider(lane) is none
-      and @riders
-        == (old @riders).with_item_at(lane, Rider { id, notes: notes[..size], start: @now })
-  }
+  claim is_loaded(old self, self, id, notes[..size]) and not @is_stepping
 
   while size > @slots.size * piece_size {
     invariant @slots.size is 16 | 32 | 64
@@ -294,13 +297,20 @@ inline fn set_lane(edit lanes: Bits, lane: Size) {
   lanes[lane / 64] |= u64(1) << (lane % 64)
 }
 
+pub spec fn has_same_riders(before: Belt, after: Belt) -> Bool {
+  after.riders == before.riders and after.now == before.now and after.classes == before.classes
+}
+
+pub spec fn Belt.shows_riders(self) -> Bool {
+  every lane in 0..lane_count {
+    if @rider(lane) is some(rider) { @view.has_notes(@classes, lane, rider.notes, @shown(rider)) }
+  }
+}
+
 // Brings each lane's next piece into view. `finish_step` has to follow.
 pub simd fn Belt.start_step(edit self) {
   proved require not @is_stepping
-  claim @riders == old @riders and @now == old @now and @classes == old @classes and @is_stepping
-  claim every lane in 0..lane_count {
-    if @rider(lane) is some(rider) { @view.has_notes(@classes, lane, rider.notes, @shown(rider)) }
-  }
+  claim has_same_riders(old self, self) and @is_stepping and @shows_riders()
 
   simd512.enable()
   spec before = self
@@ -596,11 +606,17 @@ pub fn Belt.tune_in(self, lane: Size) -> (Size, List<u8>) {
   (@ids[lane], notes)
 }
 
+// The tunes that ended in the step have left, and the others have stayed.
+pub spec fn has_moved_on(before: Belt, after: Belt) -> Bool {
+  after.now == before.now + 1
+    and after.classes == before.classes
+    and every lane in 0..lane_count { after.rider(lane) == before.staying(before.rider(lane)) }
+}
+
 // Frees the lanes whose tunes have ended.
 pub fn Belt.finish_step(edit self) {
   proved require @is_stepping
-  claim @now == old @now + 1 and @classes == old @classes and not @is_stepping
-  claim every lane in 0..lane_count { @rider(lane) == (old self).staying((old self).rider(lane)) }
+  claim has_moved_on(old self, self) and not @is_stepping
 
   proof ending_lanes(self)
   spec before = self

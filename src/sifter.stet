@@ -1,31 +1,72 @@
 // One core's share of a search. It passes each tune on to the shortlists that it may belong on.
+part proofs/sifter
+
+import ./alignment
 import ./band_sieve { BandSieve }
-import ./belt { Belt, Bits, no_bits, word_count }
+import ./belt { Belt, Bits, Class, View, is_set, lane_count, no_bits, word_count }
 import ./close_sieve { CloseSieve }
-import ./shortlist { Query, Scored, Shortlist }
+import ./melody { Interval, intervals_of, is_playable }
+import ./shortlist { Query, Scored, Shortlist, is_scored }
+import ./tile { piece_size }
 
 type Sieve = close(CloseSieve) | bands(BandSieve)
 
 fn Sieve.of(list: Shortlist) -> Sieve? {
+  claim if result is some(sieve) { sieve.suits(list.query.fragment, list.bar()) }
+
   if CloseSieve.of(list.query.fragment, list.bar()) is some(sieve) { return :close(sieve) }
   :bands(try BandSieve.of(list.query.fragment, list.bar()))
 }
 
-// `passed` has the lanes whose tunes have got through the sieve.
-data Sieved { list: Size, sieve: Sieve, passed: Bits = no_bits }
+inline fn Sieve.step(edit self, view: View, bar: Int) -> Bits {
+  claim is_step(old self, view, bar, self, result)
+
+  match edit self {
+    :close(sieve) => sieve.step(view)
+    :bands(sieve) => sieve.step(view, bar)
+  }
+}
+
+// The work for one query. `passed` has the lanes whose tunes have got through its sieve.
+data Lookup { list: Shortlist, sieve: Sieve? = none, passed: Bits = no_bits }
 
 pub type Sifter {
-  lists: List<Shortlist>,
+  lookups: List<Lookup>,
   sample_left: Int,      // A sieve needs a bar, so this many more tunes are all scored first.
-  unsieved: List<Size>,  // These lists are given every tune.
-  sieved: List<Sieved> = [],
+  unsieved: List<Size>,  // These lookups are given every tune.
   belt: Belt? = none,
 }
-  claim if @belt is some(moving) { not moving.is_stepping }
+  claim if @belt is some(moving) { @sample_left < 0 and not moving.is_stepping }
+  claim every at, lookup in @lookups { lookup.sieve is not none or @unsieved.has(at) }
+  claim every lookup in @lookups {
+    if @belt is some(moving) { lookup.follows(moving) } else { lookup.sieve is none }
+  }
+
+pub spec fn Sifter.queries(self) -> [Query] { @lookups.map(lookup => lookup.list.query) }
+
+// That query's list has the tune, or has ruled it out, or the tune is still on the belt.
+pub spec fn Sifter.covers(self, query: Int, tune: Scored) -> Bool {
+  0 <= query < @lookups.size
+    and if @belt is some(moving) {
+      @lookups[query].covers(moving, tune)
+    } else {
+      @lookups[query].list.covers(tune)
+    }
+}
+
+pub spec fn loses_nothing(before: Sifter, after: Sifter) -> Bool {
+  after.queries() == before.queries() and every query in 0..before.lookups.size {
+    every tune: Scored {
+      if before.covers(query, tune) { after.covers(query, tune) }
+    }
+  }
+}
 
 pub fn Sifter.new(queries: [Query]) -> Sifter {
+  claim result.queries() == queries
+
   Sifter {
-    lists: queries.map(query => Shortlist.new(query)),
+    lookups: queries.map(query => Lookup { list: Shortlist.new(query) }),
     sample_left: queries.map(sample_size).max() else 0,
     unsieved: List.filled_by(queries.size, at => Size(at)),
   }
@@ -44,76 +85,262 @@ const large_batch = 1024
 
 // Only the first `size` notes are the tune's.
 pub inline fn Sifter.add(edit self, id: Size, notes: [u8], size: Size) {
-  if size < 2 { return }
-  if @sample_left == 0 { @start_sieves() }
-  @sample_left -= 1
+  require size <= notes.size
+  claim loses_nothing(old self, self)
+  claim every at, query in @queries() {
+    every tune: Scored {
+      if is_scored(tune, query.fragment, id, notes[..size]) { @covers(at, tune) }
+    }
+  }
 
-  if size > belt.most_notes {
-    for edit list in @lists { list.add(id, notes[..size], large_batch) }
+  if size < 2 {
+    prove every lookup in @lookups { lookup.has_listed(id, notes[..size]) } by {
+      one_note_is_ruled_out(lookup, id, notes[..size])
+    }
+
     return
   }
 
-  for at in @unsieved { @lists[at].add(id, notes[..size], large_batch) }
+  if @sample_left == 0 { @start_sieves() } else { @sample_left -= 1 }
+
+  if size > belt.most_notes {
+    @add_to_all(id, notes[..size])
+  } else {
+    @add_to_unsieved(id, notes[..size])
+    @load(id, notes, size)
+  }
+}
+
+fn Sifter.add_to_all(edit self, id: Size, notes: [u8]) {
+  claim loses_nothing(old self, self)
+  claim every lookup in @lookups { lookup.has_listed(id, notes) }
+
+  for at, edit lookup in @lookups {
+    invariant only_lists_grow(old @lookups, @lookups)
+    invariant every done in 0..at { @lookups[done].has_listed(id, notes) }
+
+    lookup.list.add(id, notes, large_batch)
+  }
+
+  proof all_still_follow(old @lookups, @lookups, @belt)
+}
+
+inline fn Sifter.add_to_unsieved(edit self, id: Size, notes: [u8]) {
+  claim loses_nothing(old self, self)
+  claim every lookup in @lookups { lookup.sieve is not none or lookup.has_listed(id, notes) }
+
+  for k, at in @unsieved {
+    invariant only_lists_grow(old @lookups, @lookups)
+    invariant every done in @unsieved[..k] {
+      done < @lookups.size and @lookups[done].has_listed(id, notes)
+    }
+
+    @lookups[at].list.add(id, notes, large_batch)
+  }
+
+  proof all_still_follow(old @lookups, @lookups, @belt)
+}
+
+// Puts a tune on the belt, if there's one.
+inline fn Sifter.load(edit self, id: Size, notes: [u8], size: Size) {
+  proved require size <= notes.size
+  proved require every lookup in @lookups {
+    lookup.sieve is not none or lookup.has_listed(id, notes[..size])
+  }
+
+  claim loses_nothing(old self, self)
+  claim every at, lookup in @lookups {
+    every tune: Scored {
+      if is_scored(tune, lookup.list.query.fragment, id, notes[..size]) { @covers(at, tune) }
+    }
+  }
+
   if edit @belt is some(moving) {
-    while not moving.has_room(size) { step(edit moving, edit @sieved, edit @lists) }
+    spec first = moving
+    while not moving.has_room(size) {
+      invariant all_follow(@lookups, moving) and all_keep(old @lookups, first, @lookups, moving)
+
+      step(edit moving, edit @lookups)
+    }
+
+    spec unloaded = moving
     moving.load(id, notes, size)
+    prove every lookup in @lookups {
+      lookup.follows(moving)
+        and keeps(lookup, unloaded, lookup, moving)
+        and is_on_belt(moving, lookup.list.query.fragment, id, notes[..size])
+    } by {
+      loading_loses_nothing(lookup, unloaded, moving, id, notes[..size])
+    }
   }
 }
 
 fn Sifter.start_sieves(edit self) {
-  var classes = List<belt.Class>()
+  proved require @belt is none
+  claim loses_nothing(old self, self)
+
+  var classes = List<Class>()
   @unsieved.clear()
-  for at, edit list in @lists {
-    list.score_waiting()
-    if Sieve.of(list) is some(sieve) {
-      @sieved.push(Sieved { list: at, sieve })
-      for interval in list.query.fragment { classes.push_unique(belt.class_of(interval)) }
-    } else {
-      @unsieved.push(at)
+  for at, edit lookup in @lookups {
+    invariant @lookups.size == old @lookups.size
+    invariant every later in at..@lookups.size { identical(@lookups[later], (old @lookups)[later]) }
+    invariant every done in 0..at { @lookups[done].sieve is not none or @unsieved.has(done) }
+    invariant every done in 0..at {
+      shortlist.loses_nothing((old @lookups)[done].list, @lookups[done].list)
     }
+
+    invariant every done in 0..at { @lookups[done].is_served_by(classes) }
+
+    lookup.start_sieve(edit classes)
+    if lookup.sieve is none { @unsieved.push(at) }
   }
 
-  if not @sieved.is_empty() { @belt = Belt.new(classes) }
+  @sample_left = -1
+  if @lookups.any(lookup => lookup.sieve is not none) { @belt = Belt.new(classes) }
 }
 
-fn step(edit moving: Belt, edit sieved: [Sieved], edit lists: [Shortlist]) {
-  proved require not moving.is_stepping
-  claim not moving.is_stepping
+// Adds the classes that its sieve will look at, if it gets one.
+fn Lookup.start_sieve(edit self, edit classes: List<Class>) {
+  claim shortlist.loses_nothing(old @list, @list) and @is_served_by(classes)
+  claim every class in old classes { classes.has(class) }
+
+  @list.score_waiting()
+  @sieve = Sieve.of(@list)
+  if @sieve is none { return }
+  for at, interval in @list.query.fragment {
+    invariant every class in old classes { classes.has(class) }
+    invariant belt.has_classes_for(classes, @list.query.fragment[..at])
+
+    classes.push_unique(belt.class_of(interval))
+  }
+}
+
+fn step(edit moving: Belt, edit lookups: [Lookup]) {
+  proved require all_follow(lookups, moving)
+  claim all_follow(lookups, moving) and all_keep(old lookups, old moving, lookups, moving)
 
   moving.start_step()
-  for edit entry in sieved {
-    edit list = lists[entry.list]
-    passed = match edit entry.sieve {
-      :close(sieve) => sieve.step(moving.view)
-      :bands(sieve) => sieve.step(moving.view, list.bar())
-    }
+  spec during = moving
+  for at, edit lookup in lookups {
+    invariant every later in at..lookups.size { identical(lookups[later], (old lookups)[later]) }
+    invariant every done in 0..at { has_stepped((old lookups)[done], moving, lookups[done]) }
 
-    for k in 0..word_count {
-      entry.passed[k] = (entry.passed[k] & moving.view.continuing[k]) | passed[k]
-    }
-
-    for lane in moving.ending_among(entry.passed) {
-      (id, notes) = moving.tune_in(lane)
-      list.add(id, notes, small_batch)
-    }
+    proof starting_changes_nothing(lookup, old moving, moving)
+    lookup.step(moving)
   }
 
   moving.finish_step()
+  prove every at, lookup in lookups {
+    lookup.follows(moving) and keeps((old lookups)[at], old moving, lookup, moving)
+  } by {
+    finishing_loses_nothing((old lookups)[at], lookup, old moving, during, moving)
+  }
+}
+
+// Sieves the pieces that are in view, and lists the tunes that end there and have got through.
+fn Lookup.step(edit self, moving: Belt) {
+  proved require @follows(moving) and moving.shows_riders()
+  claim has_stepped(old self, moving, self)
+
+  edit sieve = @sieve else return
+  spec before = sieve
+  passed = sieve.step(moving.view, @list.bar())
+  proof stepped_sieve_suits(before, moving.view, @list.bar(), sieve, passed, @list.query.fragment)
+  @passed = passed_so_far(@passed, moving.view.continuing, passed)
+  spec sieved = self
+  prove every lane in 0..lane_count { sieved.has_sieved(moving, lane, piece_size) } by {
+    lane_is_sieved(old self, moving, sieved, passed, lane)
+  }
+
+  list_endings(moving, @passed, edit @list)
+  prove every lane in 0..lane_count { covers_ending(@list, moving, lane) } by {
+    if not is_set(@passed, lane) { stopped_tune_is_ruled_out(sieved, moving, lane) }
+  }
+
+  proof higher_bar_suits(sieved, self)
+}
+
+inline fn passed_so_far(earlier: Bits, continuing: Bits, now: Bits) -> Bits {
+  claim every lane in 0..lane_count {
+    is_set(result, lane)
+      == ((is_set(earlier, lane) and is_set(continuing, lane)) or is_set(now, lane))
+  }
+
+  var lanes = no_bits
+  for k in 0..word_count { lanes[k] = (earlier[k] & continuing[k]) | now[k] }
+  lanes
+}
+
+fn list_endings(moving: Belt, passed: Bits, edit list: Shortlist) {
+  claim shortlist.loses_nothing(old list, list)
+  claim every lane in 0..lane_count {
+    if is_set(passed, lane) { covers_ending(list, moving, lane) }
+  }
+
+  lanes = moving.ending_among(passed)
+  for at, lane in lanes {
+    invariant shortlist.loses_nothing(old list, list)
+    invariant every done in lanes[..at] { covers_ending(list, moving, done) }
+
+    (id, notes) = moving.tune_in(lane)
+    list.add(id, notes, small_batch)
+  }
 }
 
 // Hands over each query's best tunes so far, in return for a bar. A query that came with a high bar
 // has little to gain from that.
 pub fn Sifter.trade(edit self, post: fn(Size, take List<Scored>) -> Int) {
-  for at, edit list in @lists {
-    if list.query.least == 1 { list.raise_bar(post(at, list.hand_over())) }
+  for at in 0..@lookups.size {
+    if @lookups[at].list.query.least == 1 { @raise_bar(at, post(at, @hand_over(at))) }
   }
+}
+
+// Gives up the tunes that it has kept for a query.
+fn Sifter.hand_over(edit self, query: Size) -> List<Scored> {
+  claim @queries() == (old self).queries()
+  claim every at in 0..@lookups.size {
+    every tune: Scored {
+      if (old self).covers(at, tune) { @covers(at, tune) or (at == query and result.has(tune)) }
+    }
+  }
+
+  best = @lookups[query].list.hand_over()
+  proof still_follows((old @lookups)[query], @lookups[query], @belt)
+  best
+}
+
+fn Sifter.raise_bar(edit self, query: Size, bar: Int) {
+  claim loses_nothing(old self, self)
+
+  @lookups[query].list.raise_bar(bar)
+  proof still_follows((old @lookups)[query], @lookups[query], @belt)
 }
 
 // Returns a shortlist for each query.
 pub fn Sifter.finish(take self) -> List<Shortlist> {
-  if edit @belt is some(moving) {
-    while not moving.is_empty() { step(edit moving, edit @sieved, edit @lists) }
+  claim result.map(list => list.query) == (old self).queries()
+  claim every at, list in result {
+    every tune: Scored {
+      if (old self).covers(at, tune) { list.covers(tune) }
+    }
   }
 
-  take @lists
+  if edit @belt is some(moving) {
+    spec first = moving
+    while not moving.is_empty() {
+      invariant all_follow(@lookups, moving) and all_keep(old @lookups, first, @lookups, moving)
+
+      step(edit moving, edit @lookups)
+    }
+  }
+
+  spec done = @lookups
+  var lists = List<Shortlist>()
+  for at, lookup in take @lookups {
+    invariant lists.size == at and every k in 0..at { identical(lists[k], done[k].list) }
+
+    lists.push(lookup.list)
+  }
+
+  lists
 }

@@ -34,7 +34,7 @@ test "sieves leave the rankings as the textbook has them" (seed: u32) {
     }
   }
 
-  expect share.sieved.map(entry => entry.sieve is :close(_)) == [true, false]
+  expect share.lookups.map(lookup => lookup.sieve) is [some(:close(_)), some(:bands(_)), none]
   for at, list in take share.finish() {
     board[at].merge(list)
     expect board[at].ranking() == textbook_ranking(fragments[at], tunes, count)
