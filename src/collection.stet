@@ -1,5 +1,6 @@
 // A collection of tunes, as text: each line is a title, a colon and the tune's notes.
 import ./melody { BadNote, Pitch }
+import ./notation
 
 pub data Tune { title: Text, notes: List<Pitch> }
 
@@ -17,6 +18,10 @@ BadLine is Shown {
 
 // Returns none for a blank line.
 pub fn parse_line(line: Str) -> Tune? {
+  claim if succeeds {
+    if result is some(tune) { notation.line_spells(line, tune.notes) } else { line.is_blank() }
+  }
+
   if line.is_blank() { return none }
   (title, some(rest)) = line.cut(':') else fail Problem.no_title
   if title.is_blank() { fail Problem.no_title }

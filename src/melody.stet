@@ -2,6 +2,7 @@
 //
 // A note is a letter, then # or b if it's sharp or flat, then any octave marks. C is middle C and c
 // is the octave above it. Each comma goes down an octave, and each apostrophe goes up one.
+import ./notation
 
 // The piano's keys, by their MIDI numbers.
 const lowest = 21
@@ -38,6 +39,8 @@ table semitones_above_c(letter: u8) -> Int? {
 
 // Returns a note's MIDI number, which may be off the piano, or none if the word isn't a note.
 fn midi_number(word: [u8]) -> Int? {
+  claim result == notation.number_of(word)
+
   letter = try word.first()
   natural = middle_c + (try semitones_above_c(letter.lower_ascii()))
   octave = if letter is 'a'..='g' { 1 } else { 0 }
@@ -57,15 +60,36 @@ pub const separators = ascii_set(" \t\r\n|")
 
 // Reads notes that are separated by whitespace or bar lines.
 pub fn parse(text: Str) -> List<Pitch> {
+  claim if succeeds { notation.spells(text, result) } else { notation.has_mistake(text) }
+
   var notes = List<Pitch>()
-  for word in text.split_in(separators) {
-    if word.is_empty() { continue }
-    number = notes.size + 1
-    midi = midi_number(word) else fail BadNote { number, word, problem: :not_a_note }
-    notes.push(Pitch.of(midi) else fail BadNote { number, word, problem: :out_of_range })
+  for at in 0..text.size {
+    invariant notation.spells_before(text, at, notes)
+
+    if separators.has(text[at]) or (at > 0 and not separators.has(text[at - 1])) { continue }
+    prove notation.starts_word(text, at)
+    notes.push(read_note(word_at(text, at), notes.size + 1))
   }
 
   notes
+}
+
+fn word_at(text: Str, at: Size) -> Str {
+  claim result.bytes == notation.word_at(text, at)
+
+  rest = text[at..]
+  rest[..rest.find_in_or_end(separators)]
+}
+
+fn read_note(word: Str, number: Int) -> Pitch {
+  claim if succeeds {
+    notation.pitch_of(word) == Int(result)
+  } else {
+    notation.pitch_of(word) is none
+  }
+
+  midi = midi_number(word) else fail BadNote { number, word, problem: :not_a_note }
+  Pitch.of(midi) else fail BadNote { number, word, problem: :out_of_range }
 }
 
 const upper_names: [Str; 12] = ["C", "C#", "D", "Eb", "E", "F", "F#", "G", "G#", "A", "Bb", "B"]

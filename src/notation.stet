@@ -1,0 +1,110 @@
+// What typed notes mean, as README.md tells it. This is only for proofs, and both readers of notes
+// claim to follow it.
+
+pub spec fn is_separator(byte: u8) -> Bool { byte is ' ' | '\t' | '\r' | '\n' | '|' }
+
+// A letter's MIDI number, or 0 if it isn't a note's.
+pub spec fn letter_pitch(letter: u8) -> Int {
+  match letter {
+    'C' => 60
+    'D' => 62
+    'E' => 64
+    'F' => 65
+    'G' => 67
+    'A' => 69
+    'B' => 71
+    'c' => 72
+    'd' => 74
+    'e' => 76
+    'f' => 77
+    'g' => 79
+    'a' => 81
+    'b' => 83
+    else => 0
+  }
+}
+
+// How many octaves some marks go up, if they're all commas or all apostrophes.
+spec fn octaves(marks: [u8]) -> Int? {
+  if every mark in marks { mark == ',' } { return -marks.size }
+  if every mark in marks { mark == '\'' } { return marks.size }
+  none
+}
+
+// A word's MIDI number, which may be off the piano.
+pub spec fn number_of(word: [u8]) -> Int? {
+  if word.size == 0 or letter_pitch(word[0]) == 0 { return none }
+  natural = letter_pitch(word[0])
+  if word.get(1) == '#' { return natural + 1 + 12 * (try octaves(word[2..])) }
+  if word.get(1) == 'b' { return natural - 1 + 12 * (try octaves(word[2..])) }
+  natural + 12 * (try octaves(word[1..]))
+}
+
+// This is none for a mistyped note.
+pub spec fn pitch_of(word: [u8]) -> Int? {
+  opaque
+
+  if number_of(word) is some(number) and 21 <= number <= 108 { number } else { none }
+}
+
+pub spec fn starts_word(text: [u8], at: Int) -> Bool {
+  0 <= at < text.size and not is_separator(text[at]) and (at == 0 or is_separator(text[at - 1]))
+}
+
+pub spec fn word_at(text: [u8], at: Int) -> [u8] {
+  opaque
+
+  if not (0 <= at <= text.size) { return [] }
+  rest = text[at..]
+  rest[..rest.find_where(byte => is_separator(byte)) else rest.size]
+}
+
+// The pitch of each word that starts before `end`.
+pub spec fn pitches_before(text: [u8], end: Int) -> [Int?] {
+  if end <= 0 { return [] }
+  earlier = pitches_before(text, end - 1)
+  if starts_word(text, end - 1) { earlier + [pitch_of(word_at(text, end - 1))] } else { earlier }
+}
+
+pub spec fn spells_before(text: [u8], end: Int, notes: [u8]) -> Bool {
+  pitches = pitches_before(text, end)
+  notes.size == pitches.size and every at, note in notes { pitches[at] == Int(note) }
+}
+
+// Every word of the text is a note, and these are all of them, in order.
+pub spec fn spells(text: [u8], notes: [u8]) -> Bool { spells_before(text, text.size, notes) }
+
+// In a file, the notes are all that follows a line's first colon.
+pub spec fn line_spells(line: [u8], notes: [u8]) -> Bool {
+  line.find(':') is some(colon) and spells(line[colon + 1..], notes)
+}
+
+pub spec fn has_mistake(text: [u8]) -> Bool {
+  any at in 0..text.size {
+    starts_word(text, at) and pitch_of(word_at(text, at)) is none
+  }
+}
+
+// A mistyped note is never skipped, or read as some other note.
+pub proof fn mistake_spells_nothing(text: [u8], notes: [u8]) {
+  require spells(text, notes)
+
+  claim not has_mistake(text)
+
+  prove every at in 0..text.size {
+    if starts_word(text, at) {
+      pitches_before(text, text.size).has(pitch_of(word_at(text, at)))
+    }
+  } by {
+    no_word_is_skipped(text, at, text.size)
+  }
+}
+
+proof fn no_word_is_skipped(text: [u8], at: Int, end: Int) {
+  require starts_word(text, at), at < end
+  decreases end - at
+
+  claim pitches_before(text, end).has(pitch_of(word_at(text, at)))
+
+  if at < end - 1 { no_word_is_skipped(text, at, end - 1) }
+}
