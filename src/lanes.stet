@@ -277,11 +277,16 @@ simd fn sweep<T: Cell + Number>(
   widened
 }
 
-fn group_scores(columns: [Column], strips: [Strip]) -> [Int; lane_count] {
+// A test lowers `u16_limit`, since it takes a billion cells to reach the real one.
+fn group_scores(
+  columns: [Column],
+  strips: [Strip],
+  u16_limit: u16 = u16.max_value(),
+) -> [Int; lane_count] {
   claim every k in 0..lane_count { is_highest(columns, strips, k, result[k]) }
 
   sweep(columns, strips, u8.max_value())
-    else sweep(columns, strips, u16.max_value())
+    else sweep(columns, strips, u16_limit)
     else sweep(columns, strips, u32.max_value())
     else panic("a score of 2^32 takes a table of 2^60 cells, which no run can finish")
 }

@@ -79,6 +79,15 @@ test "wide lanes give up once a score nears their limit, and not before" {
   expect sweep(columns, strips_of(tune), u32(305)).map(scores => scores[0]) == expected
 }
 
+test "a score that outgrows 8 and then 16 bits is exact, and so are its neighbors'" {
+  var rng = random.new(1)
+  tunes = narrow_tunes(edit rng, 3, 80) + [model.narrow_melody(edit rng, 160)]
+  fragment = tunes[3][..each(152, 153, 160)]
+  columns = columns_of(as_bytes(tunes), [0, 1, 2, 3])
+  found = group_scores(columns, strips_of(intervals(fragment)), u16_limit: 305)
+  expect found[..4] == model_scores(fragment, tunes)
+}
+
 test "a huge tune and the short ones beside it get the textbook's scores" {
   var rng = random.new(1)
   fragment = model.narrow_melody(edit rng, 20)
