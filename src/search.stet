@@ -2,13 +2,17 @@
 //
 // The collection is never in memory at once. Each core takes a part at a time, and keeps only the
 // ids of its best tunes. The few that end up listed are fetched again.
+part proofs/search
+
 import cores
 import parallel
 import ./alignment { Alignment, is_best_passage, is_shown }
 import ./collection { Tune }
 import ./melody { Interval, intervals, intervals_of }
 import ./passage
-import ./shortlist { Query, Scored, Shortlist, is_ranking }
+import ./shortlist {
+  Query, Scored, Shortlist, accounts_for_all, is_ranking, is_scored, loses_nothing,
+}
 import ./sifter { Sifter }
 import ./source { Source }
 
@@ -16,6 +20,13 @@ import ./source { Source }
 type SharedBoard { part_count: Size, parts_taken: Size = 0, lists: List<Shortlist> }
 
 fn SharedBoard.next_part(edit self) -> Size? {
+  // Each part is given out once, and none is left over.
+  claim if result is some(number) {
+    number == old @parts_taken and @parts_taken == number + 1
+  } else {
+    @parts_taken == old @parts_taken and @parts_taken >= @part_count
+  }
+
   if @parts_taken >= @part_count { return none }
   @parts_taken += 1
   @parts_taken - 1
@@ -24,7 +35,7 @@ fn SharedBoard.next_part(edit self) -> Size? {
 // Takes a core's best tunes for one query, and returns the bar that all of theirs have set.
 fn SharedBoard.post(edit self, query: Size, take tunes: List<Scored>) -> Int {
   claim @lists.size == old @lists.size
-  claim every at, list in @lists { shortlist.loses_nothing((old @lists)[at], list) }
+  claim every at, list in @lists { loses_nothing((old @lists)[at], list) }
   claim every tune in tunes { @lists[query].covers(tune) }
   claim result == @lists[query].bar()
 
@@ -36,12 +47,63 @@ fn SharedBoard.take_lists(edit self) -> List<Shortlist> { replace(edit @lists, [
 
 locked port Board = SharedBoard { next_part, post, take_lists }
 
+// Returns the part's tunes, for proofs to speak of.
+inline fn sift_part(
+  tunes: Source,
+  number: Size,
+  edit buffers: source.Buffers,
+  edit share: Sifter,
+) -> ProofOnly<List<Given>> {
+  claim if succeeds {
+    sifter.loses_nothing(old share, share) and covers_all(share, result)
+  }
+
+  var given: ProofOnly<List<Given>> = proof_only([])
+  tunes.each_in_part(number, edit buffers, (id, notes, size) => {
+    invariant sifter.loses_nothing(old share, share) and covers_all(share, given)
+
+    share.add(id, notes, size)
+    record(edit given, id, notes[..size])
+  })
+
+  given
+}
+
+// Hands over each query's best tunes so far, in return for a bar. A query that came with a high bar
+// has little to gain from that.
+fn trade(edit share: Sifter, queries: [Query]) {
+  claim are_kept_or_posted(old share, share)
+
+  for at, query in queries {
+    invariant are_kept_or_posted(old share, share)
+
+    if query.least == 1 { share.raise_bar(at, Board.post(at, share.hand_over(at))) }
+  }
+}
+
 // One core's share of a search. It returns what it hasn't posted for each query.
 fn search_parts(tunes: Source, queries: [Query]) -> List<Shortlist> {
+  claim if succeeds { last Board.next_part returned none }
+  claim after Board.next_part returned some(taken) { sift_part(number: taken) called }
+  claim if succeeds {
+    result.map(list => list.query) == queries and every at, list in result {
+      every tune: Scored {
+        not was_given(list.query.fragment, tune) or was_posted(at, tune) or list.covers(tune)
+      }
+    }
+  }
+
   var share = Sifter.new(queries), buffers = source.Buffers {}
   while Board.next_part() is some(number) {
-    tunes.each_in_part(number, edit buffers, (id, notes, size) => share.add(id, notes, size))
-    share.trade((query, best) => Board.post(query, best))
+    invariant share.queries() == queries
+    invariant every at, query in queries {
+      every tune: Scored {
+        not was_given(query.fragment, tune) or was_posted(at, tune) or share.covers(at, tune)
+      }
+    }
+
+    _ = sift_part(tunes, number, edit buffers, edit share)
+    trade(edit share, queries)
   }
 
   share.finish()
@@ -56,13 +118,33 @@ fn shortlists(tunes: Source, queries: [Query]) -> List<Shortlist> {
       cores.map(List.filled(min(cores.count(), part_count), 0), _ => search_parts(tunes, queries))
     }
 
-    var merged = Board.take_lists()
-    for share in shares {
-      for at, list in share { merged[at].merge(list) }
-    }
-
-    merged
+    merged(Board.take_lists(), shares)
   }
+}
+
+spec fn are_merged_into(lists: [Shortlist], whole: [Shortlist]) -> Bool {
+  lists.size <= whole.size and every at, list in lists { loses_nothing(list, whole[at]) }
+}
+
+// Adds what each core has left to the lists that they've all posted to.
+fn merged(take lists: List<Shortlist>, shares: [List<Shortlist>]) -> List<Shortlist> {
+  claim are_merged_into(old lists, result)
+  claim every share in shares { are_merged_into(share, result) }
+
+  for core, share in shares {
+    invariant are_merged_into(old lists, lists)
+    invariant every done in shares[..core] { are_merged_into(done, lists) }
+
+    spec before = lists
+    for at, list in share {
+      invariant lists.size == before.size and are_merged_into(before, lists)
+      invariant are_merged_into(share[..at], lists)
+
+      lists[at].merge(list)
+    }
+  }
+
+  lists
 }
 
 pub data Match { id: Size, tune: Tune, alignment: Alignment }
@@ -108,11 +190,13 @@ fn rank(take lists: List<Shortlist>, queries: [Query]) -> List<List<Scored>> {
   require lists.size == queries.size, every at, list in lists { list.query == queries[at] }
   claim result.size == queries.size
   claim every at, ranking in result { is_ranking(ranking, queries[at]) }
+  claim every at, ranking in result { accounts_for_all(ranking, (old lists)[at]) }
 
   var rankings = List.filled(queries.size, List<Scored>())
   parallel.each_index(lists.size, at => {
     invariant every done in 0..at { is_ranking(rankings[done], queries[done]) }
-    invariant every next in at..lists.size { lists[next].query == queries[next] }
+    invariant every done in 0..at { accounts_for_all(rankings[done], (old lists)[done]) }
+    invariant every next in at..lists.size { identical(lists[next], (old lists)[next]) }
 
     rankings[at] = lists[at].ranking()
   })

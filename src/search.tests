@@ -89,26 +89,24 @@ test "three cores that all sieve, and share their bar, list what the textbook do
   tunes = sievable_tunes(edit rng, fragments[0])
   count = rng.between(1, 6)
   queries = fragments.map(fragment => Query.new(fragment, count))
-  var board = SharedBoard { part_count: 35, lists: queries.map(query => Shortlist.new(query)) }
-  var shares = List.filled_by(3, _ => Sifter.new(queries))
-  while board.next_part() is some(number) {
-    // Each core gets enough parts to start its sieves, and the rest go to any.
-    edit share = shares[if number < 12 { number % 3 } else { rng.below(3) }]
-    for id in 20 * number..20 * (number + 1) {
-      share.add(id, tunes[id].notes, tunes[id].notes.size)
+  with Board = SharedBoard { part_count: 35, lists: queries.map(query => Shortlist.new(query)) } {
+    var shares = List.filled_by(3, _ => Sifter.new(queries))
+    while Board.next_part() is some(number) {
+      // Each core gets enough parts to start its sieves, and the rest go to any.
+      edit share = shares[if number < 12 { number % 3 } else { rng.below(3) }]
+      for id in 20 * number..20 * (number + 1) {
+        share.add(id, tunes[id].notes, tunes[id].notes.size)
+      }
+
+      trade(edit share, queries)
     }
 
-    share.trade((query, best) => board.post(query, best))
-  }
-
-  var lists = board.take_lists()
-  for share in take shares {
-    for at, list in take share.finish() { lists[at].merge(list) }
-  }
-
-  for at, fragment in fragments {
-    expect lists[at].ranking().map(tune => (tunes[tune.id].title, tune.score))
-      == textbook_list(tunes, fragment, count)
+    var finished = List<List<Shortlist>>()
+    for share in take shares { finished.push(share.finish()) }
+    for at, ranking in rank(merged(Board.take_lists(), finished), queries) {
+      expect ranking.map(tune => (tunes[tune.id].title, tune.score))
+        == textbook_list(tunes, fragments[at], count)
+    }
   }
 }
 

@@ -281,16 +281,23 @@ pub spec fn is_ranking(tunes: [Scored], query: Query) -> Bool {
     and every k in 1..tunes.size { ranks_above(tunes[k - 1], tunes[k]) }
 }
 
+// A tune is left out only if it scores too little, or the ranking is full of better ones.
+pub spec fn accounts_for(ranking: [Scored], query: Query, tune: Scored) -> Bool {
+  ranking.has(tune)
+    or tune.score < query.least
+    or (ranking.size == query.count and every listed in ranking { ranks_above(listed, tune) })
+}
+
+pub spec fn accounts_for_all(ranking: [Scored], list: Shortlist) -> Bool {
+  every tune: Scored {
+    if list.covers(tune) { accounts_for(ranking, list.query, tune) }
+  }
+}
+
 // Returns the best tunes, best first.
 pub fn Shortlist.ranking(edit self) -> List<Scored> {
   claim is_ranking(result, old @query)
-
-  // A tune is left out only if it scores too little, or the list is full of better ones.
-  claim every tune: Scored {
-    if (old self).covers(tune) and tune.score >= @query.least and not result.has(tune) {
-      result.size == @query.count and every listed in result { ranks_above(listed, tune) }
-    }
-  }
+  claim accounts_for_all(result, old self)
 
   @score_waiting()
   @keep_best()

@@ -287,16 +287,8 @@ fn list_endings(moving: Belt, passed: Bits, edit list: Shortlist) {
   }
 }
 
-// Hands over each query's best tunes so far, in return for a bar. A query that came with a high bar
-// has little to gain from that.
-pub fn Sifter.trade(edit self, post: fn(Size, take List<Scored>) -> Int) {
-  for at in 0..@lookups.size {
-    if @lookups[at].list.query.least == 1 { @raise_bar(at, post(at, @hand_over(at))) }
-  }
-}
-
 // Gives up the tunes that it has kept for a query.
-fn Sifter.hand_over(edit self, query: Size) -> List<Scored> {
+pub fn Sifter.hand_over(edit self, query: Size) -> List<Scored> {
   claim @queries() == (old self).queries()
   claim every at in 0..@lookups.size {
     every tune: Scored {
@@ -309,7 +301,7 @@ fn Sifter.hand_over(edit self, query: Size) -> List<Scored> {
   best
 }
 
-fn Sifter.raise_bar(edit self, query: Size, bar: Int) {
+pub fn Sifter.raise_bar(edit self, query: Size, bar: Int) {
   claim loses_nothing(old self, self)
 
   @lookups[query].list.raise_bar(bar)

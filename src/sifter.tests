@@ -27,10 +27,10 @@ test "sieves leave the rankings as the textbook has them" (seed: u32) {
   for id, notes in tunes {
     share.add(id, notes, notes.size)
     if id % 300 == 0 {
-      share.trade((at, best) => {
-        board[at].keep(best)
-        board[at].bar()
-      })
+      for at, edit list in board {
+        list.keep(share.hand_over(at))
+        share.raise_bar(at, list.bar())
+      }
     }
   }
 
