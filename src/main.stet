@@ -42,6 +42,10 @@ fn print(text: Str) {
 }
 
 fn read_fragment(words: [Text]) -> List<Pitch> {
+  claim if succeeds {
+    last melody.parse returned notes and result == notes and result.size >= 2
+  }
+
   text = if words.is_empty() {
     bytes = io.read_stdin() catch e { fail Failure.bad_input("{e}") }
     bytes.into_text() else fail Failure.bad_input("the notes aren't UTF-8")
@@ -79,6 +83,11 @@ fn search_file(file: cli.File, query: Query) -> List<Match> {
 
 // Returns the exit code, which is 1 if no tune has anything in common with the fragment.
 fn find(words: [Text], options: Find) -> u8 {
+  // A search is told nothing of the fragment but its query, which is the same in any key.
+  claim before search.run(_, queries) {
+    any read_fragment returned notes { queries == [Query.new(notes, options.top)] }
+  }
+
   fragment = read_fragment(words)
   query = Query.new(fragment, options.top)
   matches = if options.tunes is some(file) {

@@ -8,10 +8,10 @@ import cores
 import parallel
 import ./alignment { Alignment, is_best_passage, is_shown }
 import ./collection { Tune }
-import ./melody { Interval, intervals, intervals_of }
+import ./melody { Interval, Pitch, intervals, intervals_of, is_transposed }
 import ./passage
 import ./shortlist {
-  Query, Scored, Shortlist, accounts_for_all, is_ranking, is_scored, loses_nothing,
+  Query, Scored, Shortlist, accounts_for, accounts_for_all, is_ranking, is_scored, loses_nothing,
 }
 import ./sifter { Sifter }
 import ./source { Source }
@@ -166,11 +166,60 @@ fn Match.new(fragment: [Interval], id: Size, tune: Tune) -> Match {
 
 spec fn Match.scored(self) -> Scored { Scored { id: @id, score: @alignment.score } }
 
+pub spec fn answers(matches: [Match], query: Query) -> Bool {
+  is_ranking(matches.map(found => found.scored()), query)
+    and every found in matches { found.is_right(query.fragment) }
+}
+
 pub spec fn are_right(lists: [List<Match>], queries: [Query]) -> Bool {
-  lists.size == queries.size and every at, matches in lists {
-    is_ranking(matches.map(found => found.scored()), queries[at])
-      and every found in matches { found.is_right(queries[at].fragment) }
+  lists.size == queries.size and every at, matches in lists { answers(matches, queries[at]) }
+}
+
+spec fn misses_none_of(matches: [Match], query: Query, others: [Match]) -> Bool {
+  every other in others {
+    accounts_for(matches.map(found => found.scored()), query, other.scored())
   }
+}
+
+// `first` and `second` are what two searches return for a fragment, in two keys.
+pub proof fn key_never_changes_the_list(
+  notes: [Pitch],
+  moved: [Pitch],
+  semitones: Int,
+  count: shortlist.Count,
+  first: [Match],
+  second: [Match],
+) {
+  require is_transposed(notes, moved, semitones)
+  require answers(first, Query.new(notes, count)), answers(second, Query.new(moved, count))
+
+  // A tune that's on both lists has the same score and passage.
+  claim every a in first {
+    every b in second {
+      if a.tune == b.tune { a.alignment == b.alignment }
+    }
+  } by {
+    alignment.only_one_is_shown(
+      intervals_of(notes),
+      intervals_of(a.tune.notes),
+      a.alignment,
+      b.alignment,
+    )
+  }
+
+  // The lists can only differ if one has missed a better tune.
+  spec query = Query.new(notes, count)
+  claim if misses_none_of(first, query, second) and misses_none_of(second, query, first) {
+    first.map(found => found.scored()) == second.map(found => found.scored())
+  } by {
+    shortlist.only_one_ranking(
+      first.map(found => found.scored()),
+      second.map(found => found.scored()),
+      query,
+    )
+  }
+
+  shortlist.key_never_changes_the_query(notes, moved, semitones, count)
 }
 
 // Returns the tunes that are most like each query's fragment, best first.

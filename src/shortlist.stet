@@ -311,3 +311,49 @@ pub fn Shortlist.ranking(edit self) -> List<Scored> {
 
   @kept
 }
+
+// Two rankings that each account for the other's tunes are the same. So it can't matter in what
+// order the tunes arrived, or on which core.
+pub proof fn only_one_ranking(a: [Scored], b: [Scored], query: Query) {
+  require is_ranking(a, query), is_ranking(b, query)
+  require every tune in b { accounts_for(a, query, tune) }
+  require every tune in a { accounts_for(b, query, tune) }
+
+  claim a == b
+
+  common = min(a.size, b.size)
+  ranking_is_strict(a, query)
+  ranking_is_strict(b, query)
+  rankings_start_alike(a, b, query, common)
+  prove a.size == common or not b.has(a[common])
+  prove b.size == common or not a.has(b[common])
+}
+
+spec fn is_strict(tunes: [Scored]) -> Bool {
+  every later in 0..tunes.size {
+    every earlier in 0..later { ranks_above(tunes[earlier], tunes[later]) }
+  }
+}
+
+proof fn ranking_is_strict(tunes: [Scored], query: Query) {
+  require is_ranking(tunes, query)
+
+  claim is_strict(tunes)
+
+  if tunes.size > 0 { ranking_is_strict(tunes[..tunes.size - 1], query) }
+}
+
+proof fn rankings_start_alike(a: [Scored], b: [Scored], query: Query, count: Int) {
+  require is_strict(a), is_strict(b), 0 <= count <= min(a.size, b.size)
+  require every tune in b { tune.score >= query.least and accounts_for(a, query, tune) }
+  require every tune in a { tune.score >= query.least and accounts_for(b, query, tune) }
+
+  claim every k in 0..count { a[k] == b[k] }
+
+  if count > 0 {
+    k = count - 1
+    rankings_start_alike(a, b, query, k)
+    prove not ranks_above(a[k], b[k])
+    prove not ranks_above(b[k], a[k])
+  }
+}
