@@ -187,14 +187,27 @@ pub spec fn earned(fragment: [Interval], tune: [Interval], places: [Place]) -> I
     + stated_step_points(fragment, tune, places[last - 1], places[last])
 }
 
+pub spec fn are_step_points(
+  fragment: [Interval],
+  tune: [Interval],
+  places: [Place],
+  points: [Int],
+) -> Bool {
+  points.size == places.size - 1 and every k, each in points {
+    each == stated_step_points(fragment, tune, places[k], places[k + 1])
+  }
+}
+
 // Returns the points for each step of a passage.
 pub fn step_points(fragment: [Interval], tune: [Interval], places: [Place]) -> List<Int> {
   claim if is_passage(fragment, tune, places) { result.sum() == earned(fragment, tune, places) }
+  claim if is_passage(fragment, tune, places) { are_step_points(fragment, tune, places, result) }
 
   var points = List<Int>()
   for k in 1..places.size {
     invariant if is_passage(fragment, tune, places) {
       points.sum() == earned(fragment, tune, places[..k])
+        and are_step_points(fragment, tune, places[..k], points)
     }
 
     (from, to) = (places[k - 1], places[k])

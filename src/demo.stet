@@ -27,6 +27,8 @@ fn describe(number: Int, fragment: Fragment) -> Text {
 // The demo shows the best tune, and the place of the fragment's own. A tune that scores less than
 // that one can't change either, and it's much quicker to leave those off the list.
 fn query_for(fragment: Fragment) -> Query {
+  claim result.fragment == melody.intervals_of(fragment.notes)
+
   query = Query.new(fragment.notes, list_size)
   own_score = passage.align(query.fragment, melody.intervals(fragment.tune.notes)).score
   Query { ..query, least: max(own_score, 1) }
@@ -39,6 +41,10 @@ pub fn run(seed: Int, tune_count: Size = invent.tune_count) -> Text {
 }
 
 fn summarize(fragments: [Fragment], lists: [List<Match>]) -> Text {
+  proved require lists.size == fragments.size and every at, matches in lists {
+    every found in matches { found.is_right(melody.intervals_of(fragments[at].notes)) }
+  }
+
   var out = "", first_count = 0, listed_count = 0
   for at, fragment in fragments {
     out.add(describe(at + 1, fragment))

@@ -69,6 +69,8 @@ fn search_in_place(path: Path, query: Query) -> List<Match>? {
 }
 
 fn search_file(file: cli.File, query: Query) -> List<Match> {
+  claim if succeeds { search.answers(result, query) }
+
   // Whatever goes wrong here is either reported below, or was a change that's over by then.
   if (search_in_place(file.path(), query) catch _ { none }) is some(matches) { return matches }
 
