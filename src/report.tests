@@ -66,3 +66,29 @@ test "the printed notes are the melodies' own, and earn the printed score" (seed
   expect printed_row(text, "points").filter_map(cell => cell.to_int()) == points
   expect points.sum() == score and score == model.score(fragment, tune)
 }
+
+fn word_starts(row: Str) -> List<Int> {
+  List
+    .filled_by(row.size, at => Int(at))
+    .filter(at => at >= 10 and row[at] != ' ' and row[at - 1] == ' ')
+}
+
+test "notes of every width stay in their columns, and none is lost where a line breaks" (
+  seed: u32,
+) {
+  var rng = random.new(seed)
+  fragment = rng.bytes(rng.between(2, 60)).map(byte => Pitch(21 + byte % 75))
+  tune = fragment.map(pitch => Pitch(pitch + 13))
+  text = shown(fragment, tune)
+  expect notes_in(printed_row(text, "yours")) == fragment
+  expect notes_in(printed_row(text, "tune")) == tune
+
+  lines = text.lines()
+  for at in 3..lines.size by 4 {
+    starts = word_starts(lines[at])
+    expect word_starts(lines[at + 1]) == starts
+    expect word_starts(lines[at + 2]) == starts[Int(at == 3)..]  // The first note has no points.
+  }
+
+  expect lines.all(line => line.size <= 80)
+}

@@ -14,6 +14,16 @@ diff invented read
 cat tunes | "$PROGRAM" find --tunes /dev/stdin "$notes" | diff invented -
 test "$(head -n 1 invented)" = "1. ${line%%:*}"
 
+# One mistyped note refuses the file, whichever core meets it, though its tune wouldn't be listed.
+for number in 1 9876 20000; do
+  sed "${number}s/: /: D H /" tunes > misprint
+  code=0
+  "$PROGRAM" find --tunes misprint "$notes" > out 2> err || code=$?
+  test "$code" -eq 2
+  test ! -s out
+  grep -qx "fiddle: misprint: line $number: note 2, \"H\", isn't a note" err
+done
+
 "$PROGRAM" tunes --seed 2 > others
 if cmp -s tunes others; then echo "--seed was ignored"; exit 1; fi
 

@@ -20,3 +20,9 @@ for size in 12 40 200; do
     done
   done
 done
+
+# In another key, only the row of the fragment's own notes changes.
+"$PROGRAM" find --tunes tunes "G F e c c A G F G A A c d B G F" | grep -v '^   yours' > lower
+"$PROGRAM" find --tunes tunes "A G f# d d B A G A B B d e c# A G" | grep -v '^   yours' > higher
+test "$(grep -c '^   scores' lower)" -eq 5
+cmp lower higher
