@@ -143,6 +143,7 @@ fn peak(fragment: [Interval], tune: [Interval]) -> Peak {
   var row = List.filled(tune.size + 1, 0)
   var best = Peak { score: 0, place: Place { fragment: fragment.size, tune: 0 } }
   for i in reverse 0..fragment.size {
+    // `best` is the first of the highest cells in the rows that are done.
     invariant is_peak_from(fragment, tune, i, best.score, best.place)
 
     step_back(fragment, tune, i, edit row)

@@ -70,9 +70,6 @@ fn BandSieve.new(fragment: [Interval], strips_in_band: Int) -> BandSieve {
   count = max(fragment.size - 2, 0).ceil_div(strip_size)
   band_height = strips_in_band * strip_size
   strips = List.filled_by(count, s => Strip.new(fragment, s, band_height, count))
-  prove every row in 0..min(count * strip_size, fragment.size - 1) {
-    strips[row / strip_size].classes[row % strip_size] == belt.class_of(fragment[row + 1])
-  }
 
   BandSieve { strips, band_height, edge: List.filled(piece_size, Smalls {}) }
 }
@@ -204,7 +201,6 @@ inline fn follow_edge(
     } by {
       prove lane / 64 == k
       prove (old score).value(lane) == had.in_word(k, lane % 64)
-      prove (old across).value(lane) == rise.value(lane % 64)
       prove across.value(lane) == across.get(k).value(lane % 64)
     }
   }
@@ -226,9 +222,6 @@ pub simd fn BandSieve.step(edit self, view: View, bar: Int) -> Bits {
   edit edge = @edge[..]
   edge.fill(Smalls { one: belt.all_bits })  // The top row's cells are all 0.
   for s, edit strip in @strips {
-    invariant @strips.size == before.strips.size and edge.size == piece_size
-    invariant every later in s..@strips.size { @strips[later] == before.strips[later] }
-    invariant every done in 0..s { is_same_strip(@strips[done], before.strips[done]) }
     invariant every lane in 0..lane_count {
       if before.is_ready(view, lane) and not is_set(passed, lane) {
         is_row(before, view, lane, strip_size * s, edge)

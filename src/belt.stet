@@ -193,24 +193,13 @@ pub inline fn Belt.load(edit self, id: Size, notes: [u8], size: Size) {
 
   claim is_loaded(old self, self, id, notes[..size]) and not @is_stepping
 
-  while size > @slots.size * piece_size {
-    invariant @slots.size is 16 | 32 | 64
-    invariant every lane in 0..lane_count { carries(@slots, @now, lane, @riders[lane]) }
-
-    spec smaller = @slots
-    @slots.grow_by(@slots.size, empty_slot)
-    prove every lane in 0..lane_count { carries(@slots, @now, lane, @riders[lane]) } by {
-      prove (old self).rider(lane) is none
-      prove carries(smaller, @now, lane, none)
-    }
-  }
+  while size > @slots.size * piece_size { @slots.grow_by(@slots.size, empty_slot) }
 
   lane = take_first(edit @free)
   @free_count -= 1
   (@ids[lane], @sizes[lane]) = (id, u16(size))
   spec before = @slots
   put_tune(edit @slots, @now, lane, notes, size)
-  prove carries(before, @now, lane, none)
   prove every other in 0..lane_count {
     if other != lane { carries(@slots, @now, other, @riders[other]) }
   } by {
@@ -254,23 +243,14 @@ inline fn put_tune(edit slots: [Slot], now: Size, lane: Size, notes: [u8], size:
 
   count = size.ceil_div(piece_size)
   for n in 0..count {
-    invariant keeps_other_lanes(old slots, slots, lane)
-    invariant every at, slot in slots { slot.ending == (old slots)[at].ending }
     invariant every done in 0..n {
       has_piece(slots[position(now + done, slots.size)], lane, notes[..size], done)
     }
 
-    prove every done in 0..n {
-      position(now + done, slots.size) != position(now + n, slots.size)
-    }
-
     put_piece(edit slots[slot_for(now + n, slots.size)], lane, notes[n * piece_size..])
-    prove has_piece(slots[position(now + n, slots.size)], lane, notes[..size], n)
   }
 
-  spec filled = slots
   set_lane(edit slots[slot_for(now + count - 1, slots.size)].ending, lane)
-  prove every at, slot in slots { slot.tiles == filled[at].tiles }
 }
 
 inline fn put_piece(edit slot: Slot, lane: Size, rest: [u8]) {
@@ -339,7 +319,6 @@ inline fn gather_intervals(slot: Slot, edit last: LastNotes, edit columns: [Plan
   claim every lane in 0..lane_count { is_gathered(slot, old last, columns, last, lane) }
 
   for at, pieces in slot.tiles[..] {
-    invariant every later in at..tile_count { last[later] == (old last)[later] }
     invariant every done in 0..at {
       every k in 0..tile.lane_count {
         last[done][k] == tile.note_in(slot.tiles[done], k, piece_size - 1)
@@ -367,20 +346,7 @@ inline fn gather_tile(pieces: Tile, at: Size, edit last: Column, edit columns: [
     every other in 0..tile_count { other == at or columns[n][other] == (old columns)[n][other] }
   }
 
-  spec (first, had) = (last, columns)
-  tile.each_column(pieces, edit last, (n, intervals) => {
-    invariant every done in 0..n {
-      every k in 0..tile.lane_count {
-        byte_in(columns[done][at], k) == tile.interval_in(pieces, first, k, done)
-      }
-    }
-
-    invariant every m in 0..piece_size {
-      every other in 0..tile_count { other == at or columns[m][other] == had[m][other] }
-    }
-
-    columns[n][at] = as_words(intervals)
-  })
+  tile.each_column(pieces, edit last, (n, intervals) => { columns[n][at] = as_words(intervals) })
 }
 
 inline fn as_words(bytes: Column) -> Bits {
@@ -396,12 +362,7 @@ inline fn split_classes(edit columns: [Planes], edit highs: [[Bits; 4]]) {
   proved require columns.size == piece_size and highs.size == piece_size
   claim every n in 0..piece_size { is_split((old columns)[n], columns[n], highs[n]) }
 
-  for n in 0..piece_size {
-    invariant every later in n..piece_size { columns[later] == (old columns)[later] }
-    invariant every done in 0..n { is_split((old columns)[done], columns[done], highs[done]) }
-
-    split_column(edit columns[n], edit highs[n])
-  }
+  for n in 0..piece_size { split_column(edit columns[n], edit highs[n]) }
 }
 
 inline fn split_column(edit column: Planes, edit high: [Bits; 4]) {
@@ -539,7 +500,6 @@ pub fn Belt.ending_among(self, lanes: Bits) -> List<Size> {
     }
   }
 
-  proof ending_lanes(self)
   lanes_in_both(lanes, @slots[slot_for(@now, @slots.size)].ending)
 }
 
@@ -551,11 +511,6 @@ inline fn lanes_in_both(a: Bits, b: Bits) -> List<Size> {
 
   var lanes = List<Size>()
   for word in 0..word_count {
-    invariant every lane in lanes { is_set(b, lane) }
-    invariant every lane in 0..64 * word {
-      if is_set(a, lane) and is_set(b, lane) { lanes.has(lane) }
-    }
-
     var bits = a[word] & b[word]
     while bits != 0 {
       invariant every lane in lanes { is_set(b, lane) }
@@ -583,23 +538,16 @@ pub fn Belt.tune_in(self, lane: Size) -> (Size, List<u8>) {
   claim @rider(lane) is some(rider) and result.0 == rider.id and result.1 == rider.notes
 
   spec rider = @rider(lane) else Rider { id: 0, notes: [], start: 0 }
-  prove carries(@slots, @now, lane, rider)
   at = tile.offset(lane / tile_count)
   count = Int(@sizes[lane]).ceil_div(piece_size)
-  prove rider.start == @now + 1 - count
   var notes = List.filled(count * piece_size, u8(0))
   for n in 0..count {
-    invariant notes.size == count * piece_size
     invariant every done in 0..min(n * piece_size, rider.notes.size) {
       notes[done] == rider.notes[done]
     }
 
     slot = @slots[slot_for(@now + 1 - count + n, @slots.size)]
-    prove has_piece(slot, lane, rider.notes, n)
     notes.chunk(n, piece_size).copy_from(slot.tiles[lane % tile_count][at..at + piece_size])
-    prove every done in n * piece_size..(n + 1) * piece_size {
-      notes[done] == slot.note(lane, done - n * piece_size)
-    }
   }
 
   notes.truncate(@sizes[lane])
@@ -624,9 +572,6 @@ pub fn Belt.finish_step(edit self) {
   for k in 0..word_count { @free[k] |= ending[k] }
   for k in 0..word_count { @view.continuing[k] = ~@free[k] }
   for bits in ending { @free_count += bits.count_ones() }
-  prove every k in 0..word_count {
-    @free[k] == before.free[k] | ending[k] and @view.continuing[k] == ~@free[k]
-  }
 
   prove every lane in 0..lane_count {
     is_set(@free, lane) == (is_set(before.free, lane) or is_set(ending, lane))

@@ -70,9 +70,7 @@ pub simd fn CloseSieve.step(edit self, view: View) -> Bits {
 
   continuing = copy view.continuing
   for row, class in @classes {
-    invariant @rises.size == before.rises.size
     invariant every later in row..@rises.size { @rises[later] == before.rises[later] }
-    invariant every done in 0..row { is_down(before, view, done, piece_size, @rises[done]) }
     invariant every n in 0..piece_size { is_across(before, view, row, n, across[n]) }
 
     same = view.likeness(class).same
@@ -81,7 +79,6 @@ pub simd fn CloseSieve.step(edit self, view: View) -> Bits {
     for n in 0..piece_size {
       invariant is_down(before, view, row, n, down)
       invariant every m in 0..n { is_across(before, view, row + 1, m, across[m]) }
-      invariant every m in n..piece_size { is_across(before, view, row, m, across[m]) }
 
       spec (left, above) = (down, across[n])
       fill_cell(same[n], edit down, edit across[n])
@@ -113,8 +110,6 @@ pub simd fn CloseSieve.step(edit self, view: View) -> Bits {
         Int(is_set(across[m], lane))
           == matched(before, view, lane, @rises.size, m + 1)
             - matched(before, view, lane, @rises.size, m)
-      } by {
-        prove is_across(before, view, @rises.size, m, across[m])
       }
 
       top_row_is_lowest(before, view, lane, @rises.size, n + 4)

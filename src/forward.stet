@@ -53,14 +53,11 @@ pub proof fn endings_limit_the_score(fragment: [Interval], tune: [Interval], mos
 
   claim true_score(fragment, tune) <= most
 
-  prove ending(fragment, tune, 0, 0) <= most
   prove every i in 0..fragment.size {
     every j in 0..tune.size { cell(fragment, tune, i, j) <= most }
   } by {
     passages_through(fragment, tune, most, i, j)
   }
-
-  alignment.score_is_at_most(fragment, tune, most)
 }
 
 // If no cell of row `first` is above `most`, each row after that adds 2 at most.
@@ -77,8 +74,6 @@ pub proof fn later_rows_gain_two(
   decreases i + j
 
   claim ending(fragment, tune, i, j) <= most + 2 * (i - first)
-
-  prove ending(fragment, tune, first, 0) <= most
 
   if i > first and j > 0 {
     later_rows_gain_two(fragment, tune, first, most, i - 1, j - 1)

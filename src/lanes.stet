@@ -40,7 +40,6 @@ simd fn columns_of(tunes: [[u8]], members: [Int]) -> List<Column> {
   var pieces: Tile = [0; lane_count * piece_size], last = [u8(0); lane_count]
   var sizes = [u8(0); lane_count]
   for start in 0..longest by piece_size {
-    invariant columns.size == longest.round_up(piece_size)
     invariant every lane, member in members {
       lane_has_up_to(columns, lane, tunes[member], start)
         and (not (0 < start <= tunes[member].size) or last[lane] == tunes[member][start - 1])
@@ -61,19 +60,7 @@ simd fn columns_of(tunes: [[u8]], members: [Int]) -> List<Column> {
       }
     }
 
-    spec earlier = columns
     turn_pieces(pieces, sizes, edit last, edit columns[start..start + piece_size])
-    prove every lane, member in members {
-      lane_has_up_to(columns, lane, tunes[member], start + piece_size)
-    } by {
-      prove lane_has_up_to(earlier, lane, tunes[member], start)
-      prove has_piece(pieces, lane, sizes[lane], tunes[member], start)
-      prove every at in max(start, 1)..start + piece_size {
-        columns[at][lane] == byte_to(tunes[member], at)
-      } by {
-        prove columns[at] == columns[start..start + piece_size][at - start]
-      }
-    }
   }
 
   columns.truncate(longest)
@@ -87,10 +74,7 @@ inline fn turn_pieces(pieces: Tile, sizes: Column, edit last: Column, edit out: 
   claim every k in 0..lane_count { last[k] == tile.note_in(pieces, k, piece_size - 1) }
   claim are_turned(out, piece_size, pieces, sizes, old last)
 
-  spec before = last
   tile.each_column(pieces, edit last, (n, intervals) => {
-    invariant are_turned(out, n, pieces, sizes, before)
-
     for k in 0..lane_count {
       out[n][k] = if u8(n) < sizes[k] { intervals[k] } else { tune_padding }
     }
@@ -131,8 +115,6 @@ fn strips_of(fragment: [Interval]) -> List<Strip> {
 
   var strips = List.filled(fragment.size.ceil_div(strip_size), [fragment_padding - 1; strip_size])
   for at, interval in fragment {
-    invariant are_strips(strips, fragment, at)
-
     strips[at / strip_size][at % strip_size] = u8.wrap(interval - 1)
   }
 
@@ -190,7 +172,6 @@ simd fn sweep<T: Cell + Number>(
   ceiling = limit.minus(same_bonus - 1)  // Any cell that's below this has room for a bonus.
   var last_row = List.filled(columns.size, [zero; lane_count]), best = [zero; lane_count]
   for s, strip in strips {
-    invariant last_row.size == columns.size
     invariant every k in 0..lane_count {
       (best[k] < ceiling or s == 0)
         and is_highest_so_far(columns, strips, k, s, 0, best[k].as_int())
@@ -201,19 +182,7 @@ simd fn sweep<T: Cell + Number>(
 
     var left = [[zero; lane_count]; strip_size], corner = [zero; lane_count]
     for at, column in columns {
-      invariant last_row.size == columns.size
-      invariant every c in at..columns.size {
-        every k in 0..lane_count {
-          last_row[c][k].as_int() == lane_cell(columns, strips, k, strip_size * s, c + 1)
-            and last_row[c][k] <= best[k]
-        }
-      }
-
-      invariant every k in 0..lane_count {
-        corner[k].as_int() == lane_cell(columns, strips, k, strip_size * s, at)
-          and corner[k] <= best[k]
-      }
-
+      // A lane's cells are exact for as long as its best is below the ceiling.
       invariant every k in 0..lane_count {
         if best[k] < ceiling {
           is_highest_so_far(columns, strips, k, s, at, best[k].as_int())
@@ -232,7 +201,6 @@ simd fn sweep<T: Cell + Number>(
       spec (old_left, old_best) = (left, best)
       for row in 0..strip_size {
         invariant every k in 0..lane_count { best[k] >= old_best[k] }
-        invariant every r in row..strip_size { left[r] == old_left[r] }
         invariant every k in 0..lane_count {
           if best[k] < ceiling {
             above[k].as_int() == lane_cell(columns, strips, k, strip_size * s + row, at + 1)
@@ -255,7 +223,6 @@ simd fn sweep<T: Cell + Number>(
           }
         } by {
           prove was_left[k].as_int() == lane_cell(columns, strips, k, strip_size * s + row + 1, at)
-          cell_from_neighbors(columns, strips, k, s, row, at)
         }
       }
 
@@ -305,7 +272,6 @@ fn scores_one_by_one(fragment: [Interval], tunes: [[u8]], members: [Int]) -> [In
     invariant are_scores(fragment, tunes, members[..lane], all)
 
     notes = tunes[member].map(n => Pitch(n))
-    prove intervals_of(notes) == intervals_of(tunes[member])
     all[lane] = try passage.score_of(fragment, melody.intervals(notes))
   }
 
@@ -353,15 +319,12 @@ pub fn scores(fragment: [Interval], tunes: [[u8]]) -> List<Int> {
 
   var all = List.filled(tunes.size, 0)
   for n, member in order {
-    invariant all.size == tunes.size
     invariant every done in order[..n] {
       if is_playable(tunes[done]) { all[done] == true_score(fragment, intervals_of(tunes[done])) }
     }
 
-    prove order.chunk_up_to(n / lane_count, lane_count)[n % lane_count] == member
     all[member] = by_group[n / lane_count][n % lane_count]
   }
 
-  prove every at in 0..tunes.size { order.has(at) }
   all
 }

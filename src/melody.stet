@@ -64,10 +64,7 @@ pub fn parse(text: Str) -> List<Pitch> {
 
   var notes = List<Pitch>()
   for at in 0..text.size {
-    invariant notation.spells_before(text, at, notes)
-
     if separators.has(text[at]) or (at > 0 and not separators.has(text[at - 1])) { continue }
-    prove notation.starts_word(text, at)
     notes.push(read_note(word_at(text, at), notes.size + 1))
   }
 

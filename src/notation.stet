@@ -90,21 +90,4 @@ pub proof fn mistake_spells_nothing(text: [u8], notes: [u8]) {
   require spells(text, notes)
 
   claim not has_mistake(text)
-
-  prove every at in 0..text.size {
-    if starts_word(text, at) {
-      pitches_before(text, text.size).has(pitch_of(word_at(text, at)))
-    }
-  } by {
-    no_word_is_skipped(text, at, text.size)
-  }
-}
-
-proof fn no_word_is_skipped(text: [u8], at: Int, end: Int) {
-  require starts_word(text, at), at < end
-  decreases end - at
-
-  claim pitches_before(text, end).has(pitch_of(word_at(text, at)))
-
-  if at < end - 1 { no_word_is_skipped(text, at, end - 1) }
 }

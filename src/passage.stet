@@ -55,7 +55,6 @@ pub fn align(fragment: [Interval], tune: [Interval]) -> Alignment {
   while i < fragment.size and j < tune.size {
     invariant starts_shown(fragment, tune, passage)
       and tip(passage) == Place { fragment: i, tune: j }
-    invariant passage.size <= i + j + 1 and i <= fragment.size and j <= tune.size
     decreases fragment.size + tune.size - i - j
 
     prove has_moves(fragment, tune, i, j / lane_count, moves[i * width + j / lane_count])
@@ -88,8 +87,6 @@ pub fn score_of(fragment: [Interval], tune: [Interval]) -> Int? {
   var best: u16 = 0
   spec var place = Place { fragment: fragment.size, tune: 0 }
   for i in reverse 0..fragment.size {
-    invariant is_row(fragment, tune, i, row) and is_peak_from(fragment, tune, i, best, place)
-
     _peak = step_back(fragment, i, proof_only(tune), blocks, edit row, edit moves, edit best)
     spec place = if _peak is some(j) { Place { fragment: i, tune: j } } else { place }
   }
@@ -102,11 +99,7 @@ fn blocks_of(tune: [Interval]) -> List<Cells> {
   claim are_blocks(tune, result)
 
   var blocks = List.filled(tune.size.ceil_div(lane_count), [padding; lane_count])
-  for j, interval in tune {
-    invariant are_blocks_up_to(tune, j, blocks)
-
-    blocks[j / lane_count][j % lane_count] = u16.wrap(interval)
-  }
+  for j, interval in tune { blocks[j / lane_count][j % lane_count] = u16.wrap(interval) }
 
   blocks
 }
@@ -123,8 +116,10 @@ fn fill(fragment: [Interval], tune: [Interval], edit moves: [Moves]) -> (Int, Pl
   var row = List.filled(width, zeros)
   var best: u16 = 0, place = Place { fragment: fragment.size, tune: 0 }
   for i in reverse 0..fragment.size {
-    invariant is_row(fragment, tune, i, row) and is_peak_from(fragment, tune, i, best, place)
-    invariant has_moves_from(fragment, tune, i, moves)
+    // The row, its peak and the moves so far are all the plain table's.
+    invariant is_row(fragment, tune, i, row)
+      and is_peak_from(fragment, tune, i, best, place)
+      and has_moves_from(fragment, tune, i, moves)
 
     edit row_moves = moves.chunk(i, width)
     peak = step_back(fragment, i, proof_only(tune), blocks, edit row, edit row_moves, edit best)
@@ -270,7 +265,6 @@ inline fn after_gaps(cells: Cells, beyond: u16) -> Cells {
   var best = look_ahead(look_ahead(look_ahead(nearby, 4), 8), 16)
   prove every k in 0..lane_count { best[k] == best_ahead(cells, k + 1, lane_count) }
   prove every k in 0..lane_count { best[k] == best_ahead(cells, k + 1, lane_count - 1 - k) }
-  prove every k in 0..lane_count { gaps_to_end[k] == lane_count - 1 - k }
   for k in 0..lane_count {
     from_beyond = beyond.saturating_sub(gaps_to_end[k])
     best[k] = max(best[k], from_beyond).saturating_sub(gap_cost)

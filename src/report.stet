@@ -27,7 +27,7 @@ const note_words = List.filled_by(128, midi => {
 })
 
 fn note_word(pitch: Pitch) -> Word {
-  claim notation.pitch_of(result.text()) == Int(pitch) by { cases pitch }
+  claim notation.pitch_of(result.text()) == Int(pitch)
 
   note_words[pitch]
 }

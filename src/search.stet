@@ -75,8 +75,6 @@ fn trade(edit share: Sifter, queries: [Query]) {
   claim are_kept_or_posted(old share, share)
 
   for at, query in queries {
-    invariant are_kept_or_posted(old share, share)
-
     if query.least == 1 { share.raise_bar(at, Board.post(at, share.hand_over(at))) }
   }
 }
@@ -95,7 +93,6 @@ fn search_parts(tunes: Source, queries: [Query]) -> List<Shortlist> {
 
   var share = Sifter.new(queries), buffers = source.Buffers {}
   while Board.next_part() is some(number) {
-    invariant share.queries() == queries
     invariant every at, query in queries {
       every tune: Scored {
         not was_given(query.fragment, tune) or was_posted(at, tune) or share.covers(at, tune)
@@ -131,17 +128,8 @@ fn merged(take lists: List<Shortlist>, shares: [List<Shortlist>]) -> List<Shortl
   claim are_merged_into(old lists, result)
   claim every share in shares { are_merged_into(share, result) }
 
-  for core, share in shares {
-    invariant are_merged_into(old lists, lists)
-    invariant every done in shares[..core] { are_merged_into(done, lists) }
-
-    spec before = lists
-    for at, list in share {
-      invariant lists.size == before.size and are_merged_into(before, lists)
-      invariant are_merged_into(share[..at], lists)
-
-      lists[at].merge(list)
-    }
+  for share in shares {
+    for at, list in share { lists[at].merge(list) }
   }
 
   lists
@@ -242,13 +230,7 @@ fn rank(take lists: List<Shortlist>, queries: [Query]) -> List<List<Scored>> {
   claim every at, ranking in result { accounts_for_all(ranking, (old lists)[at]) }
 
   var rankings = List.filled(queries.size, List<Scored>())
-  parallel.each_index(lists.size, at => {
-    invariant every done in 0..at { is_ranking(rankings[done], queries[done]) }
-    invariant every done in 0..at { accounts_for_all(rankings[done], (old lists)[done]) }
-    invariant every next in at..lists.size { identical(lists[next], (old lists)[next]) }
-
-    rankings[at] = lists[at].ranking()
-  })
+  parallel.each_index(lists.size, at => { rankings[at] = lists[at].ranking() })
 
   rankings
 }

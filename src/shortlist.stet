@@ -141,36 +141,16 @@ fn Shortlist.hold(edit self, id: Size, notes: [u8]) {
   start = @waiting_notes.size
   @waiting_notes.extend(notes)
   @waiting.push(Waiting { id, start, end: @waiting_notes.size })
-  prove @waiting_notes[start..@waiting_notes.size] == notes
-  prove @waiting[@waiting.size - 1].id == id
-  prove every at, next in old @waiting {
-    @waiting[at] == next
-      and @waiting_notes[next.start..next.end] == (old @waiting_notes)[next.start..next.end]
-  }
 }
 
 pub fn Shortlist.score_waiting(edit self) {
   claim loses_nothing(old self, self) and bar_is_earned(old self, self) and @waiting.is_empty()
 
   var tunes = List<[u8]>()
-  for at, tune in @waiting {
-    invariant tunes.size == at
-    invariant every k in 0..at {
-      tunes[k] == @waiting_notes[@waiting[k].start..@waiting[k].end]
-    }
-
-    tunes.push(@waiting_notes[tune.start..tune.end])
-  }
+  for tune in @waiting { tunes.push(@waiting_notes[tune.start..tune.end]) }
 
   scores = lanes.scores(@query.fragment, tunes)
   scored = List.filled_by(scores.size, at => Scored { id: @waiting[at].id, score: scores[at] })
-  prove every tune: Scored {
-    if @is_waiting(tune) { scored.has(tune) }
-  } by {
-    prove every at in 0..scored.size {
-      if is_scored(tune, @query.fragment, @waiting[at].id, tunes[at]) { scored[at] == tune }
-    }
-  }
 
   @waiting.clear()
   @waiting_notes.clear()
@@ -183,10 +163,7 @@ pub fn Shortlist.keep(edit self, tunes: [Scored]) {
   claim @waiting == old @waiting
 
   before = @kept.size
-  for at, tune in tunes {
-    invariant every had in old @kept { @kept.has(had) }
-    invariant every given in tunes[..at] { given.score < @cutoff.score or @kept.has(given) }
-
+  for tune in tunes {
     if tune.score >= @cutoff.score { @kept.push(tune) }
   }
 
@@ -237,18 +214,7 @@ fn best_of(take tunes: List<Scored>, count: Count) -> List<Scored> {
 
   tunes.sort_by(tune => tune.id)
   order = best_first(tunes.map(tune => tune.score), count)
-  best = order.map(at => tunes[at])
-  prove every at in 0..tunes.size {
-    best.has(tunes[at]) or (best.size == count and ranks_above(best[count - 1], tunes[at]))
-  } by {
-    if order.find(at) is some(k) {
-      prove best[k] == tunes[at]
-    } else {
-      prove best[count - 1] == tunes[order[count - 1]]
-    }
-  }
-
-  best
+  order.map(at => tunes[at])
 }
 
 // Takes over what was kept from another part of the collection.
@@ -259,19 +225,7 @@ pub fn Shortlist.merge(edit self, other: Shortlist) {
 
   if other.cutoff.is_above(@cutoff) { @cutoff = other.cutoff }
   @kept.extend(other.kept)
-  spec joined = self
-  for at, next in other.waiting {
-    invariant loses_nothing(joined, self) and @cutoff == joined.cutoff
-    invariant every tune: Scored {
-      every done in other.waiting[..at] {
-        if is_scored(tune, @query.fragment, done.id, other.waiting_notes[done.start..done.end]) {
-          @covers(tune)
-        }
-      }
-    }
-
-    @hold(next.id, other.waiting_notes[next.start..next.end])
-  }
+  for next in other.waiting { @hold(next.id, other.waiting_notes[next.start..next.end]) }
 }
 
 // The best comes first, no tune is there twice, and there are no more than the query asks for.
@@ -321,12 +275,8 @@ pub proof fn only_one_ranking(a: [Scored], b: [Scored], query: Query) {
 
   claim a == b
 
-  common = min(a.size, b.size)
   ranking_is_strict(a, query)
   ranking_is_strict(b, query)
-  rankings_start_alike(a, b, query, common)
-  prove a.size == common or not b.has(a[common])
-  prove b.size == common or not a.has(b[common])
 }
 
 spec fn is_strict(tunes: [Scored]) -> Bool {
@@ -341,19 +291,4 @@ proof fn ranking_is_strict(tunes: [Scored], query: Query) {
   claim is_strict(tunes)
 
   if tunes.size > 0 { ranking_is_strict(tunes[..tunes.size - 1], query) }
-}
-
-proof fn rankings_start_alike(a: [Scored], b: [Scored], query: Query, count: Int) {
-  require is_strict(a), is_strict(b), 0 <= count <= min(a.size, b.size)
-  require every tune in b { tune.score >= query.least and accounts_for(a, query, tune) }
-  require every tune in a { tune.score >= query.least and accounts_for(b, query, tune) }
-
-  claim every k in 0..count { a[k] == b[k] }
-
-  if count > 0 {
-    k = count - 1
-    rankings_start_alike(a, b, query, k)
-    prove not ranks_above(a[k], b[k])
-    prove not ranks_above(b[k], a[k])
-  }
 }

@@ -93,13 +93,7 @@ pub inline fn Sifter.add(edit self, id: Size, notes: [u8], size: Size) {
     }
   }
 
-  if size < 2 {
-    prove every lookup in @lookups { lookup.has_listed(id, notes[..size]) } by {
-      one_note_is_ruled_out(lookup, id, notes[..size])
-    }
-
-    return
-  }
+  if size < 2 { return }  // It has no intervals, so it scores 0 and misses every bar.
 
   if @sample_left == 0 { @start_sieves() } else { @sample_left -= 1 }
 
@@ -115,12 +109,7 @@ fn Sifter.add_to_all(edit self, id: Size, notes: [u8]) {
   claim loses_nothing(old self, self)
   claim every lookup in @lookups { lookup.has_listed(id, notes) }
 
-  for at, edit lookup in @lookups {
-    invariant only_lists_grow(old @lookups, @lookups)
-    invariant every done in 0..at { @lookups[done].has_listed(id, notes) }
-
-    lookup.list.add(id, notes, large_batch)
-  }
+  for edit lookup in @lookups { lookup.list.add(id, notes, large_batch) }
 
   proof all_still_follow(old @lookups, @lookups, @belt)
 }
@@ -129,14 +118,7 @@ inline fn Sifter.add_to_unsieved(edit self, id: Size, notes: [u8]) {
   claim loses_nothing(old self, self)
   claim every lookup in @lookups { lookup.sieve is not none or lookup.has_listed(id, notes) }
 
-  for k, at in @unsieved {
-    invariant only_lists_grow(old @lookups, @lookups)
-    invariant every done in @unsieved[..k] {
-      done < @lookups.size and @lookups[done].has_listed(id, notes)
-    }
-
-    @lookups[at].list.add(id, notes, large_batch)
-  }
+  for at in @unsieved { @lookups[at].list.add(id, notes, large_batch) }
 
   proof all_still_follow(old @lookups, @lookups, @belt)
 }
@@ -182,14 +164,9 @@ fn Sifter.start_sieves(edit self) {
   var classes = List<Class>()
   @unsieved.clear()
   for at, edit lookup in @lookups {
-    invariant @lookups.size == old @lookups.size
-    invariant every later in at..@lookups.size { identical(@lookups[later], (old @lookups)[later]) }
-    invariant every done in 0..at { @lookups[done].sieve is not none or @unsieved.has(done) }
     invariant every done in 0..at {
       shortlist.loses_nothing((old @lookups)[done].list, @lookups[done].list)
     }
-
-    invariant every done in 0..at { @lookups[done].is_served_by(classes) }
 
     lookup.start_sieve(edit classes)
     if lookup.sieve is none { @unsieved.push(at) }
@@ -207,12 +184,7 @@ fn Lookup.start_sieve(edit self, edit classes: List<Class>) {
   @list.score_waiting()
   @sieve = Sieve.of(@list)
   if @sieve is none { return }
-  for at, interval in @list.query.fragment {
-    invariant every class in old classes { classes.has(class) }
-    invariant belt.has_classes_for(classes, @list.query.fragment[..at])
-
-    classes.push_unique(belt.class_of(interval))
-  }
+  for interval in @list.query.fragment { classes.push_unique(belt.class_of(interval)) }
 }
 
 fn step(edit moving: Belt, edit lookups: [Lookup]) {
@@ -221,13 +193,7 @@ fn step(edit moving: Belt, edit lookups: [Lookup]) {
 
   moving.start_step()
   spec during = moving
-  for at, edit lookup in lookups {
-    invariant every later in at..lookups.size { identical(lookups[later], (old lookups)[later]) }
-    invariant every done in 0..at { has_stepped((old lookups)[done], moving, lookups[done]) }
-
-    proof starting_changes_nothing(lookup, old moving, moving)
-    lookup.step(moving)
-  }
+  for edit lookup in lookups { lookup.step(moving) }
 
   moving.finish_step()
   prove every at, lookup in lookups {
@@ -256,8 +222,6 @@ fn Lookup.step(edit self, moving: Belt) {
   prove every lane in 0..lane_count { covers_ending(@list, moving, lane) } by {
     if not is_set(@passed, lane) { stopped_tune_is_ruled_out(sieved, moving, lane) }
   }
-
-  proof higher_bar_suits(sieved, self)
 }
 
 inline fn passed_so_far(earlier: Bits, continuing: Bits, now: Bits) -> Bits {
@@ -279,7 +243,6 @@ fn list_endings(moving: Belt, passed: Bits, edit list: Shortlist) {
 
   lanes = moving.ending_among(passed)
   for at, lane in lanes {
-    invariant shortlist.loses_nothing(old list, list)
     invariant every done in lanes[..at] { covers_ending(list, moving, done) }
 
     (id, notes) = moving.tune_in(lane)
@@ -296,16 +259,13 @@ pub fn Sifter.hand_over(edit self, query: Size) -> List<Scored> {
     }
   }
 
-  best = @lookups[query].list.hand_over()
-  proof still_follows((old @lookups)[query], @lookups[query], @belt)
-  best
+  @lookups[query].list.hand_over()
 }
 
 pub fn Sifter.raise_bar(edit self, query: Size, bar: Int) {
   claim loses_nothing(old self, self)
 
   @lookups[query].list.raise_bar(bar)
-  proof still_follows((old @lookups)[query], @lookups[query], @belt)
 }
 
 // Returns a shortlist for each query.

@@ -126,7 +126,6 @@ inline fn read_block(block: Block, keep: Row) -> Words {
       prove third == stated_kind(byte_in(block, at + 2))
         and fourth == stated_kind(byte_in(block, at + 3))
       prove doubts[k] != 0 or has_note(block, at, pitches[k])
-      unfold is_pair_read(block, keep[0] == 0, k, starts[k] != 0, doubts[k] != 0, pitches[k])
     }
   }
 
@@ -151,10 +150,6 @@ inline fn look_up(letter: u8, second: u8, third: u8, fourth: u8) -> (u8, u8) {
 
   natural = letter_pitches[min(letter -% 64, 63)]
   shift = shifts[((second <<% 3) | third) & 63]
-  prove natural == refused or (60 <= natural <= 83 and natural == letter_pitch(letter))
-  prove if second <= 5 and third <= 5 and shift != refused {
-    stated_shift(second, third) == if shift < 128 { Int(shift) } else { Int(shift) - 256 }
-  }
 
   is_refused = (natural == refused) | (shift == refused)
   (natural +% shift, if is_refused { other } else { min(min(second, third), fourth) })
@@ -193,17 +188,14 @@ pub simd fn read_line(text: [u8], edit notes: List<u8>) -> Line? {
   var count: Size = 0, keep = all_but_first  // The first block starts at the colon.
   loop {
     decreases text.size - at
-    invariant colon <= at < size and count <= notes.size
     invariant keep[0] == (if at == colon { 0 } else { 255 }) and every k in 1..64 { keep[k] == 255 }
+
+    // Every word that starts before this block has been read.
     invariant spells_before(typed, at - colon, notes[..count])
 
     block = first_block(text[at..])
     words = read_block(block, keep)
     keep = [255; 64]
-    prove words.end == min(size - at, block_size) by {
-      prove size - at >= block_size or block[size - at] == '\n'
-      prove words.end == block_size or text[at + words.end] == '\n'
-    }
 
     // A pair that has the line feed in it would lead to the next line's first word.
     pairs = min(words.end / 2, pairs_in_step)
@@ -214,10 +206,8 @@ pub simd fn read_line(text: [u8], edit notes: List<u8>) -> Line? {
     }
 
     add_picked(words.pitches, starts, edit notes, edit count)
-    prove spells_before(typed, at - colon + 2 * pairs, notes[..count])
     if words.end <= 2 * pairs_in_step {
       prove notation.spells(typed, notes[..count])
-      prove text[..size].find(':') == colon and text[..size][colon + 1..] == typed
       return Line { size: at + words.end, note_count: count }
     }
 

@@ -135,12 +135,8 @@ proof fn change_costs_little(
       alignment.cell_is_at_most_the_score(changed, tune, i, j)
     } else if i < end {
       cells_within(fragment, changed, first, end, tune, end - i, 0, j)
-      alignment.cell_is_at_most_the_score(changed, tune, end + growth, j)
     } else {
       cells_after(fragment, changed, first, end, tune, i, j)
-      alignment.cell_is_at_most_the_score(changed, tune, i + growth, j)
     }
   }
-
-  alignment.score_is_at_most(fragment, tune, most)
 }

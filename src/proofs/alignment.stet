@@ -4,7 +4,6 @@ part of alignment
 pub proof fn cell_is_at_most_the_score(fragment: [Interval], tune: [Interval], i: Int, j: Int) {
   claim cell(fragment, tune, i, j) <= true_score(fragment, tune)
 
-  unfold true_score(fragment, tune)
   prove if 0 <= i < fragment.size {
     best_in_row(fragment, tune, i, tune.size) <= true_score(fragment, tune)
   }
@@ -17,9 +16,6 @@ pub proof fn score_is_at_most(fragment: [Interval], tune: [Interval], most: Int)
   }
 
   claim true_score(fragment, tune) <= most
-
-  unfold true_score(fragment, tune)
-  prove every i in 0..fragment.size { best_in_row(fragment, tune, i, tune.size) <= most }
 }
 
 pub proof fn peak_of_all_rows(fragment: [Interval], tune: [Interval], best: Int, place: Place) {
@@ -27,7 +23,6 @@ pub proof fn peak_of_all_rows(fragment: [Interval], tune: [Interval], best: Int,
 
   claim best == true_score(fragment, tune) and is_first_peak(fragment, tune, place)
 
-  score_is_at_most(fragment, tune, best)
   cell_is_at_most_the_score(fragment, tune, place.fragment, place.tune)
 }
 
@@ -54,7 +49,6 @@ proof fn shown_steps_lose_nothing(fragment: [Interval], tune: [Interval], places
 
   if places.size > 1 {
     shown_steps_lose_nothing(fragment, tune, places[..places.size - 1])
-    prove is_shown_step(fragment, tune, places[places.size - 2], places[places.size - 1])
   }
 }
 

@@ -89,11 +89,7 @@ proof fn never_too_low(sieve: BandSieve, view: View, lane: Int, i: Int, n: Int) 
 
   claim level(sieve, view, lane, i, n) >= -depth(sieve.band_height, i)
 
-  unfold level(sieve, view, lane, i, n)
-  if i > 0 {
-    never_too_low(sieve, view, lane, i - 1, n)
-    unfold level(sieve, view, lane, i - 1, n)
-  }
+  if i > 0 { never_too_low(sieve, view, lane, i - 1, n) }
 }
 
 // The rise from `level`'s cell (i, n) to the one below it.
@@ -204,8 +200,6 @@ proof fn four_cells_go_down(
   )
 
   claim goes_down(rows, n, lane, a, left, down, e)
-
-  unfold goes_down(rows, n, lane, a, left, down, e)
 }
 
 // What `follow_edge` does in one lane, if the score can't wrap.
@@ -351,14 +345,6 @@ proof fn strip_starts(
   }
 
   claim is_midway(sieve, view, lane, s, 0, edge, rises)
-
-  prove every r in 0..strip_size {
-    rise_in(rises, r, lane) == rise_down(sieve, view, lane, strip_size * s + r, 0) <= 4
-  } by {
-    unfold level(sieve, view, lane, strip_size * s + r, 0)
-    unfold level(sieve, view, lane, strip_size * s + r + 1, 0)
-    prove sieve.rise(strip_size * s + r, lane) == rise_in(sieve.strips[s].rises, r, lane)
-  }
 }
 
 proof fn new_tune_starts_low(sieve: BandSieve, lane: Int, i: Int) {
@@ -388,7 +374,6 @@ proof fn score_starts(
   claim has_score(sieve, view, lane, s, least, 0, score)
 
   new_tune_starts_low(sieve, lane, strip_size * (s + 1))
-  unfold level(sieve, view, lane, strip_size * (s + 1), 0)
 }
 
 // `level`'s rises follow the rule that `Cell.new` does.
@@ -401,8 +386,6 @@ proof fn level_has_cells(sieve: BandSieve, view: View, lane: Int, i: Int, n: Int
   claim rise_down(sieve, view, lane, i, n + 1) == most - above
   claim level(sieve, view, lane, i + 1, n + 1) - level(sieve, view, lane, i + 1, n) + 1
     == most - left
-
-  unfold level(sieve, view, lane, i + 1, n + 1)
 }
 
 proof fn column_is_right(

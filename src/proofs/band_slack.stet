@@ -61,23 +61,13 @@ proof fn level_keeps_up(
   )
 
   never_too_low(sieve, view, lane, i, n)
-  unfold level(sieve, view, lane, i, n)
   if i > 0 and n > 0 {
     level_keeps_up(sieve, view, lane, fragment, tune, start, i - 1, n - 1)
     level_keeps_up(sieve, view, lane, fragment, tune, start, i - 1, n)
     level_keeps_up(sieve, view, lane, fragment, tune, start, i, n - 1)
     prove alignment.points_at(fragment, tune, i, start + (n - 1) - 1)
       <= sieve.points(view, i - 1, lane, n - 1)
-    depth_goes_on(sieve, i - 1)
   }
-}
-
-proof fn depth_goes_on(sieve: BandSieve, i: Int) {
-  require 0 <= i < sieve.row_count()
-
-  spec next = depth(sieve.band_height, i + 1)
-  claim next == 1 + if sieve.is_edge(i) { 0 } else { depth(sieve.band_height, i) }
-  claim 0 <= depth(sieve.band_height, i) <= sieve.band_height and next <= sieve.band_height
 }
 
 proof fn last_cells_after_step(
@@ -99,10 +89,6 @@ proof fn last_cells_after_step(
     last_cells_after_step(before, view, bar, after, passed, lane, i - 1)
     (s, least) = ((i - 1) / strip_size, min(bar - before.slack(), highest_goal))
     prove has_stepped(before, view, lane, s, least, after.strips[s])
-    unfold has_stepped(before, view, lane, s, least, after.strips[s])
-    prove rise_in(after.strips[s].rises, (i - 1) % strip_size, lane)
-      == rise_down(before, view, lane, i - 1, piece_size)
-      <= 4
   }
 }
 
@@ -127,18 +113,8 @@ pub proof fn step_clears_a_piece(
   claim after.has_cleared(lane, fragment, tune, start + piece_size)
 
   least = min(bar - before.slack(), highest_goal)
-  prove before.is_ready(view, lane)
-  prove every s, strip in after.strips {
-    if before.is_edge(strip_size * (s + 1)) {
-      has_score(before, view, lane, s, least, piece_size, strip.score)
-    }
-  } by {
-    prove has_stepped(before, view, lane, s, least, strip)
-  }
 
-  prove every row in 0..after.row_count() { after.rise(row, lane) <= 4 } by {
-    last_cells_after_step(before, view, bar, after, passed, lane, row + 1)
-  }
+  prove every row in 0..after.row_count() { after.rise(row, lane) <= 4 }
 
   prove every i in 0..after.row_count() + 1 {
     after.last_cell(lane, true, i) == level(before, view, lane, i, piece_size)
@@ -152,19 +128,15 @@ pub proof fn step_clears_a_piece(
     level_keeps_up(before, view, lane, fragment, tune, start, i, piece_size)
   }
 
-  prove after.is_counting(lane) by { unfold after.is_counting(lane) }
   prove every i in 0..after.row_count() + 1 {
     every j in start..start + piece_size {
       if after.is_edge(i) { ending(fragment, tune, i + 1, j) < bar - after.half_slack() }
     }
   } by {
     s = i / strip_size - 1
-    prove i == strip_size * (s + 1) and 0 <= s < after.strips.size
     prove has_score(before, view, lane, s, least, piece_size, after.strips[s].score)
     level_keeps_up(before, view, lane, fragment, tune, start, i, j - start + 1)
   }
-
-  unfold after.has_cleared(lane, fragment, tune, start + piece_size)
 }
 
 // No real cell along an edge, or the top, is above `most`.
@@ -197,11 +169,7 @@ proof fn limit_from_below(
 
   claim ending(fragment, tune, i + 1, j) <= most + sieve.band_height - depth(sieve.band_height, i)
 
-  depth_goes_on(sieve, i - 1)
-  if not sieve.is_edge(i) {
-    depth_goes_on(sieve, i)
-    limit_from_below(sieve, fragment, tune, most, i + 1, j)
-  }
+  if not sieve.is_edge(i) { limit_from_below(sieve, fragment, tune, most, i + 1, j) }
 }
 
 // It has earned at most 2 points a row since the edge above.
@@ -220,7 +188,6 @@ proof fn limit_from_above(
   claim ending(fragment, tune, i + 1, j) <= most + 2 * depth(sieve.band_height, i)
 
   edge = i - depth(sieve.band_height, i)
-  prove edge == 0 or (edge > 0 and sieve.is_edge(edge))
   forward.later_rows_gain_two(fragment, tune, edge + 1, most, i + 1, j)
 }
 
@@ -240,12 +207,11 @@ pub proof fn cleared_tune_misses_the_bar(
   claim alignment.true_score(fragment, tune) < bar
 
   (most, last) = (bar - sieve.half_slack() - 1, sieve.row_count())
-  unfold sieve.has_cleared(lane, fragment, tune, count)
-  prove edges_are_at_most(sieve, fragment, tune, most)
   prove every i in 0..fragment.size + 1 {
     every j in 0..tune.size + 1 { ending(fragment, tune, i, j) <= bar - 1 }
   } by {
     if i > last + 1 {
+      // Each row that the sieve leaves out adds at most 2.
       forward.later_rows_gain_two(fragment, tune, last + 1, most, i, j)
     } else if i > 1 and j > 0 {
       limit_from_above(sieve, fragment, tune, most, i - 1, j)

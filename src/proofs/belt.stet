@@ -64,9 +64,6 @@ proof fn other_lanes_stay(
   require carries(before, now, other, rider)
 
   claim carries(after, now, other, rider)
-
-  unfold carries(before, now, other, rider)
-  unfold carries(after, now, other, rider)
 }
 
 // This step's slot marks just the lanes whose tunes end in it.
@@ -74,8 +71,6 @@ proof fn ending_lanes(belt: Belt) {
   claim every lane in 0..lane_count {
     is_set(belt.slots[position(belt.now, belt.slots.size)].ending, lane)
       == (belt.rider(lane) is some(rider) and belt.is_ending(rider))
-  } by {
-    unfold carries(belt.slots, belt.now, lane, belt.riders[lane])
   }
 }
 
@@ -95,6 +90,5 @@ proof fn lane_moves_on(belt: Belt, slots: [Slot], lane: Int) {
   claim carries(slots, belt.now + 1, lane, belt.staying(belt.rider(lane)))
 
   ending_lanes(belt)
-  unfold carries(belt.slots, belt.now, lane, belt.rider(lane))
   unfold carries(slots, belt.now + 1, lane, belt.staying(belt.rider(lane)))
 }

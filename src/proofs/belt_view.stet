@@ -70,7 +70,6 @@ proof fn planes_spell_classes(column: Planes, planes: Planes) {
     spelled(planes, 0, 3, lane) == interval_of(column, lane) % 8
       and spelled(planes, 3, plane_count, lane) == interval_of(column, lane) % 32 / 8
   } by {
-    prove lane / 8 / 8 == lane / 64 and lane / 8 % 8 == lane % 64 / 8
     bits_spell_a_byte(column[lane % 8][lane / 64], lane % 64 / 8)
   }
 }
@@ -130,13 +129,6 @@ proof fn neighbors_are_near(
   claim is_compared(column, class, same, near)
 
   unfold is_split(column, low, high)
-  prove every lane in 0..lane_count {
-    every other: Class {
-      is_in_class(low, high, other, lane) == (interval_of(column, lane) % 32 == other)
-    }
-  }
-
-  unfold is_compared(column, class, same, near)
 }
 
 spec fn is_likeness(columns: [Planes], class: Class, likeness: Likeness, count: Int) -> Bool {
@@ -156,10 +148,6 @@ pub spec fn View.has_notes(self, classes: [Class], lane: Int, notes: [u8], start
       }
     }
   }
-}
-
-proof fn wrapping_keeps_the_class(a: u8, b: u8, class: Class) {
-  claim class_points(a -% b, class) == class_points(Int(a) - b, class)
 }
 
 proof fn lane_comes_into_view(
@@ -191,18 +179,7 @@ proof fn lane_comes_into_view(
 
   if belt.rider(lane) is some(rider) {
     (notes, start) = (rider.notes, belt.shown(rider))
-    slot = belt.slots[position(belt.now, belt.slots.size)]
     unfold carries(belt.slots, belt.now, lane, belt.riders[lane])
-    prove has_piece(slot, lane, notes, belt.now - rider.start)
-    prove has_last_note(belt.last_notes, belt.now, lane, belt.riders[lane])
-    prove every n in 0..piece_size {
-      if 0 < start + n < notes.size {
-        interval_of(columns[n], lane) == notes[start + n] -% notes[start + n - 1]
-      }
-    } by {
-      prove slot.note(lane, n) == notes[start + n]
-      prove n == 0 or slot.note(lane, n - 1) == notes[start + n - 1]
-    }
 
     prove every class in belt.classes {
       every n in 0..piece_size {
@@ -212,14 +189,9 @@ proof fn lane_comes_into_view(
         }
       }
     } by {
-      prove belt.classes.get(view.positions[class]) == class
       likeness = view.likenesses[view.positions[class]]
       prove is_compared(columns[n], class, likeness.same[n], likeness.near[n])
-      unfold is_compared(columns[n], class, likeness.same[n], likeness.near[n])
-      wrapping_keeps_the_class(notes[start + n], notes[start + n - 1], class)
     }
-
-    unfold view.has_notes(belt.classes, lane, notes, start)
   }
 }
 
@@ -240,18 +212,4 @@ pub proof fn view_shows_the_tune(
   require has_classes_for(classes, fragment), melody.is_playable(notes)
 
   claim view.shows(lane, fragment, melody.intervals_of(notes), start)
-
-  unfold view.has_notes(classes, lane, notes, start)
-  prove every i in 0..fragment.size {
-    every n in 0..piece_size {
-      points_at(fragment, melody.intervals_of(notes), i, start + n - 1)
-        <= view.points(class_of(fragment[i]), lane, n)
-    }
-  } by {
-    prove classes.has(class_of(fragment[i]))
-    if 0 < start + n < notes.size {
-      prove view.points(class_of(fragment[i]), lane, n)
-        == class_points(Int(notes[start + n]) - notes[start + n - 1], class_of(fragment[i]))
-    }
-  }
 }

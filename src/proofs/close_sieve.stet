@@ -97,8 +97,6 @@ proof fn top_row_is_lowest(sieve: CloseSieve, view: View, lane: Int, i: Int, n: 
   require 0 <= i <= sieve.classes.size, n > 0
 
   claim matched(sieve, view, lane, i, n) >= (n + 3) / 4
-
-  rows_never_fall(sieve, view, lane, 0, i, n)
 }
 
 spec fn rises_in(a: Bits, b: Bits, c: Bits, d: Bits, lane: Int) -> Int {
@@ -177,8 +175,6 @@ proof fn matches_limit_endings(
     matches_limit_endings(sieve, view, lane, fragment, tune, start, bar, i - 1, n - 1)
     matches_limit_endings(sieve, view, lane, fragment, tune, start, bar, i - 1, n)
     matches_limit_endings(sieve, view, lane, fragment, tune, start, bar, i, n - 1)
-    prove alignment.points_at(fragment, tune, i - 1, start + (n - 1) - 1)
-      <= view.points(sieve.classes[i - 1], lane, n - 1)
   }
 }
 
@@ -194,10 +190,7 @@ proof fn heights_after_step(
 
   claim height(after.rises, lane, i) == matched(before, view, lane, i, piece_size) - 4
 
-  if i > 0 {
-    heights_after_step(before, view, after, passed, lane, i - 1)
-    prove is_down(before, view, i - 1, piece_size, after.rises[i - 1])
-  }
+  if i > 0 { heights_after_step(before, view, after, passed, lane, i - 1) }
 }
 
 proof fn columns_never_fall(sieve: CloseSieve, view: View, lane: Int, i: Int, first: Int, n: Int) {
@@ -228,7 +221,6 @@ pub proof fn step_clears_a_piece(
   claim after.has_cleared(lane, fragment, tune, start + piece_size)
 
   size = before.classes.size
-  prove has_marks(before, view, lane, 4, after.marks.value(lane))
   heights_after_step(before, view, after, passed, lane, size)
   prove every i in 0..size + 1 {
     weight(ending(fragment, tune, i, start + piece_size - 1))
@@ -247,10 +239,7 @@ pub proof fn step_clears_a_piece(
     matches_limit_endings(before, view, lane, fragment, tune, start, bar, i, n)
     rows_never_fall(before, view, lane, i, size, n)
     columns_never_fall(before, view, lane, size, n, 4 * four + 4)
-    prove matched(before, view, lane, size, 4 * four + 4) - four - 1 < before.goal
   }
-
-  unfold after.has_cleared(lane, fragment, tune, start + piece_size)
 }
 
 // A tune that's been cleared to its end scores less than the bar.
@@ -270,11 +259,6 @@ pub proof fn cleared_tune_misses_the_bar(
 
   size = sieve.classes.size
   most = bar - 1 - 2 * (fragment.size - size)
-  prove every i in 0..size + 1 {
-    every j in 0..tune.size + 1 { ending(fragment, tune, i, j) <= most }
-  } by {
-    prove weight(ending(fragment, tune, i, j)) < 4 * sieve.goal + size
-  }
 
   prove every i in 0..fragment.size + 1 {
     every j in 0..tune.size + 1 { ending(fragment, tune, i, j) <= bar - 1 }

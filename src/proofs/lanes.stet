@@ -77,26 +77,6 @@ spec fn is_a_cell(columns: [Column], strips: [Strip], k: Int, score: Int) -> Boo
   }
 }
 
-proof fn cell_from_neighbors(
-  columns: [Column],
-  strips: [Strip],
-  k: Int,
-  s: Int,
-  row: Int,
-  at: Int,
-) {
-  require 0 <= k < lane_count, 0 <= s < strips.size, 0 <= row < strip_size, 0 <= at < columns.size
-
-  spec here = lane_cell(columns, strips, k, strip_size * s + row + 1, at + 1)
-  claim is_a_cell(columns, strips, k, here)
-  claim here == next_cell(
-    lane_cell(columns, strips, k, strip_size * s + row, at)
-      + byte_points(columns[at][k], strips[s][row]),
-    lane_cell(columns, strips, k, strip_size * s + row + 1, at),
-    lane_cell(columns, strips, k, strip_size * s + row, at + 1),
-  )
-}
-
 // `best` is a cell, and none is higher in the strips before s, or in the first `at` columns of s.
 spec fn is_highest_so_far(
   columns: [Column],
@@ -152,8 +132,6 @@ proof fn lane_cell_is_ending(
     lane_cell_is_ending(columns, strips, k, fragment, notes, i - 1, c - 1)
     lane_cell_is_ending(columns, strips, k, fragment, notes, i - 1, c)
     lane_cell_is_ending(columns, strips, k, fragment, notes, i, c - 1)
-    prove byte_points(columns[c - 1][k], strips[(i - 1) / strip_size][(i - 1) % strip_size])
-      == alignment.points_at(fragment, intervals_of(notes), i - 1, c - 2)
   }
 }
 
@@ -173,7 +151,6 @@ proof fn highest_is_the_score(
   claim best == true_score(fragment, intervals_of(notes))
 
   tune = intervals_of(notes)
-  prove lane_cell(columns, strips, k, 0, 0) <= best
   prove every i in 0..strip_size * strips.size + 1 {
     every c in 0..columns.size + 1 {
       lane_cell(columns, strips, k, i, c) <= true_score(fragment, tune)

@@ -39,10 +39,6 @@ proof fn row_has_cell(fragment: [Interval], tune: [Interval], i: Int, row: [Cell
 
   claim cell(fragment, tune, i, j)
     == if j < tune.size { row[j / lane_count][j % lane_count] } else { 0 }
-
-  prove if j < tune.size {
-    is_block(fragment, tune, i, j / lane_count, row[j / lane_count])
-  }
 }
 
 spec fn move_at(moves: Moves, k: Int) -> (Int, Int) {
@@ -149,16 +145,6 @@ proof fn block_is_right(
   prove every back in 0..lane_count {
     cells[31 - back] == cell(fragment, tune, i, first + 31 - back)
   }
-
-  prove every k in 0..lane_count { cells[k] == cell(fragment, tune, i, first + k) } by {
-    prove cells[31 - (31 - k)] == cell(fragment, tune, i, first + 31 - (31 - k))
-  }
-
-  prove every k in 0..lane_count {
-    next_of(cells, after, k) == cell(fragment, tune, i, first + k + 1)
-  }
-
-  unfold has_moves(fragment, tune, i, block, moves)
 }
 
 // The best of the `count` cells from `first` on, less a point for each that's passed over.

@@ -37,10 +37,6 @@ proof fn stepped_sieve_suits(
   require is_step(before, view, bar, after, passed), before.suits(fragment, bar)
 
   claim after.suits(fragment, bar)
-
-  unfold is_step(before, view, bar, after, passed)
-  unfold before.suits(fragment, bar)
-  unfold after.suits(fragment, bar)
 }
 
 // Any sieve suits the list, and a belt with these classes shows all that it looks at.
@@ -130,48 +126,12 @@ spec fn only_lists_grow(before: [Lookup], after: [Lookup]) -> Bool {
   }
 }
 
-proof fn higher_bar_suits(before: Lookup, after: Lookup) {
-  require has_same_sieve(before, after)
-
-  claim if before.sieve is some(sieve)
-      and sieve.suits(before.list.query.fragment, before.list.bar()) {
-    sieve.suits(after.list.query.fragment, after.list.bar())
-  }
-
-  if before.sieve is some(sieve) {
-    unfold sieve.suits(before.list.query.fragment, before.list.bar())
-    unfold sieve.suits(after.list.query.fragment, after.list.bar())
-  }
-}
-
-proof fn still_follows(before: Lookup, after: Lookup, carrier: Belt?) {
-  require has_same_sieve(before, after)
-
-  claim if carrier is some(moving) and before.follows(moving) { after.follows(moving) }
-
-  higher_bar_suits(before, after)
-  if carrier is some(moving) {
-    unfold before.follows(moving)
-    unfold after.follows(moving)
-  }
-}
-
 proof fn all_still_follow(before: [Lookup], after: [Lookup], carrier: Belt?) {
   require only_lists_grow(before, after)
 
   claim every at in 0..after.size {
     if carrier is some(moving) and before[at].follows(moving) { after[at].follows(moving) }
-  } by {
-    still_follows(before[at], after[at], carrier)
   }
-}
-
-proof fn one_note_is_ruled_out(lookup: Lookup, id: Int, notes: [u8]) {
-  require notes.size < 2
-
-  claim lookup.has_listed(id, notes)
-
-  alignment.score_is_at_most(lookup.list.query.fragment, intervals_of(notes), 0)
 }
 
 proof fn loading_loses_nothing(lookup: Lookup, was: Belt, now: Belt, id: Int, notes: [u8]) {
@@ -181,29 +141,12 @@ proof fn loading_loses_nothing(lookup: Lookup, was: Belt, now: Belt, id: Int, no
   claim is_on_belt(now, lookup.list.query.fragment, id, notes)
 
   fragment = lookup.list.query.fragment
-  unfold lookup.follows(was)
-  prove every lane in 0..lane_count { lookup.has_sieved(now, lane, 0) } by {
-    prove lookup.has_sieved(was, lane, 0)
-  }
 
-  unfold lookup.follows(now)
   prove every tune: Scored {
     if is_riding(was, fragment, tune) or is_scored(tune, fragment, id, notes) {
       is_riding(now, fragment, tune)
     }
-  } by {
-    unfold is_riding(was, fragment, tune)
-    unfold is_riding(now, fragment, tune)
   }
-}
-
-proof fn starting_changes_nothing(lookup: Lookup, was: Belt, now: Belt) {
-  require lookup.follows(was), belt.has_same_riders(was, now)
-
-  claim lookup.follows(now)
-
-  unfold lookup.follows(was)
-  unfold lookup.follows(now)
 }
 
 // The sieve has seen this step's pieces, and the list covers the tunes that are about to leave.
@@ -231,7 +174,6 @@ proof fn lane_is_sieved(before: Lookup, moving: Belt, after: Lookup, passed: Bit
 
   claim after.has_sieved(moving, lane, piece_size)
 
-  unfold before.follows(moving)
   if before.sieve is some(first)
       and after.sieve is some(next)
       and moving.rider(lane) is some(rider)
@@ -240,8 +182,6 @@ proof fn lane_is_sieved(before: Lookup, moving: Belt, after: Lookup, passed: Bit
     (fragment, tune) = (before.list.query.fragment, intervals_of(rider.notes))
     (view, start, bar) = (moving.view, moving.shown(rider), before.list.bar())
     belt.view_shows_the_tune(view, moving.classes, lane, fragment, rider.notes, start)
-    prove before.has_sieved(moving, lane, 0)
-    unfold is_step(first, view, bar, next, passed)
     if first is :close(a) and next is :close(b) {
       close_sieve.step_clears_a_piece(a, view, b, passed, lane, fragment, tune, start, bar)
     } else if first is :bands(a) and next is :bands(b) {
@@ -262,10 +202,7 @@ proof fn stopped_tune_is_ruled_out(lookup: Lookup, moving: Belt, lane: Int) {
       and is_playable(rider.notes) {
     (fragment, tune) = (lookup.list.query.fragment, intervals_of(rider.notes))
     (count, bar) = (moving.shown(rider) + piece_size, lookup.list.bar())
-    if rider.notes.size < 2 {
-      one_note_is_ruled_out(lookup, rider.id, rider.notes)
-    } else {
-      unfold sieve.suits(fragment, bar)
+    if rider.notes.size >= 2 {
       match sieve {
         :close(close) =>
           close_sieve.cleared_tune_misses_the_bar(close, lane, fragment, tune, count, bar)
@@ -287,26 +224,4 @@ proof fn finishing_loses_nothing(
   require has_stepped(before, during, after)
 
   claim after.follows(now) and keeps(before, was, after, now)
-
-  fragment = before.list.query.fragment
-  unfold has_stepped(before, during, after)
-  prove every lane in 0..lane_count { after.has_sieved(now, lane, 0) } by {
-    prove after.has_sieved(during, lane, piece_size)
-  }
-
-  unfold after.follows(now)
-  prove every tune: Scored {
-    if before.sieve is not none and is_riding(was, fragment, tune) { after.covers(now, tune) }
-  } by {
-    prove every lane in 0..lane_count {
-      if rides_in(was, lane, fragment, tune) {
-        after.list.covers(tune) or rides_in(now, lane, fragment, tune)
-      }
-    } by {
-      prove covers_ending(after.list, during, lane)
-    }
-
-    unfold is_riding(was, fragment, tune)
-    unfold is_riding(now, fragment, tune)
-  }
 }

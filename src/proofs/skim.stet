@@ -51,32 +51,9 @@ proof fn short_note_is_read(text: [u8], at: Int, a: u8, b: u8, c: u8, d: u8, pit
   claim notation.pitch_of(word_at(text, at)) == Int(pitch)
 
   unfold is_short_note(a, b, c, d, pitch)
-  unfold word_at(text, at)
   size = if is_separator(b) { 1 } else if is_separator(c) { 2 } else { 3 }
   prove text[at..].find_where(byte => is_separator(byte)) == size
     or (at + size == text.size and text[at..].find_where(byte => is_separator(byte)) is none)
-  word = word_at(text, at)
-  prove word.size == size
-    and word[0] == a
-    and (size < 2 or word[1] == b)
-    and (size < 3 or word[2] == c)
-  short_word_is_read(word, pitch)
-}
-
-proof fn short_word_is_read(word: [u8], pitch: Int) {
-  require 1 <= word.size <= 3,
-    letter_pitch(word[0]) > 0,
-    every byte in word { not is_separator(byte) }
-  require stated_shift(stated_kind(word.get(1) else ' '), stated_kind(word.get(2) else ' '))
-    == pitch - letter_pitch(word[0])
-
-  claim notation.pitch_of(word) == pitch
-
-  prove word.size < 2 or word[1..][0] == word[1]
-  prove word.size < 3 or (word[1..][1] == word[2] and word[2..][0] == word[2])
-  prove notation.number_of(word) == pitch
-
-  unfold notation.pitch_of(word)
 }
 
 // The text is followed by a line feed, and then by anything.
@@ -152,10 +129,6 @@ proof fn earlier_feed_ends_line(block: Block, even: Row, odd: Row, even_end: Int
   require ends_line(even, even_end), ends_line(odd, odd_end)
 
   claim ends_line(block, min(2 * even_end, 2 * odd_end + 1))
-
-  prove every at in 0..block_size {
-    block[at] == if at % 2 == 0 { even[at / 2] } else { odd[at / 2] }
-  }
 }
 
 // The block starts one byte before `start`.
@@ -197,11 +170,7 @@ proof fn pair_is_read(
   claim pitches_before(text, start + 2 * k + 2)
     == if starts { earlier + [some(Int(pitch))] } else { earlier }
 
-  unfold is_pair_read(block, start == 0, k, starts, doubts, pitch)
   at = 2 * k + 1 + Int(is_separator(byte_in(block, 2 * k + 1)))
-  prove start + 2 * k == 0 or has_byte(text, start + 2 * k - 1, byte_in(block, 2 * k))
-  prove has_byte(text, start + 2 * k, byte_in(block, 2 * k + 1))
-  prove has_byte(text, start + 2 * k + 1, byte_in(block, 2 * k + 2))
   if starts {
     short_note_is_read(
       text,
@@ -213,8 +182,6 @@ proof fn pair_is_read(
       pitch,
     )
   }
-
-  unfold pitches_before(text, start + 2 * k + 2) 2
 }
 
 proof fn pairs_are_read(
