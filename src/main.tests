@@ -1,5 +1,6 @@
 // These tests run the real main on a simulated machine.
-import server/scenarios { CommandResult, run_command }
+import sim
+import server/scenarios { CommandResult, main_host, run_command }
 
 const book = """
   Upstairs: C D E F G A B c
@@ -67,5 +68,35 @@ test "bad input is refused" with scenarios {
       == refusal("misprint: line 2: note 2, \"H\", isn't a note")
     expect run_command("find D E --tunes book --seed 2")
       == refusal("--seed can't be used with --tunes (see --help)")
+  })
+}
+
+const find_scale = "find --tunes book A B c# d e"
+
+// The file keeps its time, as it does after a write through a mapping, or in one tick of the clock.
+fn rewrite_book(text: Str) {
+  main_host().edit_disk(disk => { disk.files["book"] = text.bytes })
+}
+
+const most_operations = 16
+
+// Looks up the scale in `book`, which becomes `edited` just before that file operation.
+fn find_during_edit(edited: Str, operation: Int) -> CommandResult {
+  rewrite_book(book)
+  (answer, change) = sim.pause_at_file_operation(
+    operation,
+    1m,
+    () => run_command(find_scale),
+    _ => rewrite_book(edited),
+  )
+
+  if operation == most_operations { expect change is none }  // So no operation was left out.
+  answer
+}
+
+test "a listed tune may be corrected during the search" with scenarios {
+  with_tool(() => {
+    answer = find_during_edit(book.replace("C D E F G", "C D E D G"), each(1..=most_operations))
+    expect answer == CommandResult { stdout: two_scales } or answer == run_command(find_scale)
   })
 }
