@@ -100,3 +100,34 @@ test "a listed tune may be corrected during the search" with scenarios {
     expect answer == CommandResult { stdout: two_scales } or answer == run_command(find_scale)
   })
 }
+
+fn find_in_book(text: Str) -> CommandResult {
+  rewrite_book(text)
+  run_command(find_scale)
+}
+
+fn line_around(text: Str, at: Size) -> Str {
+  start = text[..at].find_last('\n').map(end => end + 1) else 0
+  text[start..].cut('\n').0
+}
+
+test "an edit during a search never crashes it, or lists a tune that wasn't there" with scenarios {
+  // One byte is overwritten, or is moved to either end, which shifts the lines in between.
+  at = each(0..book.size)
+  (before, byte, after) = (book[..at], book[at..at + 1], book[at + 1..])
+  edited = if each(false, true) {
+    before + each("e", ":", " ", "\n") + after
+  } else {
+    each(byte + before + after, before + after + byte)
+  }
+
+  // The old file's ranking may be shown with the whole lines that are now in its tunes' places.
+  second = book.find_bytes("Upstairs Again") else panic("it's in the book")
+  listed = line_around(edited, 0) + "\n" + line_around(edited, second)
+  with_tool(() => {
+    expected = [find_in_book(book), find_in_book(edited), find_in_book(listed)]
+    for operation in 1..=most_operations {
+      expect expected.has(find_during_edit(edited, operation))
+    }
+  })
+}
