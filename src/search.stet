@@ -152,7 +152,7 @@ fn Match.new(fragment: [Interval], id: Size, tune: Tune) -> Match {
   Match { id, tune, alignment: found }
 }
 
-spec fn Match.scored(self) -> Scored { Scored { id: @id, score: @alignment.score } }
+fn Match.scored(self) -> Scored { Scored { id: @id, score: @alignment.score } }
 
 pub spec fn answers(matches: [Match], query: Query) -> Bool {
   is_ranking(matches.map(found => found.scored()), query)
@@ -220,7 +220,16 @@ pub fn run(tunes: Source, queries: [Query]) -> List<List<Match>> {
     rankings.map(ranking => tunes.fetch(ranking.map(scored => scored.id)))
   })
 
-  parallel.filled_by(queries.size, at => matches_for(queries[at], rankings[at], listed[at]))
+  lists = parallel.filled_by(queries.size, at => matches_for(queries[at], rankings[at], listed[at]))
+  for at, matches in lists {
+    if matches.map(found => found.scored()) != rankings[at] {
+      // A file can change and still keep its size and time.
+      if tunes.can_change() { fail source.Unreadable {} }
+      panic("a tune scores differently by itself")
+    }
+  }
+
+  lists
 }
 
 fn rank(take lists: List<Shortlist>, queries: [Query]) -> List<List<Scored>> {
@@ -237,14 +246,9 @@ fn rank(take lists: List<Shortlist>, queries: [Query]) -> List<List<Scored>> {
 
 // `tunes` are the ranked ones, which have been fetched again.
 fn matches_for(query: Query, ranking: [Scored], tunes: [Tune]) -> List<Match> {
-  claim result.map(found => found.scored()) == ranking
   claim every found in result { found.is_right(query.fragment) }
 
-  parallel.filled_by(ranking.size, at => {
-    found = Match.new(query.fragment, ranking[at].id, tunes[at])
-    if found.alignment.score != ranking[at].score { panic("a tune scores differently by itself") }
-    found
-  })
+  parallel.filled_by(ranking.size, at => Match.new(query.fragment, ranking[at].id, tunes[at]))
 }
 
 pub fn run_invented(seed: Int, tune_count: Size, queries: [Query]) -> List<List<Match>> {

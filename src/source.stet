@@ -12,7 +12,7 @@ pub type Source = invented(seed: Int, count: Size) | written(Book)
 pub data Book { storage: Storage, part_size: Size where it > 0 = 32 * 1024 }
 pub type Storage = in_memory(Text) | in_file(file: io.File, size: Size)
 
-// A line isn't a tune, or a file was cut short. Reading it from the start will tell what's wrong.
+// A line isn't a tune, or a file has changed. Reading it from the start will tell what's wrong.
 pub data Unreadable {}
 
 const tunes_in_part = 256
@@ -65,7 +65,9 @@ pub fn Source.fetch(self, ids: [Size]) -> List<Tune> {
   }
 }
 
-// Fails if another program changes the source's file during `work`.
+pub fn Source.can_change(self) -> Bool { self is :written(book) and book.storage is :in_file(_, _) }
+
+// Fails if the source's file gets another size or time during `work`.
 pub fn Source.fail_if_changed<T: Owned, E>(self, work: fn() -> T fails E | io.Error) -> T {
   if self is :written(book) and book.storage is :in_file(file, size) {
     return file.fail_if_changed(() => {
@@ -123,9 +125,13 @@ fn Book.read(self, start: Size, edit into: [u8]) {
 
 // A byte order mark at the start of the book isn't part of the first title.
 fn Book.line_at(self, start: Size, edit text: List<u8>) -> List<u8> {
-  size = @read_lines(start, start, edit text)
-  if start == 0 and text[..size].strip_prefix("\u{feff}") is some(rest) { return rest }
-  text[..size]
+  size = @read_lines(max(start - 1, 0), start, edit text)
+  if start == 0 {
+    return text[..size].strip_prefix("\u{feff}") else text[..size]
+  }
+
+  // If the file has changed, a line may no longer start here.
+  text[..size].strip_prefix("\n") else fail Unreadable {}
 }
 
 // `text` and `notes` are scratch space.
