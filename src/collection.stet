@@ -22,6 +22,11 @@ pub fn parse_line(line: Str) -> Tune? {
     if result is some(tune) { notation.line_spells(line, tune.notes) } else { line.is_blank() }
   }
 
+  // A good line is never refused.
+  claim if fails and line.cut(':') is (name, some(typed)) {
+    name.is_blank() or notation.has_mistake(typed)
+  }
+
   if line.is_blank() { return none }
   (title, some(rest)) = line.cut(':') else fail Problem.no_title
   if title.is_blank() { fail Problem.no_title }

@@ -46,6 +46,15 @@ fn read_fragment(words: [Text]) -> List<Pitch> {
     last melody.parse returned notes and result == notes and result.size >= 2
   }
 
+  // What's parsed is all that was typed.
+  claim before melody.parse(typed) {
+    if words.is_empty() {
+      last io.read_stdin returned input and typed.bytes == input
+    } else {
+      typed == words.join(" ")
+    }
+  }
+
   text = if words.is_empty() {
     bytes = io.read_stdin() catch e { fail Failure.bad_input("{e}") }
     bytes.into_text() else fail Failure.bad_input("the notes aren't UTF-8")
@@ -70,6 +79,7 @@ fn search_in_place(path: Path, query: Query) -> List<Match>? {
 
 fn search_file(file: cli.File, query: Query) -> List<Match> {
   claim if succeeds { search.answers(result, query) }
+  claim if succeeds { last search.run returned lists and lists == [result] }
 
   // Whatever goes wrong here is either reported below, or was a change that's over by then.
   if (search_in_place(file.path(), query) catch _ { none }) is some(matches) { return matches }

@@ -43,7 +43,11 @@ fn SharedBoard.post(edit self, query: Size, take tunes: List<Scored>) -> Int {
   @lists[query].bar()
 }
 
-fn SharedBoard.take_lists(edit self) -> List<Shortlist> { replace(edit @lists, []) }
+fn SharedBoard.take_lists(edit self) -> List<Shortlist> {
+  claim identical(result, old @lists)
+
+  replace(edit @lists, [])
+}
 
 locked port Board = SharedBoard { next_part, post, take_lists }
 
@@ -107,12 +111,25 @@ fn search_parts(tunes: Source, queries: [Query]) -> List<Shortlist> {
 }
 
 fn shortlists(tunes: Source, queries: [Query]) -> List<Shortlist> {
+  // Nothing is lost of what was posted, or of what any core has left.
+  claim if succeeds {
+    last SharedBoard.take_lists returned posted and are_merged_into(posted, result)
+  }
+
+  claim if succeeds {
+    every search_parts returned share { are_merged_into(share, result) }
+  }
+
   part_count = tunes.part_count()
   with Board = SharedBoard { part_count, lists: queries.map(query => Shortlist.new(query)) } {
     shares: List<List<Shortlist>> = if part_count <= 1 {
       [search_parts(tunes, queries)]
     } else {
       cores.map(List.filled(min(cores.count(), part_count), 0), _ => search_parts(tunes, queries))
+    }
+
+    prove every search_parts returned share {
+      any each in shares { identical(each, share) }
     }
 
     merged(Board.take_lists(), shares)
@@ -213,6 +230,13 @@ pub proof fn key_never_changes_the_list(
 // Returns the tunes that are most like each query's fragment, best first.
 pub fn run(tunes: Source, queries: [Query]) -> List<List<Match>> {
   claim if succeeds { are_right(result, queries) }
+
+  // No better tune on the merged shortlists is left out.
+  claim if succeeds {
+    last shortlists returned kept and kept.size == result.size and every at, matches in result {
+      accounts_for_all(matches.map(found => found.scored()), kept[at])
+    }
+  }
 
   var rankings = List<List<Scored>>()
   listed = tunes.fail_if_changed(() => {

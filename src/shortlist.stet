@@ -36,6 +36,9 @@ fn best_first(scores: [Int], count: Count) -> List<Size> {
 pub data Query { fragment: List<Interval>, count: Count, least: Int where it >= 1 = 1 }
 
 pub fn Query.new(notes: [Pitch], count: Count) -> Query {
+  // It asks about the whole fragment, and for that many of the tunes that score anything.
+  claim result.fragment == intervals_of(notes) and result.count == count and result.least == 1
+
   Query { fragment: intervals(notes), count }
 }
 
