@@ -131,3 +131,11 @@ test "an edit during a search never crashes it, or lists a tune that wasn't ther
     }
   })
 }
+
+test "a file is read again if one of its reads fails" with scenarios {
+  with_tool(() => {
+    call = each(0..most_operations)
+    main_host().edit_disk(disk => { disk.failing_calls = [call] })
+    expect run_command(find_scale) == CommandResult { stdout: two_scales }
+  })
+}

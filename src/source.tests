@@ -1,3 +1,7 @@
+import random
+import system { FakeDisk }
+import ./model
+
 // Goes through every part, and then fetches each tune by its id.
 fn all_tunes(tunes: Source) -> List<Tune> {
   var visited = List<(Size, List<u8>)>()
@@ -34,4 +38,22 @@ test "a bad line makes a book unreadable" {
 
 test "the parts of an invented source have the invented tunes" {
   expect all_tunes(:invented(3, 300)) == invent.tunes(3, 300)
+}
+
+// main falls back on reading a file whole, which would hide a fault here from its tests.
+test "the parts of a file have each of its tunes once" (seed: u32)
+    with Fs, Disk, FileInfo, FileControl = FakeDisk.new() {
+  var rng = random.new(seed), tunes = List<Tune>(), text = ""
+  for n in 0..rng.between(1, 8) {
+    size = rng.below(if rng.below(8) == 0 { 900 } else { 20 })
+    tune = Tune { title: "Tune {n}", notes: model.narrow_melody(edit rng, size) }
+    text.add(["\n", "\r\n", "\n \n"][rng.below(3)] + tune.line().trim_end())
+    tunes.push(tune)
+  }
+
+  Fs.files["book"] = text.trim_start().bytes
+  file = io.open("book")
+  size = file.size()
+  book = Book { storage: :in_file(file, size), part_size: rng.between(1, 200) }
+  expect all_tunes(:written(book)) == tunes
 }

@@ -26,10 +26,14 @@ done
 
 "$PROGRAM" tunes --seed 2 > others
 if cmp -s tunes others; then echo "--seed was ignored"; exit 1; fi
+"$PROGRAM" find --seed 2 "$notes" > invented
+"$PROGRAM" find --tunes others "$notes" | diff invented -
 
 # The demo's fragments are ornamented, misremembered and in other keys, and are still found.
 "$PROGRAM" demo > demo
 tail -n 1 demo | grep -x 'Of 36 fragments, 36 put their own tune first, and 36 had it in the top 5.'
+"$PROGRAM" demo --seed 2 > other_demo
+if cmp -s demo other_demo; then echo "the demo ignored --seed"; exit 1; fi
 
 code=0
 "$PROGRAM" find "$notes" > /dev/full 2> err || code=$?
