@@ -3,6 +3,11 @@
 ## Open questions about the spec
 - Should a fiddler be able to search tunes of their own? The spec only speaks of invented ones. The
   program searches those unless it's given a file of tunes.
+- Should a fragment on standard input be allowed a byte order mark, as a file of tunes is? Some
+  editors save one. Today its first note is refused, and the message doesn't show the mark.
+- Are 4 points for an added note, and 6 for a forgotten one, "only a little"? After one slip, a
+  fragment of 12 notes nearly always lists its own tune, but one of 8 does so about one time in six.
+  Milder gaps are the alternative, and would also raise other tunes' scores.
 
 ## Rules that must always hold
 1. A tune's score is exactly what a plain alignment against that one tune gives, however long my
@@ -18,6 +23,9 @@
 - Five tunes are listed, unless `--top` says otherwise.
 - In a file of tunes, a title ends at its line's first colon, and blank lines are skipped. One bad
   line refuses the whole file. A tune with fewer than two notes is accepted, and never matches.
+- If a file of tunes is edited during a search, it's read again, and is refused if it keeps changing.
+  An edit that keeps the file's size and time is only noticed if it moves a listed tune, spoils its
+  line or changes its score.
 - If several passages of a tune earn its score, the one that's shown starts earliest in the
   fragment, and then in the tune.
 - Passages are shown in each melody's own key. Black keys are always spelled C#, Eb, F#, G# and Bb.
