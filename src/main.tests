@@ -71,6 +71,43 @@ test "bad input is refused" with scenarios {
   })
 }
 
+const saved_book = "Scale: D E F# G A B c# d\nArpeggio: G B d g e c A F#\n"
+
+const arpeggio = """
+  1. Arpeggio
+     scores 14 of 14, for your notes 1-8 and its notes 1-8
+
+     yours  D  F# A  d  B  G  E  C#
+     tune   G  B  d  g  e  c  A  F#
+     points    +2 +2 +2 +2 +2 +2 +2
+
+  """
+
+test "a saved fragment may start with a byte order mark" with scenarios {
+  with_tool(() => {
+    rewrite_book(each("", "\u{feff}") + saved_book)
+    input = each("\u{feff}D F# A d B G E C#\n", "\u{feff}\r\n| D F# A d |\r\nB G E C# |\r\n")
+    expect run_command("find --tunes book --top 1", input: input)
+      == CommandResult { stdout: arpeggio }
+  })
+}
+
+test "any other byte order mark is refused, and shown" with scenarios {
+  with_tool(() => {
+    command = "find --tunes book --top 1"
+    expect run_command(command, input: "\u{feff}\u{feff}D F# A d\n")
+      == refusal(`note 1, "\xef\xbb\xbfD", isn't a note`)
+    expect run_command(command, input: "\u{feff}D F#\n\u{feff}A d\n")
+      == refusal(`note 3, "\xef\xbb\xbfA", isn't a note`)
+    expect run_command("{command} \u{feff}D F# A d")
+      == refusal(`note 1, "\xef\xbb\xbfD", isn't a note`)
+
+    rewrite_book(saved_book + "Pasted: D \u{feff}E F#\n")
+    expect run_command("{command} D F# A d")
+      == refusal(`book: line 3: note 2, "\xef\xbb\xbfE", isn't a note`)
+  })
+}
+
 const find_scale = "find --tunes book A B c# d e"
 
 // The file keeps its time, as it does after a write through a mapping, or in one tick of the clock.
