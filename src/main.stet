@@ -46,10 +46,11 @@ fn read_fragment(words: [Text]) -> List<Pitch> {
     last melody.parse returned notes and result == notes and result.size >= 2
   }
 
-  // What's parsed is all that was typed.
+  // What's parsed is all that was typed, less one byte order mark at the start of standard input.
   claim before melody.parse(typed) {
     if words.is_empty() {
-      last io.read_stdin returned input and typed.bytes == input
+      last io.read_stdin returned input
+        and typed.bytes == if input is [0xef, 0xbb, 0xbf, ..] { input[3..] } else { input }
     } else {
       typed == words.join(" ")
     }

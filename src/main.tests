@@ -108,6 +108,41 @@ test "any other byte order mark is refused, and shown" with scenarios {
   })
 }
 
+// What a word may be made of, and how a message shows it.
+table Piece | typed: Str | shown: Str {
+  note      | "D"        | "D"
+  sharp     | "#"        | "#"
+  accented  | "é"        | "é"
+  control   | "\u{1}"    | `\x01`
+  mark      | "\u{feff}" | `\xef\xbb\xbf`
+}
+
+test "a mark at the start of standard input changes no answer" (words: List<List<Piece>>)
+    with scenarios {
+  typed = words.map(word => word.map(piece => piece.typed).join("")).join(" ")
+  input = each("", "A B c# ") + if typed.starts_with("\u{feff}") { " " + typed } else { typed }
+  with_tool(() => {
+    expect run_command("find --tunes book", input: "\u{feff}" + input)
+      == run_command("find --tunes book", input: input)
+  })
+}
+
+test "a word with a mark anywhere in it is refused, and shown in full" (
+  before: List<Piece>,
+  after: List<Piece>,
+) with scenarios {
+  pieces = before + [:mark] + after
+  word = pieces.map(piece => piece.typed).join("")
+  message = "note 2, \"{pieces.map(piece => piece.shown).join("")}\", isn't a note"
+  with_tool(() => {
+    expect run_command("find", input: "A {word} B") == refusal(message)
+    expect run_command("find A '{word}' B") == refusal(message)
+
+    rewrite_book("Pasted: A {word} B")
+    expect run_command("find --tunes book A B") == refusal("book: line 1: {message}")
+  })
+}
+
 const find_scale = "find --tunes book A B c# d e"
 
 // The file keeps its time, as it does after a write through a mapping, or in one tick of the clock.
