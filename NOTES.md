@@ -3,8 +3,6 @@
 ## Open questions about the spec
 - Should a fiddler be able to search tunes of their own? The spec only speaks of invented ones. The
   program searches those unless it's given a file of tunes.
-- Should a fragment on standard input be allowed a byte order mark, as a file of tunes is? Some
-  editors save one. Today its first note is refused, and the message doesn't show the mark.
 - Are 4 points for an added note, and 6 for a forgotten one, "only a little"? After one slip, a
   fragment of 12 notes nearly always lists its own tune, but one of 8 does so about one time in six.
   Milder gaps are the alternative, and would also raise other tunes' scores.
@@ -17,9 +15,12 @@
 4. No tune that's left off my list scores more than one that's on it, and the best comes first.
 5. An added ornament or a forgotten note costs me only a little.
 6. A note that I mistype is refused, and never skipped or read as some other note.
+7. A fragment on standard input gets the same answer with a byte order mark at its start as without.
 
 ## Other rules that a user would notice
 - A fragment needs at least two notes, and a note has to be on a piano (`A,,,,` to `c'''`).
+- One byte order mark is ignored at the very start of standard input or of a file of tunes. Any
+  other among the notes, or in an argument's notes, is refused, and is quoted as `\xef\xbb\xbf`.
 - Five tunes are listed, unless `--top` says otherwise.
 - In a file of tunes, a title ends at its line's first colon, and blank lines are skipped. One bad
   line refuses the whole file. A tune with fewer than two notes is accepted, and never matches.

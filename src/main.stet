@@ -58,7 +58,8 @@ fn read_fragment(words: [Text]) -> List<Pitch> {
 
   text = if words.is_empty() {
     bytes = io.read_stdin() catch e { fail Failure.bad_input("{e}") }
-    bytes.into_text() else fail Failure.bad_input("the notes aren't UTF-8")
+    saved = bytes.utf8() else fail Failure.bad_input("the notes aren't UTF-8")
+    copy saved.trim_prefix("\u{feff}")
   } else {
     words.join(" ")
   }

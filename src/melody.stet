@@ -23,7 +23,11 @@ pub table Problem | message: Str {
 pub data BadNote { number: Int, word: Text, problem: Problem }
 
 BadNote is Shown {
-  fn text(self) -> Text { "note {@number}, \"{@word}\", {@problem.message}" }
+  fn text(self) -> Text {
+    // A byte order mark can't be seen, but isn't among the control characters that main escapes.
+    visible = @word.replace("\u{feff}", `\xef\xbb\xbf`)
+    "note {@number}, \"{visible}\", {@problem.message}"
+  }
 }
 
 table semitones_above_c(letter: u8) -> Int? {
