@@ -71,6 +71,33 @@ test "bad input is refused" with scenarios {
   })
 }
 
+const main_help = """
+  usage: fiddle COMMAND
+  Finds the fiddle tunes that are most like a half-remembered fragment, in any key.
+    find [NOTES...]  look up notes such as "D F# A d | B G", or standard input's
+    demo             look up some altered fragments of the invented tunes
+    tunes            print the invented tunes
+    -h, --help
+
+  """
+
+const find_help = """
+  usage: fiddle find [options] [NOTES...]
+  look up notes such as "D F# A d | B G", or standard input's
+    -n, --top N   how many tunes to list (at least 1) (5 by default)
+    --tunes FILE  search this file, which has a line "Title: notes" for each tune
+    --seed N      which tunes to invent if there's no file (1 by default)
+    -h, --help
+
+  """
+
+test "prints the help" with scenarios {
+  with_tool(() => {
+    expect run_command("--help") == CommandResult { stdout: main_help }
+    expect run_command("find --help") == CommandResult { stdout: find_help }
+  })
+}
+
 const saved_book = "Scale: D E F# G A B c# d\nArpeggio: G B d g e c A F#\n"
 
 const arpeggio = """

@@ -1,0 +1,16 @@
+#!/bin/sh
+# Help that can't be written is reported just as the demo's output is.
+set -eu
+
+"$PROGRAM" demo > /dev/full 2> expected || true
+grep -q 'the output is incomplete' expected
+
+for request in --help -h help "help find" "find --help" "find D E -h" "demo --help" "tunes -h"; do
+  "$PROGRAM" $request > out
+  grep -q '^usage: fiddle' out
+
+  code=0
+  "$PROGRAM" $request > /dev/full 2> err || code=$?
+  test "$code" -eq 3
+  cmp err expected
+done
