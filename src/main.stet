@@ -136,6 +136,11 @@ fn report_error(exit_code: u8, message: Str) -> u8 {
 }
 
 fn main() -> u8 {
+  // All output goes through `print`, and if any is lost, the exit code says so.
+  claim never uses Stdout except [print, Console]
+  claim Console.print never called and Console.line never called
+  claim if print failed _ { result == 3 }
+
   command = cli.read<Command>("fiddle") catch e { return cli.report(e) }
   run(command) catch failure {
     match failure {
