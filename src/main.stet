@@ -120,7 +120,13 @@ fn find(words: [Text], options: Find) -> u8 {
   0
 }
 
-fn run(command: Command) -> u8 {
+fn run() -> u8 {
+  command = cli.read<Command>("fiddle", prints_help: false) catch e {
+    if e.reason is not :help { return cli.report(e) }
+    print(e.help.map(line => "{line.unquoted()}\n").join(""))
+    return 0
+  }
+
   match command {
     :find(words, options) => return find(words, options)
     :demo(options) => print(demo.run(options.seed))
@@ -141,8 +147,7 @@ fn main() -> u8 {
   claim Console.print never called and Console.line never called
   claim if print failed _ { result == 3 }
 
-  command = cli.read<Command>("fiddle") catch e { return cli.report(e) }
-  run(command) catch failure {
+  run() catch failure {
     match failure {
       :bad_input(message) => report_error(2, message)
       :write_failed(message) => report_error(3, message)
