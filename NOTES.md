@@ -1,18 +1,15 @@
 # Notes
 
 ## Open questions about the spec
-- Should a fiddler be able to search tunes of their own? The spec only speaks of invented ones. The
-  program searches those unless it's given a file of tunes.
-- Are 4 points for an added note, and 6 for a forgotten one, "only a little"? After one slip, a
-  fragment of 12 notes nearly always lists its own tune, but one of 8 does so about one time in six.
-  Milder gaps are the alternative, and would also raise other tunes' scores.
+None.
 
 ## Rules that must always hold
 1. A tune's score is exactly what a plain alignment against that one tune gives, however long my
    fragment is and whichever tunes are scored beside it.
 2. Playing my fragment in another key never changes the ranking.
 3. The passage that I'm shown really earns the score that's reported.
-4. No tune that's left off my list scores more than one that's on it, and the best comes first.
+4. Every tune in the collection is searched, however many there are. No tune that's left off my list
+   scores more than one that's on it, and the best comes first.
 5. An added ornament or a forgotten note costs me only a little.
 6. A note that I mistype is refused, and never skipped or read as some other note.
 7. A fragment on standard input gets the same answer with a byte order mark at its start as without.
