@@ -1,4 +1,5 @@
 import random
+import ./invent
 import ./melody { Pitch }
 import ./model
 import ./shortlist { Count }
@@ -125,4 +126,17 @@ test "ties keep the collection's order, however the cores share its parts" {
   simulate(() => {
     expect look_up(tunes, [60, 62, 64], 40).map(found => found.tune) == tunes[..40]
   })
+}
+
+test "every tune is listed if the list has room, however many parts there are" {
+  tunes = List.filled_by(300, n => Tune { title: "{n}", notes: [60, 62] })
+  book = in_parts(tunes, each(1, 2, 9, 1000, 9000))
+  expect run(book, [Query.new([60, 62], 300)])[0].map(found => found.tune) == tunes
+}
+
+test "the first and last invented tunes are found, wherever the last part ends" {
+  count = each(1, 255, 256, 257, 513)
+  ends = [invent.tune(1, 0), invent.tune(1, count - 1)]
+  queries = ends.map(tune => Query.new(tune.notes[..30], 1))
+  expect run_invented(1, count, queries).map(matches => matches[0].tune) == ends
 }
