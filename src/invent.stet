@@ -1,5 +1,5 @@
 // Invents dance tunes. Each has two parts of eight bars, and each part is played twice.
-part invent_lanes
+part invent_lanes, recipe
 
 import parallel
 import random { Rng }
@@ -37,16 +37,25 @@ fn pick<T: Copy>(edit rng: Rng, choices: [T]) -> T {
 }
 
 // The degrees of the scale that a part keeps to. 0 is the tonic, and 7 is the octave above it.
-data Register { low: Int, high: Int }
+data Register { low: Int, high: Int } where (low, high) is (-3, 7) | (1, 10)
 
 const low_part = Register { low: -3, high: 7 }
 const high_part = Register { low: 1, high: 10 }
 
 // Walks on from the last of `degrees` for some beats. Now and then a note is held for two.
 fn wander(edit rng: Rng, edit degrees: List<Int>, register: Register, beats: Int) {
+  spec whole = walk_on(old rng, old degrees, register, beats)
+  claim degrees == old degrees + whole.degrees and identical(rng, whole.rng)
+
   var degree = degrees.last() else rng.between(register.low, register.high)
+  spec (start, from) = (rng, degree)
   var direction = pick(edit rng, [-1, 1])
-  for _ in 0..beats {
+  for beat in 0..beats {
+    spec so_far = walk(start, from, register, beat)
+
+    invariant degrees == old degrees + so_far.degrees and identical(rng, so_far.rng)
+    invariant degree == so_far.degree and direction == so_far.direction
+
     if rng.below(24) == 0 { continue }
     if rng.below(3) == 0 { direction = -direction }
     move = pick(edit rng, moves)
@@ -58,6 +67,9 @@ fn wander(edit rng: Rng, edit degrees: List<Int>, register: Register, beats: Int
 
 // A part is a call, an answer, the call again and an ending that comes home to the tonic.
 fn part(edit rng: Rng, dance: Dance, register: Register) -> List<Int> {
+  spec planned = plan(old rng, register, 2 * dance.notes_in_bar)
+  claim result == planned.degrees() and identical(rng, planned.rng)
+
   var degrees = List<Int>()
   wander(edit rng, edit degrees, register, 2 * dance.notes_in_bar)
   call = copy degrees
@@ -103,18 +115,31 @@ fn title(edit rng: Rng, number: Size, dance: Dance) -> Text {
 }
 
 fn pitch_of(degree: Int, tonic: Int, scale: [Int; 7]) -> Pitch {
+  claim result == in_key(degree, tonic, scale)
+
   Pitch(tonic + 12 * degree.floor_div(7) + scale[degree.floor_mod(7)])
 }
 
-// A change to the notes has to be made in invent_lanes.stet too.
+// A change to the notes has to be made in invent_lanes.stet and recipe.stet too.
 pub fn tune(seed: Int, number: Size) -> Tune {
+  claim result.notes == notes_of(seed, number)
+
   var rng = random.stream(seed, number)
   dance = pick(edit rng, Dance.all)
   scale = pick(edit rng, modes).scale
   tonic = pick(edit rng, tonics)
   var notes = List<Pitch>()
-  for register in [low_part, high_part] {
+  spec made = recipe(seed, number)
+  spec low = played(made.low.degrees(), made.mode, made.tonic)
+  spec high = played(made.high.degrees(), made.mode, made.tonic)
+  spec start = rng
+  for at, register in [low_part, high_part] {
+    invariant if at == 0 { notes.is_empty() and identical(rng, start) }
+    invariant if at == 1 { notes == low + low and identical(rng, made.low.rng) }
+    invariant if at == 2 { notes == low + low + high + high }
+
     pitches = part(edit rng, dance, register).map(degree => pitch_of(degree, tonic, scale))
+    prove pitches == if at == 0 { low } else { high }
     notes.extend(pitches)
     notes.extend(pitches)
   }
