@@ -1,5 +1,5 @@
 // Invents dance tunes. Each has two parts of eight bars, and each part is played twice.
-part invent_lanes, recipe
+part invent_lanes, recipe, proofs/invent
 
 import parallel
 import random { Rng }

@@ -54,12 +54,19 @@ const most_choices = 24
 
 inline fn Streams.below(edit self, n: Int) -> Row {
   require 1 <= n <= most_choices
+  claim every k in 0..lane_count { has_drawn(old self, self, k, n, result[k]) }
 
   var row = [u64(0); lane_count]
   for k in 0..lane_count {
+    invariant every done in 0..k { has_drawn(old self, self, done, n, row[done]) }
+    invariant every left in k..lane_count {
+      @get(left) == (old self).get(left) and @margin[left] == (old @margin)[left]
+    }
+
     x = @get(k).draw()
     @set(k, @get(k).next())
     product = (x >> 32) * u64(n) + (((x & 0xffff_ffff) * u64(n)) >> 32)  // These are its top bits.
+    proof top_bits_decide(x, n, product)
     row[k] = product >> 32
     @margin[k] = min(@margin[k], product <<% 32)
   }
@@ -89,38 +96,100 @@ const packed_moves = pack(moves)
 // any of these bits.
 const clear_if_rejected: u64 = 0x1555_5555_5555_5554
 
-inline fn Streams.wander(edit self, from: Row, register: Register, beats: Int) -> Phrase {
-  top = u64(register.high - register.low)
-  var phrase = Phrase { degrees: [0; lane_count], bits: [0; lane_count] }
+inline fn move_for(x: u64) -> u64 {
+  claim result == moves[Int(x >> 60)] by { cases Int(x >> 60) }
 
-  // A lane's spot is its degree on the way up, and `mirror` less that on the way down. So a move
-  // always adds to it, and has gone too far if its low five bits are past `top`.
-  mirror = 32 + top
-  var spots = @below(2)
-  for k in 0..lane_count {
-    spots[k] = if spots[k] == 0 { mirror -% from[k] } else { from[k] }
+  (packed_moves >> Int((x >> 58) & 60)) & 15
+}
+
+// One lane of a phrase that's being invented. `top` is its register's highest degree.
+//
+// Its spot is its degree on the way up, and `32 + top` less that on the way down. So a move always
+// adds to it, and has gone too far if its low five bits are past `top`.
+data Lane { state: State, margin: u64, spot: u64, degrees: u64, bits: u64 }
+
+inline fn lane_of(streams: Streams, spots: Row, phrase: Phrase, k: Int) -> Lane {
+  Lane {
+    state: streams.get(k),
+    margin: streams.margin[k],
+    spot: spots[k],
+    degrees: phrase.degrees[k],
+    bits: phrase.bits[k],
+  }
+}
+
+inline fn Lane.after_beat(self, top: u64) -> Lane {
+  first = @state
+  second = first.next()
+  third = second.next()
+  is_held = first.draw() <= u64.max_value() / 24
+  turns = second.draw() <= u64.max_value() / 3
+  move = move_for(third.draw())
+
+  mirror = 32 +% top
+  ahead = if turns { mirror -% @spot } else { @spot }
+  spot = (if (ahead +% move) & 31 > top { mirror -% ahead } else { ahead }) +% move
+  longer = (@degrees <<% 4) | min(spot, mirror -% spot)
+  Lane {
+    state: if is_held { second } else { third.next() },
+    // A choice of three only rejects a draw of 0, and a choice of 16 rejects nothing.
+    margin: min(@margin, min(first.draw() & clear_if_rejected, second.draw())),
+    spot: if is_held { @spot } else { spot },
+    degrees: if is_held { @degrees } else { longer },
+    bits: if is_held { @bits } else { @bits +% 4 },
+  }
+}
+
+inline fn Streams.beat(edit self, edit spots: Row, edit phrase: Phrase, top: u64) {
+  claim every k in 0..lane_count {
+    lane_of(self, spots, phrase, k) == lane_of(old self, old spots, old phrase, k).after_beat(top)
   }
 
-  for _ in 0..beats {
-    for k in 0..lane_count {
-      first = @get(k)
-      second = first.next()
-      third = second.next()
-      is_held = first.draw() <= u64.max_value() / 24
-      turns = second.draw() <= u64.max_value() / 3
-      move = (packed_moves >> Int((third.draw() >> 58) & 60)) & 15
+  for k in 0..lane_count {
+    lane = lane_of(self, spots, phrase, k).after_beat(top)
+    @set(k, lane.state)
+    (@margin[k], spots[k]) = (lane.margin, lane.spot)
+    (phrase.degrees[k], phrase.bits[k]) = (lane.degrees, lane.bits)
+  }
+}
 
-      // A choice of three only rejects a draw of 0, and a choice of 16 rejects nothing.
-      @margin[k] = min(@margin[k], min(first.draw() & clear_if_rejected, second.draw()))
-      @set(k, if is_held { second } else { third.next() })
-
-      ahead = if turns { mirror -% spots[k] } else { spots[k] }
-      spot = (if (ahead +% move) & 31 > top { mirror -% ahead } else { ahead }) +% move
-      longer = (phrase.degrees[k] <<% 4) | min(spot, mirror -% spot)
-      spots[k] = if is_held { spots[k] } else { spot }
-      phrase.degrees[k] = if is_held { phrase.degrees[k] } else { longer }
-      phrase.bits[k] = if is_held { phrase.bits[k] } else { phrase.bits[k] +% 4 }
+inline fn Streams.wander(edit self, from: Row, register: Register, beats: Int) -> Phrase {
+  proved require 0 <= beats <= 16
+  claim every k in 0..lane_count { (old self).is_sure(k) or not @is_sure(k) }
+  claim every k in 0..lane_count {
+    every rng: Rng {
+      start = register.low + from[k]
+      if @is_sure(k) and (old self).follows(k, rng) and register.has(start) {
+        has_walked(self, result, k, walk(rng, start, register, beats), register)
+      }
     }
+  }
+
+  top = u64(register.high - register.low)
+  var phrase = Phrase { degrees: [0; lane_count], bits: [0; lane_count] }
+  var spots = @below(2)
+  for k in 0..lane_count {
+    spots[k] = if spots[k] == 0 { (32 + top) -% from[k] } else { from[k] }
+  }
+
+  spec first = range_list(0, lane_count).map(k => lane_of(self, spots, phrase, k))
+  for beat in 0..beats {
+    invariant every k in 0..lane_count {
+      lane_of(self, spots, phrase, k) == first[k].after_beats(top, beat)
+    }
+
+    @beat(edit spots, edit phrase, top)
+  }
+
+  prove every k in 0..lane_count {
+    every rng: Rng {
+      if @is_sure(k) and (old self).follows(k, rng) and from[k] <= top {
+        has_walked(self, phrase, k, walk(rng, register.low + from[k], register, beats), register)
+      }
+    }
+  } by {
+    kept_draw(rng, 2)
+    lane_follows_a_walk(first[k], rng, register.low + from[k], register, beats)
   }
 
   phrase
@@ -147,6 +216,8 @@ data Sketch { mode: Row, tonic: Row, phrases: [[Phrase; 3]; 2] }
 // Returns none in the rare cases that only `tune` gets right. The tunes all have `beats` beats in a
 // phrase.
 inline fn sketch(seed: Int, numbers: Row, beats: Int) -> Sketch? {
+  proved require 3 <= beats <= 16
+
   var streams = Streams.new(seed, numbers)
   _ = streams.below(Dance.all.size)
   mode = streams.below(modes.size)

@@ -1,4 +1,5 @@
-// Which notes each invented tune has. This is only for proofs.
+// Which notes each invented tune has. This is only for proofs: the plain code and the vector code
+// both claim to follow it, which is how they're known to agree.
 part of invent
 
 // A random number, and the generator after it has been drawn.
