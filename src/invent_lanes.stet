@@ -13,26 +13,31 @@ const lane_numbers: Row = [0, 1, 2, 3, 4, 5, 6, 7]
 type Streams { a: Row, b: Row, c: Row, d: Row, margin: Row }
 
 // Returns one of the four words that a stream starts with.
-inline fn seed_word(seed: Int, numbers: Row, word: u64) -> Row {
-  var row = [u64(0); lane_count]
-  for k in 0..lane_count {
-    var z = u64.wrap(seed) +% (numbers[k] *% 4 +% word +% 1) *% 0x9e37_79b9_7f4a_7c15
-    z = (z ^ (z >> 30)) *% 0xbf58_476d_1ce4_e5b9
-    z = (z ^ (z >> 27)) *% 0x94d0_49bb_1331_11eb
-    row[k] = z ^ (z >> 31)
-  }
+inline fn seed_word(seed: Int, number: u64, word: u64) -> u64 {
+  var z = u64.wrap(seed) +% (number *% 4 +% word +% 1) *% 0x9e37_79b9_7f4a_7c15
+  z = (z ^ (z >> 30)) *% 0xbf58_476d_1ce4_e5b9
+  z = (z ^ (z >> 27)) *% 0x94d0_49bb_1331_11eb
+  z ^ (z >> 31)
+}
 
-  row
+inline fn State.new(seed: Int, number: u64) -> State {
+  claim result == state_of(random.stream(seed, Int.wrap(number)))
+
+  State {
+    a: seed_word(seed, number, 0),
+    b: seed_word(seed, number, 1),
+    c: seed_word(seed, number, 2),
+    d: seed_word(seed, number, 3),
+  }
 }
 
 inline fn Streams.new(seed: Int, numbers: Row) -> Streams {
-  Streams {
-    a: seed_word(seed, numbers, 0),
-    b: seed_word(seed, numbers, 1),
-    c: seed_word(seed, numbers, 2),
-    d: seed_word(seed, numbers, 3),
-    margin: [u64.max_value(); lane_count],
-  }
+  claim every k in 0..lane_count { result.follows(k, random.stream(seed, Int.wrap(numbers[k]))) }
+
+  unset = [u64.max_value(); lane_count]
+  var streams = Streams { a: unset, b: unset, c: unset, d: unset, margin: unset }
+  for k in 0..lane_count { streams.set(k, State.new(seed, numbers[k])) }
+  streams
 }
 
 // One lane's generator.
@@ -79,6 +84,8 @@ inline fn Streams.below(edit self, n: Int) -> Row {
 data Phrase { degrees: Row, bits: Row }
 
 inline fn Phrase.last(self) -> Row {
+  claim every k in 0..lane_count { result[k] == nibble(@degrees[k], 0) }
+
   var row = @degrees
   for k in 0..lane_count { row[k] &= 15 }
   row
@@ -203,6 +210,86 @@ const cadences = registers.map(register => {
   pack([-1, 1, 2].flat_map(step => [home, home, home + step, 0]))
 })
 
+inline fn Phrase.come_home(edit self, at: Int, choice: Row) {
+  proved require 0 <= at < 2 and every k in 0..lane_count { choice[k] < 3 }
+  claim every k in 0..lane_count {
+    every degrees: List<Int> {
+      if (old self).has(k, degrees, registers[at]) and degrees.size <= 13 {
+        @has(k, degrees + way_home(registers[at], Int(choice[k])), registers[at])
+      }
+    }
+  } by {
+    cadence_is_added((old @degrees)[k], cadence_for(at, choice[k]))
+  }
+
+  for k in 0..lane_count {
+    @degrees[k] = (@degrees[k] << 12) | cadence_for(at, choice[k])
+    @bits[k] += 12
+  }
+}
+
+inline fn cadence_for(at: Int, choice: u64) -> u64 {
+  proved require 0 <= at < 2 and choice < 3
+  claim result < 1 << 12
+      and packs(result, 12, way_home(registers[at], Int(choice)), registers[at]) by {
+    cases at, choice
+  }
+
+  (cadences[at] >> Int((choice <<% 4) & 63)) & 0xffff
+}
+
+// Returns the call, the answer and the ending of the part that's in `registers[at]`.
+inline fn Streams.part(edit self, at: Int, beats: Int) -> [Phrase; 3]? {
+  proved require 0 <= at < 2 and 3 <= beats <= 16
+  claim every k in 0..lane_count { (old self).is_sure(k) or not @is_sure(k) }
+  claim every k in 0..lane_count {
+    every rng: Rng {
+      planned = plan(rng, registers[at], beats)
+      if result is some(phrases) and @is_sure(k) and (old self).follows(k, rng) {
+        @follows(k, planned.rng) and has_plan(phrases, k, planned, registers[at])
+      }
+    }
+  }
+
+  register = registers[at]
+  start = @below(register.high - register.low + 1)
+  spec started = self
+  call = @wander(start, register, beats)
+  spec called = self
+  answer = @wander(call.last(), register, beats)
+  spec answered = self
+  var ending = @wander(call.last(), register, beats - 3)
+  spec (ended, open_ending) = (self, ending)
+  choice = @below(3)
+  ending.come_home(at, choice)
+  if least(call.bits) == 0 { return none }  // The answer would draw a note to start from.
+
+  prove every k in 0..lane_count {
+    every rng: Rng {
+      if @is_sure(k) and (old self).follows(k, rng) {
+        @follows(k, plan(rng, register, beats).rng)
+          and has_plan([call, answer, ending], k, plan(rng, register, beats), register)
+      }
+    }
+  } by {
+    from = draw(rng, register.high - register.low + 1)
+    kept_draw(rng, register.high - register.low + 1)
+    prove started.follows(k, from.rng) and start[k] == from.value
+    first = walk(from.rng, register.low + start[k], register, beats)
+    prove has_walked(called, call, k, first, register)
+    prove first.degrees.size > 0 and first.degree == register.low + call.last()[k]
+    second = walk(first.rng, first.degree, register, beats)
+    prove has_walked(answered, answer, k, second, register)
+    third = walk(second.rng, first.degree, register, beats - 3)
+    prove has_walked(ended, open_ending, k, third, register)
+    kept_draw(third.rng, 3)
+    prove ending.has(k, third.degrees + way_home(register, Int(choice[k])), register)
+    unfold plan(rng, register, beats)
+  }
+
+  [call, answer, ending]
+}
+
 // The pitch of each degree, for each mode, tonic and register in turn.
 const pitch_tables = modes.flat_map(mode => tonics.flat_map(tonic => registers.map(register => {
   var pitches = [Pitch(tonic); 16]
@@ -217,34 +304,49 @@ data Sketch { mode: Row, tonic: Row, phrases: [[Phrase; 3]; 2] }
 // phrase.
 inline fn sketch(seed: Int, numbers: Row, beats: Int) -> Sketch? {
   proved require 3 <= beats <= 16
+  claim every k in 0..lane_count {
+    made = recipe(seed, Int.wrap(numbers[k]))
+    if result is some(tunes) and made.beats == beats { tunes.follows(k, made) }
+  }
 
   var streams = Streams.new(seed, numbers)
   _ = streams.below(Dance.all.size)
+  spec danced = streams
   mode = streams.below(modes.size)
+  spec moded = streams
   tonic = streams.below(tonics.size)
-  zeros = [u64(0); lane_count]
-  var phrases = [[Phrase { degrees: zeros, bits: zeros }; 3]; 2]
-  for at, register in registers {
-    start = streams.below(register.high - register.low + 1)
-    call = streams.wander(start, register, beats)
-    answer = streams.wander(call.last(), register, beats)
-    var ending = streams.wander(call.last(), register, beats - 3)
-    choice = streams.below(3)
-    for k in 0..lane_count {
-      cadence = (cadences[at] >> Int((choice[k] <<% 4) & 63)) & 0xffff
-      ending.degrees[k] = (ending.degrees[k] << 12) | cadence
-      ending.bits[k] += 12
-    }
+  spec keyed = streams
+  low = try streams.part(0, beats)
+  spec halfway = streams
+  high = try streams.part(1, beats)
+  if least(streams.margin) < most_choices { return none }
 
-    if least(call.bits) == 0 { return none }  // The answer would draw a note to start from.
-    phrases[at] = [call, answer, ending]
+  tunes = Sketch { mode, tonic, phrases: [low, high] }
+  prove every k in 0..lane_count {
+    if recipe(seed, Int.wrap(numbers[k])).beats == beats {
+      tunes.follows(k, recipe(seed, Int.wrap(numbers[k])))
+    }
+  } by {
+    first = random.stream(seed, Int.wrap(numbers[k]))
+    second = draw(first, Dance.all.size).rng
+    third = draw(second, modes.size).rng
+    fourth = draw(third, tonics.size).rng
+    prove keyed.is_sure(k)
+    kept_draw(first, Dance.all.size)
+    prove danced.follows(k, second)
+    kept_draw(second, modes.size)
+    prove moded.follows(k, third)
+    kept_draw(third, tonics.size)
+    prove keyed.follows(k, fourth)
+    prove halfway.follows(k, plan(fourth, low_part, beats).rng)
   }
 
-  if least(streams.margin) < most_choices { return none }
-  Sketch { mode, tonic, phrases }
+  tunes
 }
 
 inline fn least(row: Row) -> u64 {
+  claim every k in 0..lane_count { result <= row[k] }
+
   var lowest = u64.max_value()
   for k in 0..lane_count { lowest = min(lowest, row[k]) }
   lowest

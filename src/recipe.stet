@@ -59,6 +59,13 @@ spec fn walk_on(rng: Rng, earlier: [Int], register: Register, beats: Int) -> Wal
   walk(start.rng, register.low + start.value, register, beats)
 }
 
+spec fn way_home(register: Register, choice: Int) -> [Int] {
+  require 0 <= choice < 3
+
+  home = if register.low > 0 { 7 } else { 0 }
+  [home + [-1, 1, 2][choice], home, home]
+}
+
 // One part of a tune.
 spec data Plan { call: List<Int>, answer: List<Int>, ending: List<Int>, rng: Rng }
 
@@ -69,11 +76,10 @@ spec fn plan(rng: Rng, register: Register, beats: Int) -> Plan {
   answer = walk_on(call.rng, call.degrees, register, beats)
   ending = walk_on(answer.rng, call.degrees + answer.degrees + call.degrees, register, beats - 3)
   cadence = draw(ending.rng, 3)
-  home = if register.low > 0 { 7 } else { 0 }
   Plan {
     call: call.degrees,
     answer: answer.degrees,
-    ending: ending.degrees + [home + [-1, 1, 2][cadence.value], home, home],
+    ending: ending.degrees + way_home(register, cadence.value),
     rng: cadence.rng,
   }
 }

@@ -149,3 +149,28 @@ spec fn has_walked(
 ) -> Bool {
   streams.follows(k, whole.rng) and phrase.has(k, whole.degrees, register)
 }
+
+spec fn has_plan(phrases: [Phrase; 3], k: Int, planned: Plan, register: Register) -> Bool {
+  phrases[0].has(k, planned.call, register)
+    and phrases[1].has(k, planned.answer, register)
+    and phrases[2].has(k, planned.ending, register)
+}
+
+spec fn Sketch.follows(self, k: Int, made: Recipe) -> Bool {
+  0 <= k < lane_count
+    and @mode[k] == made.mode
+    and @tonic[k] == made.tonic
+    and has_plan(@phrases[0], k, made.low, low_part)
+    and has_plan(@phrases[1], k, made.high, high_part)
+}
+
+proof fn cadence_is_added(packed: u64, cadence: u64) {
+  require cadence < 1 << 12
+
+  claim every at in 0..16 {
+    nibble((packed <<% 12) | cadence, at)
+      == if at < 3 { nibble(cadence, at) } else { nibble(packed, at - 3) }
+  } by {
+    cases at
+  }
+}
