@@ -354,48 +354,132 @@ inline fn least(row: Row) -> u64 {
 
 const most_notes = 256
 
-// Writes out one lane's tune, and returns its size.
-inline fn Sketch.write(self, lane: Int, edit notes: [Pitch; most_notes]) -> Size {
-  key = Int(@mode[lane]) * tonics.size + Int(@tonic[lane])
-  var size: Size = 0
-  for at in 0..2 {
-    table = pitch_tables[2 * key + at]
-    var pitches = [table; 3]
-    for n in 0..3 {
-      phrase = @phrases[at][n]
-
-      // The first is now on top.
-      packed = phrase.degrees[lane].rotate_right(Int(phrase.bits[lane] % 64))
-      var halves = [u8(0); 16], degrees = [u8(0); 16]
-      halves.store_le64(0, packed)
-      halves.store_le64(8, packed >> 4)
-      for k in 0..16 { degrees[k] = halves[15 - k % 2 * 8 - k / 2] }
-      for k in 0..16 { pitches[n][k] = table[degrees[k] & 15] }
-    }
-
-    // Each phrase writes over what the one before it didn't need.
-    for turn in 0..8 {
-      n = [0, 1, 0, 2][turn % 4]
-      notes[size..size + 16].copy_from(pitches[n])
-      size += Int(@phrases[at][n].bits[lane] / 4)
+inline fn pitch_table(mode: Int, tonic: Int, at: Int) -> [Pitch; 16] {
+  claim if is_key(mode, tonic) and 0 <= at < 2 {
+    every k in 0..16 {
+      result[k] == in_key(registers[at].low + k, tonics[tonic], modes[mode].scale)
     }
   }
 
+  pitch_tables[2 * (mode * tonics.size + tonic) + at]
+}
+
+// Looks up some packed degrees in order, and leaves rubbish after them.
+inline fn unpack(packed: u64, bits: u64, table: [Pitch; 16]) -> [Pitch; 16] {
+  spec size = Int(bits / 4)
+  claim if bits % 4 == 0 and size <= 16 {
+    every k in 0..size { result[k] == table[nibble(packed, size - 1 - k)] }
+  }
+
+  first_on_top = packed.rotate_right(Int(bits % 64))
+  proof if bits % 4 == 0 and size <= 16 { rotation_lifts_nibbles(packed, size) }
+  degrees = spread(first_on_top)
+  var pitches = table
+  for k in 0..16 { pitches[k] = table[degrees[k] & 15] }
+  pitches
+}
+
+// Puts each four bits at the bottom of a byte, starting with the top ones.
+inline fn spread(packed: u64) -> [u8; 16] {
+  claim every k in 0..16 { result[k] & 15 == nibble(packed, 15 - k) } by { cases k }
+
+  var halves = [u8(0); 16], degrees = [u8(0); 16]
+  halves.store_le64(0, packed)
+  halves.store_le64(8, packed >> 4)
+  for k in 0..16 { degrees[k] = halves[15 - k % 2 * 8 - k / 2] }
+  degrees
+}
+
+// A phrase's notes are the first `size` of these.
+data Bars { pitches: [Pitch; 16], size: Int }
+
+inline fn Phrase.bars(self, lane: Int, table: [Pitch; 16]) -> Bars {
+  Bars { pitches: unpack(@degrees[lane], @bits[lane], table), size: Int(@bits[lane] / 4) }
+}
+
+// Adds a part, played twice, to the first `size` notes.
+inline fn write_part(phrases: [Bars; 3], edit notes: [Pitch; most_notes], edit size: Size) {
+  proved require size <= most_notes and every bars in phrases { 0 <= bars.size <= 16 }
+  spec once = phrases[0].notes() + phrases[1].notes() + phrases[0].notes() + phrases[2].notes()
+  claim size <= most_notes and notes[..size] == (old notes)[..old size] + once + once by {
+    unfold in_turn(phrases, 8) 9
+  }
+
+  // Each phrase writes over what the one before it didn't need.
+  for turn in 0..8 {
+    invariant size <= most_notes
+      and notes[..size] == (old notes)[..old size] + in_turn(phrases, turn)
+
+    bars = phrases[[0, 1, 0, 2][turn % 4]]
+    notes[size..size + 16].copy_from(bars.pitches)
+    size += bars.size
+  }
+}
+
+inline fn Sketch.part(self, lane: Int, at: Int) -> [Bars; 3] {
+  claim every made: Recipe {
+    if @follows(lane, made) {
+      (every bars in result { 0 <= bars.size <= 16 })
+        and result[0].notes() + result[1].notes() + result[0].notes() + result[2].notes()
+          == played((if at == 0 { made.low } else { made.high }).degrees(), made.mode, made.tonic)
+    }
+  } by {
+    planned = if at == 0 { made.low } else { made.high }
+    prove result[0].notes() == played(planned.call, made.mode, made.tonic)
+    prove result[1].notes() == played(planned.answer, made.mode, made.tonic)
+    prove result[2].notes() == played(planned.ending, made.mode, made.tonic)
+  }
+
+  table = pitch_table(Int(@mode[lane]), Int(@tonic[lane]), at)
+  phrases = @phrases[at]
+  [phrases[0].bars(lane, table), phrases[1].bars(lane, table), phrases[2].bars(lane, table)]
+}
+
+// Writes out one lane's tune, and returns its size.
+inline fn Sketch.write(
+  self,
+  lane: Int,
+  edit notes: [Pitch; most_notes],
+  made: ProofOnly<Recipe>,
+) -> Size {
+  proved require @follows(lane, made)
+  claim result <= most_notes and notes[..result] == made.notes()
+
+  var size: Size = 0
+  write_part(@part(lane, 0), edit notes, edit size)
+  write_part(@part(lane, 1), edit notes, edit size)
   size
 }
 
 const half_bars = Dance.all.map(dance => dance.notes_in_bar / 2)
 
+// Returns half of how many notes are in a bar, for the tunes from `start` on.
+inline fn half_bars_from(seed: Int, start: Size) -> [Int; lane_count] {
+  claim every k in 0..lane_count { recipe(seed, start + k).beats == 4 * result[k] } by {
+    kept_draw(random.stream(seed, start + k), Dance.all.size)
+  }
+
+  var numbers = [u64(0); lane_count], sizes = [0; lane_count]
+  for k in 0..lane_count { numbers[k] = u64(start) +% lane_numbers[k] }
+  var streams = Streams.new(seed, numbers)
+  dances = streams.below(Dance.all.size)
+  for k in 0..lane_count { sizes[k] = half_bars[Int(dances[k])] }
+  sizes
+}
+
 // Returns the tunes' numbers, listed by half of how many notes they have in a bar.
 inline fn by_bar_size(seed: Int, first: Size, end: Size) -> List<List<Size>> {
+  claim result.size == 5 and are_sorted_out(result, seed, first, end)
+
   var lists = List.filled(5, List<Size>())
   for start in first..end by lane_count {
-    var numbers = [u64(0); lane_count]
-    for k in 0..lane_count { numbers[k] = u64(start) +% lane_numbers[k] }
-    var streams = Streams.new(seed, numbers)
-    dances = streams.below(Dance.all.size)
+    invariant are_sorted_out(lists, seed, first, Size(start))
+
+    sizes = half_bars_from(seed, start)
     for number in start..min(start + lane_count, end) {
-      lists[half_bars[Int(dances[number - start])]].push(number)
+      invariant are_sorted_out(lists, seed, first, Size(number))
+
+      lists[sizes[number - start]].push(number)
     }
   }
 
@@ -412,7 +496,10 @@ pub simd fn each_melody(seed: Int, first: Size, end: Size, visit: fn(Size, [Pitc
       var numbers = [u64(0); lane_count]
       for lane, number in group { numbers[lane] = u64(number) }
       if sketch(seed, numbers, 4 * half_bar) is some(tunes) {
-        for lane in 0..group.size { sizes[lane] = tunes.write(lane, edit notes[lane]) }
+        for lane in 0..group.size {
+          sizes[lane] = tunes.write(lane, edit notes[lane], proof_only(recipe(seed, group[lane])))
+        }
+
         for lane, number in group { visit(number, notes[lane], sizes[lane]) }
       } else {
         for number in group {

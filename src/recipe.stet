@@ -104,17 +104,26 @@ spec fn in_key(degree: Int, tonic: Int, scale: [Int; 7]) -> u8 {
   u8((tonic + 12 * degree.floor_div(7) + scale[degree.floor_mod(7)]).floor_mod(256))
 }
 
+spec fn is_key(mode: Int, tonic: Int) -> Bool {
+  0 <= mode < modes.size and 0 <= tonic < tonics.size
+}
+
 spec fn played(degrees: [Int], mode: Int, tonic: Int) -> [u8] {
-  require 0 <= mode < modes.size, 0 <= tonic < tonics.size
+  require is_key(mode, tonic)
 
   degrees.map(degree => in_key(degree, tonics[tonic], modes[mode].scale))
+}
+
+spec fn Recipe.notes(self) -> [u8] {
+  require is_key(@mode, @tonic)
+
+  low = played(@low.degrees(), @mode, @tonic)
+  high = played(@high.degrees(), @mode, @tonic)
+  low + low + high + high
 }
 
 pub spec fn notes_of(seed: Int, number: Int) -> [u8] {
   opaque
 
-  made = recipe(seed, number)
-  low = played(made.low.degrees(), made.mode, made.tonic)
-  high = played(made.high.degrees(), made.mode, made.tonic)
-  low + low + high + high
+  recipe(seed, number).notes()
 }

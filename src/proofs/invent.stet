@@ -158,6 +158,7 @@ spec fn has_plan(phrases: [Phrase; 3], k: Int, planned: Plan, register: Register
 
 spec fn Sketch.follows(self, k: Int, made: Recipe) -> Bool {
   0 <= k < lane_count
+    and is_key(made.mode, made.tonic)
     and @mode[k] == made.mode
     and @tonic[k] == made.tonic
     and has_plan(@phrases[0], k, made.low, low_part)
@@ -173,4 +174,31 @@ proof fn cadence_is_added(packed: u64, cadence: u64) {
   } by {
     cases at
   }
+}
+
+proof fn rotation_lifts_nibbles(packed: u64, size: Int) {
+  require 0 <= size <= 16
+
+  claim every k in 0..size {
+    nibble(packed.rotate_right(4 * size % 64), 15 - k) == nibble(packed, size - 1 - k)
+  } by {
+    cases size
+  }
+}
+
+spec fn Bars.notes(self) -> [u8] { @pitches[..@size.clamp(0, 16)] }
+
+spec fn in_turn(phrases: [Bars; 3], turns: Int) -> [u8] {
+  if turns <= 0 { return [] }
+  in_turn(phrases, turns - 1) + phrases[[0, 1, 0, 2][(turns - 1) % 4]].notes()
+}
+
+// Each tune from `first` up to `end` is listed, and none is listed under the wrong bar size.
+spec fn are_sorted_out(lists: [List<Size>], seed: Int, first: Size, end: Size) -> Bool {
+  (every number in first..end {
+    any list in lists { list.has(Size(number)) }
+  })
+    and every half_bar, list in lists {
+      every number in list { recipe(seed, number).beats == 4 * half_bar }
+    }
 }
