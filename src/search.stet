@@ -16,7 +16,8 @@ import ./shortlist {
 import ./sifter { Sifter }
 import ./source { Source }
 
-// What the cores share: the parts that are left, and the best tunes so far for each query.
+// What the cores share: the parts that are left, and the best tunes so far for each query. Those
+// only set the bar. Each core keeps its own tunes, so none can be lost on its way through here.
 type SharedBoard { part_count: Size, parts_taken: Size = 0, lists: List<Shortlist> }
 
 fn SharedBoard.next_part(edit self) -> Size? {
@@ -43,13 +44,7 @@ fn SharedBoard.post(edit self, query: Size, take tunes: List<Scored>) -> Int {
   @lists[query].bar()
 }
 
-fn SharedBoard.take_lists(edit self) -> List<Shortlist> {
-  claim identical(result, old @lists)
-
-  replace(edit @lists, [])
-}
-
-locked port Board = SharedBoard { next_part, post, take_lists }
+locked port Board = SharedBoard { next_part, post }
 
 // Returns the part's tunes, for proofs to speak of.
 inline fn sift_part(
@@ -73,24 +68,24 @@ inline fn sift_part(
   given
 }
 
-// Hands over each query's best tunes so far, in return for a bar. A query that came with a high bar
-// has little to gain from that.
+// Posts each query's latest good tunes, in return for a bar. A query that came with a high bar has
+// little to gain from that.
 fn trade(edit share: Sifter, queries: [Query]) {
-  claim are_kept_or_posted(old share, share)
+  claim sifter.loses_nothing(old share, share)
 
   for at, query in queries {
-    if query.least == 1 { share.raise_bar(at, Board.post(at, share.hand_over(at))) }
+    if query.least == 1 { share.raise_bar(at, Board.post(at, share.take_news(at))) }
   }
 }
 
-// One core's share of a search. It returns what it hasn't posted for each query.
+// One core's share of a search. It returns a shortlist for each query.
 fn search_parts(tunes: Source, queries: [Query]) -> List<Shortlist> {
   claim if succeeds { last Board.next_part returned none }
   claim after Board.next_part returned some(taken) { sift_part(number: taken) called }
   claim if succeeds {
-    result.map(list => list.query) == queries and every at, list in result {
+    result.map(list => list.query) == queries and every list in result {
       every tune: Scored {
-        not was_given(list.query.fragment, tune) or was_posted(at, tune) or list.covers(tune)
+        not was_given(list.query.fragment, tune) or list.covers(tune)
       }
     }
   }
@@ -99,7 +94,7 @@ fn search_parts(tunes: Source, queries: [Query]) -> List<Shortlist> {
   while Board.next_part() is some(number) {
     invariant every at, query in queries {
       every tune: Scored {
-        not was_given(query.fragment, tune) or was_posted(at, tune) or share.covers(at, tune)
+        not was_given(query.fragment, tune) or share.covers(at, tune)
       }
     }
 
@@ -111,11 +106,7 @@ fn search_parts(tunes: Source, queries: [Query]) -> List<Shortlist> {
 }
 
 fn shortlists(tunes: Source, queries: [Query]) -> List<Shortlist> {
-  // Nothing is lost of what was posted, or of what any core has left.
-  claim if succeeds {
-    last SharedBoard.take_lists returned posted and are_merged_into(posted, result)
-  }
-
+  // Nothing is lost of what any core has kept.
   claim if succeeds {
     every search_parts returned share { are_merged_into(share, result) }
   }
@@ -132,7 +123,7 @@ fn shortlists(tunes: Source, queries: [Query]) -> List<Shortlist> {
       any each in shares { identical(each, share) }
     }
 
-    merged(Board.take_lists(), shares)
+    merged(queries, shares)
   }
 }
 
@@ -140,11 +131,11 @@ spec fn are_merged_into(lists: [Shortlist], whole: [Shortlist]) -> Bool {
   lists.size <= whole.size and every at, list in lists { loses_nothing(list, whole[at]) }
 }
 
-// Adds what each core has left to the lists that they've all posted to.
-fn merged(take lists: List<Shortlist>, shares: [List<Shortlist>]) -> List<Shortlist> {
-  claim are_merged_into(old lists, result)
+fn merged(queries: [Query], shares: [List<Shortlist>]) -> List<Shortlist> {
+  claim result.map(list => list.query) == queries
   claim every share in shares { are_merged_into(share, result) }
 
+  var lists = queries.map(query => Shortlist.new(query))
   for share in shares {
     for at, list in share { lists[at].merge(list) }
   }

@@ -104,7 +104,7 @@ test "three cores that all sieve, and share their bar, list what the textbook do
 
     var finished = List<List<Shortlist>>()
     for share in take shares { finished.push(share.finish()) }
-    for at, ranking in rank(merged(Board.take_lists(), finished), queries) {
+    for at, ranking in rank(merged(queries, finished), queries) {
       expect ranking.map(tune => (tunes[tune.id].title, tune.score))
         == textbook_list(tunes, fragments[at], count)
     }

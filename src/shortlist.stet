@@ -81,6 +81,7 @@ pub type Shortlist {
   waiting: List<Waiting> = [],
   waiting_notes: List<u8> = [],
   kept: List<Scored> = [],
+  news: List<Scored> = [],  // These are for other lists to hear of.
 }
   claim @cutoff.score >= @query.least
   claim every tune in @kept { tune.score >= @query.least }
@@ -158,6 +159,9 @@ pub fn Shortlist.score_waiting(edit self) {
   @waiting.clear()
   @waiting_notes.clear()
   @keep(scored)
+  for tune in scored {
+    if tune.score >= @cutoff.score { @news.push(tune) }
+  }
 }
 
 pub fn Shortlist.keep(edit self, tunes: [Scored]) {
@@ -174,14 +178,11 @@ pub fn Shortlist.keep(edit self, tunes: [Scored]) {
   if @kept.size > before and @kept.size - @query.count >= @query.count / 8 { @keep_best() }
 }
 
-// Gives up the tunes that it has kept, for another list to keep.
-pub fn Shortlist.hand_over(edit self) -> List<Scored> {
-  claim @query == old @query and @bar() == (old self).bar()
-  claim every tune: Scored {
-    if (old self).covers(tune) { @covers(tune) or result.has(tune) }
-  }
+// Returns the tunes that have reached the bar since the last call. The list keeps them too.
+pub fn Shortlist.take_news(edit self) -> List<Scored> {
+  claim loses_nothing(old self, self) and @bar() == (old self).bar()
 
-  replace(edit @kept, [])
+  replace(edit @news, [])
 }
 
 // Takes on another list's bar. If the tunes that set it never arrive, `ranking` panics.

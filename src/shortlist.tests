@@ -27,14 +27,15 @@ test "lists that trade and merge end up with the first of the best" (
       }
       :score(core) => cores[core].score_waiting()
       :trade(core) => {
-        board.keep(cores[core].hand_over())
+        board.keep(cores[core].take_news())
         cores[core].raise_bar(board.bar())
       }
     }
   }
 
-  for list in cores { board.merge(list) }
-  expect board.ranking() == all.sorted_by(tune => (-tune.score, tune.id)).first_items(count)
+  var merged = Shortlist.new(board.query)
+  for list in cores { merged.merge(list) }
+  expect merged.ranking() == all.sorted_by(tune => (-tune.score, tune.id)).first_items(count)
 }
 
 test "the bar rises to the score of a full list's last tune" {

@@ -250,16 +250,10 @@ fn list_endings(moving: Belt, passed: Bits, edit list: Shortlist) {
   }
 }
 
-// Gives up the tunes that it has kept for a query.
-pub fn Sifter.hand_over(edit self, query: Size) -> List<Scored> {
-  claim @queries() == (old self).queries()
-  claim every at in 0..@lookups.size {
-    every tune: Scored {
-      if (old self).covers(at, tune) { @covers(at, tune) or (at == query and result.has(tune)) }
-    }
-  }
+pub fn Sifter.take_news(edit self, query: Size) -> List<Scored> {
+  claim loses_nothing(old self, self)
 
-  @lookups[query].list.hand_over()
+  @lookups[query].list.take_news()
 }
 
 pub fn Sifter.raise_bar(edit self, query: Size, bar: Int) {

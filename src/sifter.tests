@@ -28,7 +28,7 @@ test "sieves leave the rankings as the textbook has them" (seed: u32) {
     share.add(id, notes, notes.size)
     if id % 300 == 0 {
       for at, edit list in board {
-        list.keep(share.hand_over(at))
+        list.keep(share.take_news(at))
         share.raise_bar(at, list.bar())
       }
     }
@@ -36,7 +36,8 @@ test "sieves leave the rankings as the textbook has them" (seed: u32) {
 
   expect share.lookups.map(lookup => lookup.sieve) is [some(:close(_)), some(:bands(_)), none]
   for at, list in take share.finish() {
-    board[at].merge(list)
-    expect board[at].ranking() == textbook_ranking(fragments[at], tunes, count)
+    var merged = Shortlist.new(queries[at])
+    merged.merge(list)
+    expect merged.ranking() == textbook_ranking(fragments[at], tunes, count)
   }
 }

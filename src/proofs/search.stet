@@ -23,15 +23,3 @@ inline fn record(edit given: ProofOnly<List<Given>>, id: Size, notes: [u8]) {
 spec fn was_given(fragment: [Interval], tune: Scored) -> Bool {
   any sift_part returned given { is_among(given, fragment, tune) }
 }
-
-spec fn was_posted(query: Int, tune: Scored) -> Bool {
-  any Board.post(at, tunes) returned _ { at == query and tunes.has(tune) }
-}
-
-spec fn are_kept_or_posted(before: Sifter, after: Sifter) -> Bool {
-  after.queries() == before.queries() and every at in 0..before.queries().size {
-    every tune: Scored {
-      not before.covers(at, tune) or after.covers(at, tune) or was_posted(at, tune)
-    }
-  }
-}
