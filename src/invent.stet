@@ -4,7 +4,7 @@ part invent_lanes, recipe, proofs/invent
 import parallel
 import random { Rng }
 import cpu/simd512
-import ./collection { Tune }
+import ./collection { Tune, Visitor }
 import ./melody { Pitch }
 
 pub const tune_count = 20_000

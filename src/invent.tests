@@ -1,3 +1,5 @@
+import ./visits { Visits }
+
 test "there are twenty thousand tunes of about two hundred notes, each with its own title" {
   all = tunes(1)
   expect all.size == 20_000
@@ -17,16 +19,14 @@ test "the seed decides the tunes" {
   expect tunes(7, 3) != tunes(8, 3)
 }
 
+fn plain_melody(seed: Int, number: Size) -> (Size, List<u8>) {
+  (number, tune(seed, number).notes.map(pitch => u8(pitch)))
+}
+
 test "the lanes invent the same notes as one tune at a time" (seed: Int, first: u16, count: u8) {
-  var melodies = List<(Size, List<Pitch>)>()
-  each_melody(
-    seed,
-    first,
-    Int(first) + count,
-    (number, notes, size) => melodies.push((number, notes[..size])),
-  )
-  expect melodies.sorted_by(melody => melody.0)
-    == List.filled_by(count, k => (Size(first + k), tune(seed, first + k).notes))
+  var visitor = Visits {}
+  each_melody(seed, first, Int(first) + count, edit visitor)
+  expect visitor.by_id() == List.filled_by(count, k => plain_melody(seed, first + k))
 }
 
 // No seed is known that leads to one, so this sets a generator to draw 0.
@@ -54,7 +54,7 @@ test "a tune that the lanes are unsure of is invented by itself" {
   seed = 460_007_385  // The first beat's draw has none of the bits in `clear_if_rejected`.
   expect sketch(seed, [0; lane_count], 8) is none
 
-  var melodies = List<List<Pitch>>()
-  each_melody(seed, 0, 1, (_, notes, size) => melodies.push(notes[..size]))
-  expect melodies == [tune(seed, 0).notes]
+  var visitor = Visits {}
+  each_melody(seed, 0, 1, edit visitor)
+  expect visitor.tunes == [plain_melody(seed, 0)]
 }

@@ -486,27 +486,65 @@ inline fn by_bar_size(seed: Int, first: Size, end: Size) -> List<List<Size>> {
   lists
 }
 
-// Passes on each tune from `first` up to `end`, in some order: its number, some notes that begin
-// with its own, and how many those are.
-pub simd fn each_melody(seed: Int, first: Size, end: Size, visit: fn(Size, [Pitch], Size)) {
-  simd512.enable()
-  var notes = [[Pitch(60); most_notes]; lane_count], sizes = [0; lane_count]
-  for half_bar, list in by_bar_size(seed, first, end) {
-    for group in list.chunks(lane_count) {
-      var numbers = [u64(0); lane_count]
-      for lane, number in group { numbers[lane] = u64(number) }
-      if sketch(seed, numbers, 4 * half_bar) is some(tunes) {
-        for lane in 0..group.size {
-          sizes[lane] = tunes.write(lane, edit notes[lane], proof_only(recipe(seed, group[lane])))
-        }
+// Passes on up to eight tunes that have `beats` beats in a phrase. `notes` is scratch space.
+inline fn each_in_group(
+  seed: Int,
+  group: [Size],
+  beats: Int,
+  edit notes: [[Pitch; most_notes]; lane_count],
+  edit visitor: any Visitor,
+) {
+  proved require 1 <= group.size <= lane_count
+  proved require every number in group { recipe(seed, number).beats == beats }
+  claim visitor.extends(old visitor) and has_had_all(visitor, seed, group)
 
-        for lane, number in group { visit(number, notes[lane], sizes[lane]) }
-      } else {
-        for number in group {
-          plain = tune(seed, number).notes
-          visit(number, plain, plain.size)
-        }
-      }
+  var numbers = [u64(0); lane_count], sizes = [Size(0); lane_count]
+  for lane, number in group { numbers[lane] = u64(number) }
+  if sketch(seed, numbers, beats) is some(tunes) {
+    for lane, number in group {
+      invariant every k in 0..lane { begins_with(notes[k], sizes[k], notes_of(seed, group[k])) }
+
+      sizes[lane] = tunes.write(lane, edit notes[lane], proof_only(recipe(seed, number)))
+    }
+
+    for lane, number in group {
+      invariant visitor.extends(old visitor) and has_had_all(visitor, seed, group[..lane])
+
+      visitor.add(number, notes[lane], sizes[lane])
+    }
+  } else {
+    for lane, number in group {
+      invariant visitor.extends(old visitor) and has_had_all(visitor, seed, group[..lane])
+
+      plain = tune(seed, number).notes
+      visitor.add(number, plain, plain.size)
+    }
+  }
+}
+
+// Passes on each tune from `first` up to `end`, in some order, with its number as its id.
+pub simd fn each_melody(seed: Int, first: Size, end: Size, edit visitor: any Visitor) {
+  claim visitor.extends(old visitor)
+  claim every number in first..end { visitor.has_had(number, notes_of(seed, number)) }
+
+  simd512.enable()
+  var notes = [[Pitch(60); most_notes]; lane_count]
+  lists = by_bar_size(seed, first, end)
+  for half_bar, list in lists {
+    invariant visitor.extends(old visitor)
+    invariant every done in lists[..half_bar] { has_had_all(visitor, seed, done) }
+
+    for at in 0..list.size by lane_count {
+      invariant visitor.extends(old visitor) and has_had_all(visitor, seed, list[..at])
+      invariant every done in lists[..half_bar] { has_had_all(visitor, seed, done) }
+
+      each_in_group(
+        seed,
+        list[at..].first_items(lane_count),
+        4 * half_bar,
+        edit notes,
+        edit visitor,
+      )
     }
   }
 }

@@ -79,6 +79,17 @@ pub spec fn line_spells(line: [u8], notes: [u8]) -> Bool {
   line.find(':') is some(colon) and spells(line[colon + 1..], notes)
 }
 
+// The line that goes on from `at`, without its line feed.
+pub spec fn line_at(text: [u8], at: Int) -> [u8] {
+  if not (0 <= at <= text.size) { return [] }
+  text[at..at + text[at..].find_or_end('\n')]
+}
+
+// A file has a tune with these notes, whose line starts at `at`.
+pub spec fn has_tune(text: [u8], at: Int, notes: [u8]) -> Bool {
+  (at == 0 or text.get(at - 1) == '\n') and line_spells(line_at(text, at), notes)
+}
+
 pub spec fn has_mistake(text: [u8]) -> Bool {
   any at in 0..text.size {
     starts_word(text, at) and pitch_of(word_at(text, at)) is none

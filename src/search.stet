@@ -14,7 +14,7 @@ import ./shortlist {
   Query, Scored, Shortlist, accounts_for, accounts_for_all, is_ranking, is_scored, loses_nothing,
 }
 import ./sifter { Sifter }
-import ./source { Source }
+import ./source { Contents, Entry, Source }
 
 // What the cores share: the parts that are left, and the best tunes so far for each query. Those
 // only set the bar. Each core keeps its own tunes, so none can be lost on its way through here.
@@ -46,28 +46,6 @@ fn SharedBoard.post(edit self, query: Size, take tunes: List<Scored>) -> Int {
 
 locked port Board = SharedBoard { next_part, post }
 
-// Returns the part's tunes, for proofs to speak of.
-inline fn sift_part(
-  tunes: Source,
-  number: Size,
-  edit buffers: source.Buffers,
-  edit share: Sifter,
-) -> ProofOnly<List<Given>> {
-  claim if succeeds {
-    sifter.loses_nothing(old share, share) and covers_all(share, result)
-  }
-
-  var given: ProofOnly<List<Given>> = proof_only([])
-  tunes.each_in_part(number, edit buffers, (id, notes, size) => {
-    invariant sifter.loses_nothing(old share, share) and covers_all(share, given)
-
-    share.add(id, notes, size)
-    record(edit given, id, notes[..size])
-  })
-
-  given
-}
-
 // Posts each query's latest good tunes, in return for a bar. A query that came with a high bar has
 // little to gain from that.
 fn trade(edit share: Sifter, queries: [Query]) {
@@ -78,42 +56,46 @@ fn trade(edit share: Sifter, queries: [Query]) {
   }
 }
 
-// One core's share of a search. It returns a shortlist for each query.
-fn search_parts(tunes: Source, queries: [Query]) -> List<Shortlist> {
+// What one core has done: the parts that it took, and a shortlist of their tunes for each query.
+data Share { parts: List<Size>, lists: List<Shortlist> }
+
+fn search_parts(tunes: Source, queries: [Query]) -> Share {
   claim if succeeds { last Board.next_part returned none }
-  claim after Board.next_part returned some(taken) { sift_part(number: taken) called }
   claim if succeeds {
-    result.map(list => list.query) == queries and every list in result {
-      every tune: Scored {
-        not was_given(list.query.fragment, tune) or list.covers(tune)
-      }
+    every Board.next_part returned taken {
+      if taken is some(number) { result.parts.has(number) }
     }
   }
 
-  var share = Sifter.new(queries), buffers = source.Buffers {}
+  claim if succeeds { result.lists.map(list => list.query) == queries }
+  claim every contents: Contents {
+    if succeeds and tunes.holds(contents) { result.covers_its_parts(tunes, contents) }
+  }
+
+  var share = Sifter.new(queries), buffers = source.Buffers {}, parts = List<Size>()
   while Board.next_part() is some(number) {
-    invariant every at, query in queries {
-      every tune: Scored {
-        not was_given(query.fragment, tune) or share.covers(at, tune)
-      }
+    invariant share.queries() == queries
+    invariant every contents: Contents {
+      if tunes.holds(contents) { tunes.has_shown(share, contents, parts) }
     }
 
-    _ = sift_part(tunes, number, edit buffers, edit share)
+    tunes.each_in_part(number, edit buffers, edit share)
+    parts.push(number)
     trade(edit share, queries)
   }
 
-  share.finish()
+  Share { parts, lists: share.finish() }
 }
 
 fn shortlists(tunes: Source, queries: [Query]) -> List<Shortlist> {
   // Nothing is lost of what any core has kept.
   claim if succeeds {
-    every search_parts returned share { are_merged_into(share, result) }
+    every search_parts returned share { are_merged_into(share.lists, result) }
   }
 
   part_count = tunes.part_count()
   with Board = SharedBoard { part_count, lists: queries.map(query => Shortlist.new(query)) } {
-    shares: List<List<Shortlist>> = if part_count <= 1 {
+    shares: List<Share> = if part_count <= 1 {
       [search_parts(tunes, queries)]
     } else {
       cores.map(List.filled(min(cores.count(), part_count), 0), _ => search_parts(tunes, queries))
@@ -131,13 +113,13 @@ spec fn are_merged_into(lists: [Shortlist], whole: [Shortlist]) -> Bool {
   lists.size <= whole.size and every at, list in lists { loses_nothing(list, whole[at]) }
 }
 
-fn merged(queries: [Query], shares: [List<Shortlist>]) -> List<Shortlist> {
+fn merged(queries: [Query], shares: [Share]) -> List<Shortlist> {
   claim result.map(list => list.query) == queries
-  claim every share in shares { are_merged_into(share, result) }
+  claim every share in shares { are_merged_into(share.lists, result) }
 
   var lists = queries.map(query => Shortlist.new(query))
   for share in shares {
-    for at, list in share { lists[at].merge(list) }
+    for at, list in share.lists { lists[at].merge(list) }
   }
 
   lists

@@ -102,8 +102,8 @@ test "three cores that all sieve, and share their bar, list what the textbook do
       trade(edit share, queries)
     }
 
-    var finished = List<List<Shortlist>>()
-    for share in take shares { finished.push(share.finish()) }
+    var finished = List<Share>()
+    for share in take shares { finished.push(Share { parts: [], lists: share.finish() }) }
     for at, ranking in rank(merged(queries, finished), queries) {
       expect ranking.map(tune => (tunes[tune.id].title, tune.score))
         == textbook_list(tunes, fragments[at], count)

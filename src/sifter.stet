@@ -5,6 +5,7 @@ import ./alignment
 import ./band_sieve { BandSieve }
 import ./belt { Belt, Bits, Class, View, is_set, lane_count, no_bits, word_count }
 import ./close_sieve { CloseSieve }
+import ./collection { Visitor }
 import ./melody { Interval, intervals_of, is_playable }
 import ./shortlist { Query, Scored, Shortlist, is_scored }
 import ./tile { piece_size }
@@ -62,6 +63,35 @@ pub spec fn loses_nothing(before: Sifter, after: Sifter) -> Bool {
   }
 }
 
+pub Sifter is Visitor {
+  spec fn has_had(self, id: Int, notes: [u8]) -> Bool {
+    every at, query in @queries() {
+      every tune: Scored {
+        if is_scored(tune, query.fragment, id, notes) { @covers(at, tune) }
+      }
+    }
+  }
+
+  spec fn extends(self, earlier: Sifter) -> Bool { loses_nothing(earlier, self) }
+
+  // Only the first `size` notes are the tune's.
+  inline fn add(edit self, id: Size, notes: [u8], size: Size) {
+    claim loses_nothing(old self, self)
+    claim @has_had(id, notes[..size])
+
+    if size < 2 { return }  // It has no intervals, so it scores 0 and misses every bar.
+
+    if @sample_left == 0 { @start_sieves() } else { @sample_left -= 1 }
+
+    if size > belt.most_notes {
+      @add_to_all(id, notes[..size])
+    } else {
+      @add_to_unsieved(id, notes[..size])
+      @load(id, notes, size)
+    }
+  }
+}
+
 pub fn Sifter.new(queries: [Query]) -> Sifter {
   claim result.queries() == queries
 
@@ -82,28 +112,6 @@ fn sample_size(query: Query) -> Int {
 // Others wait until there are enough to sort by length.
 const small_batch = 64
 const large_batch = 1024
-
-// Only the first `size` notes are the tune's.
-pub inline fn Sifter.add(edit self, id: Size, notes: [u8], size: Size) {
-  require size <= notes.size
-  claim loses_nothing(old self, self)
-  claim every at, query in @queries() {
-    every tune: Scored {
-      if is_scored(tune, query.fragment, id, notes[..size]) { @covers(at, tune) }
-    }
-  }
-
-  if size < 2 { return }  // It has no intervals, so it scores 0 and misses every bar.
-
-  if @sample_left == 0 { @start_sieves() } else { @sample_left -= 1 }
-
-  if size > belt.most_notes {
-    @add_to_all(id, notes[..size])
-  } else {
-    @add_to_unsieved(id, notes[..size])
-    @load(id, notes, size)
-  }
-}
 
 fn Sifter.add_to_all(edit self, id: Size, notes: [u8]) {
   claim loses_nothing(old self, self)

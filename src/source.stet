@@ -1,8 +1,12 @@
 // Where a search's tunes come from. A source is cut into parts, which any core can go through.
+part proofs/source
+
 import io
 import parallel
-import ./collection { Tune }
+import ./collection { Tune, Visitor }
 import ./invent
+import ./melody { Pitch }
+import ./notation { has_tune }
 import ./skim
 
 // An invented tune's id is its number. Any other's is the offset of its line.
@@ -14,6 +18,28 @@ pub type Storage = in_memory(Text) | in_file(file: io.File, size: Size)
 
 // A line isn't a tune, or a file has changed. Reading it from the start will tell what's wrong.
 pub data Unreadable {}
+
+// The tunes that a search is meant to go through. Only claims speak of these.
+pub type Contents = invented(seed: Int, count: Size) | written(text: List<u8>)
+
+pub data Entry { id: Size, notes: List<Pitch> }
+
+pub spec fn Contents.has(self, id: Int, notes: [u8]) -> Bool {
+  opaque
+
+  match self {
+    :invented(seed, count) => 0 <= id < count and notes == invent.notes_of(seed, id)
+    :written(text) => has_tune(text, id, notes)
+  }
+}
+
+// A proof can't know what a file holds, so for one this only says that every read has agreed.
+pub spec fn Source.holds(self, contents: Contents) -> Bool {
+  match self {
+    :invented(seed, count) => contents == :invented(seed, count)
+    :written(book) => contents is :written(text) and book.holds(text)
+  }
+}
 
 const tunes_in_part = 256
 
@@ -32,7 +58,23 @@ pub fn Source.of_file(take file: io.File) -> Source {
   :written(Book { storage: :in_file(file, size) })
 }
 
+pub spec fn Source.part_with(self, id: Int) -> Int {
+  match self {
+    :invented(_, _) => id / tunes_in_part
+    :written(book) => id / book.part_size
+  }
+}
+
 pub fn Source.part_count(self) -> Size {
+  // Every tune is in one of the parts.
+  claim every contents: Contents {
+    every tune: Entry {
+      if @holds(contents) and contents.has(tune.id, tune.notes) {
+        0 <= @part_with(tune.id) < result
+      }
+    }
+  }
+
   match self {
     :invented(_, count) => count.ceil_div(tunes_in_part)
     :written(book) => book.size().ceil_div(book.part_size)
@@ -42,26 +84,51 @@ pub fn Source.part_count(self) -> Size {
 // Space that a core uses again for each part.
 pub data Buffers { text: List<u8> = [], notes: List<u8> = [] }
 
-// Passes on each tune of a part, in any order: its id, some bytes that begin with its notes, and
-// how many notes it has.
-pub fn Source.each_in_part(self, number: Size, edit buffers: Buffers, visit: fn(Size, [u8], Size)) {
+pub spec fn Source.has_shown(
+  self,
+  visitor: any Visitor,
+  contents: Contents,
+  parts: [Size],
+) -> Bool {
+  every tune: Entry {
+    if contents.has(tune.id, tune.notes)
+        and (any number in parts { number == @part_with(tune.id) }) {
+      visitor.has_had(tune.id, tune.notes)
+    }
+  }
+}
+
+// Passes on each tune of a part, in any order.
+pub fn Source.each_in_part(self, number: Size, edit buffers: Buffers, edit visitor: any Visitor) {
+  claim if succeeds { visitor.extends(old visitor) }
+  claim every contents: Contents {
+    if succeeds and @holds(contents) { @has_shown(visitor, contents, [number]) }
+  }
+
   match self {
     :invented(seed, count) => {
       first = number * tunes_in_part
-      invent.each_melody(seed, first, min(first + tunes_in_part, count), visit)
+      invent.each_melody(seed, first, min(first + tunes_in_part, count), edit visitor)
     }
-    :written(book) => book.each_in_part(number, edit buffers.text, edit buffers.notes, visit)
+    :written(book) => book.each_in_part(number, edit buffers.text, edit buffers.notes, edit visitor)
   }
 }
 
 pub fn Source.fetch(self, ids: [Size]) -> List<Tune> {
+  require if self is :invented(_, count) {
+    every id in ids { id < count }
+  }
+
+  claim if succeeds { result.size == ids.size }
+  claim every contents: Contents {
+    if succeeds and @holds(contents) {
+      every at, tune in result { contents.has(ids[at], tune.notes) }
+    }
+  }
+
   match self {
     :invented(seed, _) => parallel.map(ids, id => invent.tune(seed, id))
-    :written(book) => {
-      var text = List<u8>()
-      lines = ids.map(id => book.line_at(id, edit text))
-      parallel.map(lines, line => tune_on(line) else fail Unreadable {})
-    }
+    :written(book) => book.fetch(ids)
   }
 }
 
@@ -80,8 +147,19 @@ pub fn Source.fail_if_changed<T: Owned, E>(self, work: fn() -> T fails E | io.Er
 }
 
 fn tune_on(line: [u8]) -> Tune? {
+  claim if succeeds {
+    if result is some(tune) { notation.line_spells(line, tune.notes) } else { not line.has(':') }
+  }
+
   text = line.utf8() else fail Unreadable {}
   collection.parse_line(text) catch _ { fail Unreadable {} }
+}
+
+spec fn Book.holds(self, whole: [u8]) -> Bool {
+  match @storage {
+    :in_memory(text) => text.bytes == whole
+    :in_file(file, size) => size == whole.size and io.holds(file.name, whole)
+  }
 }
 
 fn Book.size(self) -> Size {
@@ -103,8 +181,23 @@ fn Book.read_lines(
   edit text: List<u8>,
   skip_first: Bool = false,
 ) -> Size {
+  require start <= last < @size()
+  claim if succeeds { last - start <= result < text.size and text[result] == '\n' }
+  claim if succeeds { not text[last - start..result].has('\n') }
+  claim every whole: List<u8> {
+    if succeeds and @holds(whole) {
+      appears_at(whole, text[..result], start)
+        and (ends_line(whole, start + result) or (skip_first and not text[..result].has('\n')))
+    }
+  }
+
   var size = 0, wanted = last - start + usual_line_size
   loop {
+    invariant size <= text.size and last - start < wanted
+    invariant every whole: List<u8> {
+      if @holds(whole) { appears_at(whole, text[..size], start) }
+    }
+
     wanted = min(wanted, @size() - start)
     text.grow_to(max(text.size, wanted + 1 + skim.block_size), 0)
     @read(start + size, edit text[size..wanted])
@@ -117,6 +210,10 @@ fn Book.read_lines(
 }
 
 fn Book.read(self, start: Size, edit into: [u8]) {
+  claim every whole: List<u8> {
+    if succeeds and @holds(whole) and start <= whole.size { appears_at(whole, into, start) }
+  }
+
   match @storage {
     :in_memory(text) => into.copy_from(text.bytes[start..start + into.size])
     :in_file(file, _) => if file.read_at(start, edit into) < into.size { fail Unreadable {} }
@@ -125,13 +222,46 @@ fn Book.read(self, start: Size, edit into: [u8]) {
 
 // A byte order mark at the start of the book isn't part of the first title.
 fn Book.line_at(self, start: Size, edit text: List<u8>) -> List<u8> {
+  claim every whole: List<u8> {
+    if succeeds and @holds(whole) { is_line_at(whole, start, result) }
+  }
+
   size = @read_lines(max(start - 1, 0), start, edit text)
+  prove every whole: List<u8> {
+    if @holds(whole) and (start == 0 or text[0] == '\n') {
+      notation.line_at(whole, start) == text[min(start, 1)..size]
+    }
+  }
+
   if start == 0 {
+    proof mark_changes_no_notes(text[..size])
     return text[..size].strip_prefix("\u{feff}") else text[..size]
   }
 
   // If the file has changed, a line may no longer start here.
   text[..size].strip_prefix("\n") else fail Unreadable {}
+}
+
+fn Book.fetch(self, ids: [Size]) -> List<Tune> {
+  claim if succeeds { result.size == ids.size }
+  claim every whole: List<u8> {
+    if succeeds and @holds(whole) {
+      every at, tune in result { has_tune(whole, ids[at], tune.notes) }
+    }
+  }
+
+  var text = List<u8>(), lines = List<List<u8>>()
+  for done, id in ids {
+    invariant lines.size == done and every whole: List<u8> {
+      if @holds(whole) {
+        every at, line in lines { is_line_at(whole, ids[at], line) }
+      }
+    }
+
+    lines.push(@line_at(id, edit text))
+  }
+
+  parallel.map(lines, line => tune_on(line) else fail Unreadable {})
 }
 
 // `text` and `notes` are scratch space.
@@ -140,20 +270,51 @@ fn Book.each_in_part(
   number: Size,
   edit text: List<u8>,
   edit notes: List<u8>,
-  visit: fn(Size, [u8], Size),
+  edit visitor: any Visitor,
 ) {
+  claim if succeeds { visitor.extends(old visitor) }
+  claim every whole: List<u8> {
+    if succeeds and @holds(whole) {
+      every id in number * @part_size..(number + 1) * @part_size {
+        every tune: List<u8> {
+          if has_tune(whole, id, tune) { visitor.has_had(id, tune) }
+        }
+      }
+    }
+  }
+
   // The byte before the part shows whether a line starts with it.
   start = max(number * @part_size - 1, 0)
   end = min((number + 1) * @part_size, @size())
   size = @read_lines(start, end - 1, edit text, skip_first: number > 0)
-  var at = if number == 0 { 0 } else { text.find_or_end('\n') + 1 }
-  while at < size {
+  first = if number == 0 { 0 } else { text.find_or_end('\n') + 1 }
+  each_line(text, first, size, start, edit notes, edit visitor)
+}
+
+// Passes on the tunes whose lines start from `first` up to `end`. `text` is at `offset` in its
+// book.
+inline fn each_line(
+  text: [u8],
+  first: Size,
+  end: Size,
+  offset: Size,
+  edit notes: List<u8>,
+  edit visitor: any Visitor,
+) {
+  claim if succeeds {
+    visitor.extends(old visitor) and has_had_lines(visitor, text, first, end, offset)
+  }
+
+  var at = first
+  while at < end {
+    invariant visitor.extends(old visitor) and has_had_lines(visitor, text, first, at, offset)
+
     if skim.read_line(text[at..], edit notes) is some(line) {
-      visit(start + at, notes, line.note_count)
+      visitor.add(offset + at, notes, line.note_count)
       at += line.size + 1
     } else {
       line = text[at..].cut('\n').0
-      if tune_on(line) is some(tune) { visit(start + at, tune.notes, tune.notes.size) }
+      if tune_on(line) is some(tune) { visitor.add(offset + at, tune.notes, tune.notes.size) }
       at += line.size + 1
     }
   }

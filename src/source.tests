@@ -1,16 +1,17 @@
 import random
 import system { FakeDisk }
 import ./model
+import ./visits { Visits }
 
 // Goes through every part, and then fetches each tune by its id.
 fn all_tunes(tunes: Source) -> List<Tune> {
-  var visited = List<(Size, List<u8>)>()
+  var visitor = Visits {}
   var buffers = Buffers {}
   for number in reverse 0..tunes.part_count() {
-    tunes.each_in_part(number, edit buffers, (id, notes, size) => visited.push((id, notes[..size])))
+    tunes.each_in_part(number, edit buffers, edit visitor)
   }
 
-  visited.sort_by(tune => tune.0)
+  visited = visitor.by_id()
   fetched = tunes.fetch(visited.map(tune => tune.0))
   expect fetched.map(tune => tune.notes.map(pitch => u8(pitch))) == visited.map(tune => tune.1)
   fetched

@@ -202,3 +202,11 @@ spec fn are_sorted_out(lists: [List<Size>], seed: Int, first: Size, end: Size) -
       every number in list { recipe(seed, number).beats == 4 * half_bar }
     }
 }
+
+spec fn begins_with(written: [Pitch; most_notes], size: Int, notes: [u8]) -> Bool {
+  0 <= size <= most_notes and written[..size] == notes
+}
+
+spec fn has_had_all(visitor: any Visitor, seed: Int, numbers: [Size]) -> Bool {
+  every number in numbers { visitor.has_had(number, notes_of(seed, number)) }
+}

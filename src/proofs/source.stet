@@ -1,0 +1,27 @@
+// Why the lines that are read for a part are the book's own.
+part of source
+
+spec fn ends_line(text: [u8], at: Int) -> Bool { at == text.size or text.get(at) == '\n' }
+
+spec fn has_had_lines(visitor: any Visitor, text: [u8], first: Int, end: Int, offset: Int) -> Bool {
+  every at in first..end {
+    every tune: List<u8> {
+      if has_tune(text, at, tune) { visitor.has_had(offset + at, tune) }
+    }
+  }
+}
+
+// As far as its notes go, `line` is the one that starts there.
+spec fn is_line_at(whole: [u8], start: Int, line: [u8]) -> Bool {
+  every notes: List<Pitch> {
+    if notation.line_spells(line, notes) { has_tune(whole, start, notes) }
+  }
+}
+
+proof fn mark_changes_no_notes(line: [u8]) {
+  claim every notes: List<Pitch> {
+    if line.starts_with("\u{feff}") and notation.line_spells(line[3..], notes) {
+      notation.line_spells(line, notes)
+    }
+  }
+}
