@@ -6,12 +6,12 @@ part proofs/search
 
 import cores
 import parallel
-import ./alignment { Alignment, is_best_passage, is_shown }
+import ./alignment { Alignment, is_best_passage, is_shown, true_score }
 import ./collection { Tune }
 import ./melody { Interval, Pitch, intervals, intervals_of, is_transposed }
 import ./passage
 import ./shortlist {
-  Query, Scored, Shortlist, accounts_for, accounts_for_all, is_ranking, is_scored, loses_nothing,
+  Query, Scored, Shortlist, accounts_for, accounts_for_all, is_ranking, loses_nothing,
 }
 import ./sifter { Sifter }
 import ./source { Contents, Entry, Source }
@@ -19,6 +19,12 @@ import ./source { Contents, Entry, Source }
 // What the cores share: the parts that are left, and the best tunes so far for each query. Those
 // only set the bar. Each core keeps its own tunes, so none can be lost on its way through here.
 type SharedBoard { part_count: Size, parts_taken: Size = 0, lists: List<Shortlist> }
+
+fn SharedBoard.new(part_count: Size, queries: [Query]) -> SharedBoard {
+  claim result.part_count == part_count and result.parts_taken == 0
+
+  SharedBoard { part_count, lists: queries.map(query => Shortlist.new(query)) }
+}
 
 fn SharedBoard.next_part(edit self) -> Size? {
   // Each part is given out once, and none is left over.
@@ -88,13 +94,16 @@ fn search_parts(tunes: Source, queries: [Query]) -> Share {
 }
 
 fn shortlists(tunes: Source, queries: [Query]) -> List<Shortlist> {
-  // Nothing is lost of what any core has kept.
-  claim if succeeds {
-    every search_parts returned share { are_merged_into(share.lists, result) }
+  claim before SharedBoard.new(count, _) { count == tunes.part_count() }
+  claim if succeeds { result.map(list => list.query) == queries }
+  claim every contents: Contents {
+    if succeeds and tunes.holds(contents) {
+      every list in result { covers_all(list, contents) }
+    }
   }
 
   part_count = tunes.part_count()
-  with Board = SharedBoard { part_count, lists: queries.map(query => Shortlist.new(query)) } {
+  with Board = SharedBoard.new(part_count, queries) {
     shares: List<Share> = if part_count <= 1 {
       [search_parts(tunes, queries)]
     } else {
@@ -102,11 +111,50 @@ fn shortlists(tunes: Source, queries: [Query]) -> List<Shortlist> {
     }
 
     prove every search_parts returned share {
-      any each in shares { identical(each, share) }
+      every contents: Contents {
+        not tunes.holds(contents) or share.covers_its_parts(tunes, contents)
+      }
     }
 
-    merged(queries, shares)
+    prove every contents: Contents {
+      if tunes.holds(contents) {
+        every share in shares { share.covers_its_parts(tunes, contents) }
+      }
+    }
+
+    prove every share in shares { share.lists.size == queries.size }
+
+    // A proof can't follow the board from one core's call to another's, so this is checked.
+    if not have_every_part(shares, part_count) { panic("a part of the collection wasn't searched") }
+
+    lists = merged(queries, shares)
+    prove every contents: Contents {
+      if tunes.holds(contents) {
+        every list in lists { covers_all(list, contents) }
+      }
+    } by {
+      shares_cover_all(tunes, contents, part_count, shares, lists)
+    }
+
+    lists
   }
+}
+
+fn have_every_part(shares: [Share], part_count: Size) -> Bool {
+  claim result == every number in 0..part_count {
+    any share in shares { share.took(number) }
+  }
+
+  var is_taken = List.filled(part_count, false)
+  for done, share in shares {
+    invariant every number in 0..part_count {
+      is_taken[number] == any earlier in shares[..done] { earlier.took(number) }
+    }
+
+    for number in share.parts { is_taken[number] = true }
+  }
+
+  not is_taken.has(false)
 }
 
 spec fn are_merged_into(lists: [Shortlist], whole: [Shortlist]) -> Bool {
@@ -134,7 +182,7 @@ pub spec fn Match.is_right(self, fragment: [Interval]) -> Bool {
 }
 
 fn Match.new(fragment: [Interval], id: Size, tune: Tune) -> Match {
-  claim result.is_right(fragment) and result.id == id
+  claim result.is_right(fragment) and result.id == id and result.tune == tune
 
   theirs = intervals(tune.notes)
   found = passage.align(fragment, theirs)
@@ -153,9 +201,35 @@ pub spec fn are_right(lists: [List<Match>], queries: [Query]) -> Bool {
   lists.size == queries.size and every at, matches in lists { answers(matches, queries[at]) }
 }
 
-spec fn misses_none_of(matches: [Match], query: Query, others: [Match]) -> Bool {
-  every other in others {
-    accounts_for(matches.map(found => found.scored()), query, other.scored())
+// Each match is one of the collection's tunes, and no better one is left out.
+pub spec fn is_best_of(matches: [Match], query: Query, contents: Contents) -> Bool {
+  opaque
+
+  (every found in matches { contents.has(found.id, found.tune.notes) })
+    and misses_none(matches.map(found => found.scored()), query, contents)
+}
+
+spec fn misses_none(ranking: [Scored], query: Query, contents: Contents) -> Bool {
+  opaque
+
+  every tune: Entry {
+    if contents.has(tune.id, tune.notes) { accounts_for(ranking, query, scored_for(query, tune)) }
+  }
+}
+
+spec fn scored_for(query: Query, tune: Entry) -> Scored {
+  Scored { id: tune.id, score: true_score(query.fragment, intervals_of(tune.notes)) }
+}
+
+pub spec fn are_best_of(lists: [List<Match>], queries: [Query], contents: Contents) -> Bool {
+  lists.size == queries.size
+    and every at, matches in lists { is_best_of(matches, queries[at], contents) }
+}
+
+pub spec fn are_alike(first: [Match], second: [Match]) -> Bool {
+  first.size == second.size and every at, a in first {
+    b = second[at]
+    a.id == b.id and a.tune.notes == b.tune.notes and a.alignment == b.alignment
   }
 }
 
@@ -167,6 +241,7 @@ pub proof fn key_never_changes_the_list(
   count: shortlist.Count,
   first: [Match],
   second: [Match],
+  contents: Contents,
 ) {
   require is_transposed(notes, moved, semitones)
   require answers(first, Query.new(notes, count)), answers(second, Query.new(moved, count))
@@ -185,16 +260,12 @@ pub proof fn key_never_changes_the_list(
     )
   }
 
-  // The lists can only differ if one has missed a better tune.
-  spec query = Query.new(notes, count)
-  claim if misses_none_of(first, query, second) and misses_none_of(second, query, first) {
-    first.map(found => found.scored()) == second.map(found => found.scored())
+  // If they searched the same collection, they list the same tunes in the same order.
+  claim if is_best_of(first, Query.new(notes, count), contents)
+      and is_best_of(second, Query.new(moved, count), contents) {
+    are_alike(first, second)
   } by {
-    shortlist.only_one_ranking(
-      first.map(found => found.scored()),
-      second.map(found => found.scored()),
-      query,
-    )
+    only_one_is_best(first, second, Query.new(notes, count), contents)
   }
 
   shortlist.key_never_changes_the_query(notes, moved, semitones, count)
@@ -204,22 +275,17 @@ pub proof fn key_never_changes_the_list(
 pub fn run(tunes: Source, queries: [Query]) -> List<List<Match>> {
   claim if succeeds { are_right(result, queries) }
 
-  // No better tune on the merged shortlists is left out.
-  claim if succeeds {
-    last shortlists returned kept and kept.size == result.size and every at, matches in result {
-      accounts_for_all(matches.map(found => found.scored()), kept[at])
-    }
+  claim every contents: Contents {
+    if succeeds and tunes.holds(contents) { are_best_of(result, queries, contents) }
   }
 
-  var rankings = List<List<Scored>>()
-  listed = tunes.fail_if_changed(() => {
-    rankings = rank(shortlists(tunes, queries), queries)
-    rankings.map(ranking => tunes.fetch(ranking.map(scored => scored.id)))
-  })
-
-  lists = parallel.filled_by(queries.size, at => matches_for(queries[at], rankings[at], listed[at]))
+  best = tunes.fail_if_changed(() => winners(tunes, queries))
+  lists = parallel.filled_by(
+    queries.size,
+    at => matches_for(queries[at], best[at].ranking, best[at].tunes),
+  )
   for at, matches in lists {
-    if matches.map(found => found.scored()) != rankings[at] {
+    if matches.map(found => found.scored()) != best[at].ranking {
       // A file can change and still keep its size and time.
       if tunes.can_change() { fail source.Unreadable {} }
       panic("a tune scores differently by itself")
@@ -227,6 +293,38 @@ pub fn run(tunes: Source, queries: [Query]) -> List<List<Match>> {
   }
 
   lists
+}
+
+// One query's ranking, and its tunes, which have been fetched again.
+data Winners { ranking: List<Scored>, tunes: List<Tune> }
+
+fn winners(tunes: Source, queries: [Query]) -> List<Winners> {
+  claim if succeeds {
+    result.size == queries.size
+      and every at, best in result { is_ranking(best.ranking, queries[at]) }
+  }
+
+  claim every contents: Contents {
+    if succeeds and tunes.holds(contents) {
+      every at, best in result { best.are_best_of(queries[at], contents) }
+    }
+  }
+
+  rankings = rank(shortlists(tunes, queries), queries)
+  var all = List<Winners>()
+  for done, ranking in rankings {
+    invariant all.size == done and every at, best in all { best.ranking == rankings[at] }
+    invariant every contents: Contents {
+      if tunes.holds(contents) {
+        (every at, query in queries { misses_none(rankings[at], query, contents) })
+          and every at, best in all { best.are_best_of(queries[at], contents) }
+      }
+    }
+
+    all.push(Winners { ranking, tunes: tunes.fetch(ranking.map(scored => scored.id)) })
+  }
+
+  all
 }
 
 fn rank(take lists: List<Shortlist>, queries: [Query]) -> List<List<Scored>> {
@@ -241,15 +339,18 @@ fn rank(take lists: List<Shortlist>, queries: [Query]) -> List<List<Scored>> {
   rankings
 }
 
-// `tunes` are the ranked ones, which have been fetched again.
 fn matches_for(query: Query, ranking: [Scored], tunes: [Tune]) -> List<Match> {
   claim every found in result { found.is_right(query.fragment) }
+  claim result.size == ranking.size and every at, found in result { tunes.get(at) == found.tune }
 
   parallel.filled_by(ranking.size, at => Match.new(query.fragment, ranking[at].id, tunes[at]))
 }
 
 pub fn run_invented(seed: Int, tune_count: Size, queries: [Query]) -> List<List<Match>> {
   claim are_right(result, queries)
+  claim every contents: Contents {
+    if Source.invented(seed, tune_count).holds(contents) { are_best_of(result, queries, contents) }
+  }
 
   run(:invented(seed, tune_count), queries) catch _ { panic("invented tunes aren't read") }
 }

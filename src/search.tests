@@ -90,7 +90,7 @@ test "three cores that all sieve, and share their bar, list what the textbook do
   tunes = sievable_tunes(edit rng, fragments[0])
   count = rng.between(1, 6)
   queries = fragments.map(fragment => Query.new(fragment, count))
-  with Board = SharedBoard { part_count: 35, lists: queries.map(query => Shortlist.new(query)) } {
+  with Board = SharedBoard.new(35, queries) {
     var shares = List.filled_by(3, _ => Sifter.new(queries))
     while Board.next_part() is some(number) {
       // Each core gets enough parts to start its sieves, and the rest go to any.
@@ -139,4 +139,10 @@ test "the first and last invented tunes are found, wherever the last part ends" 
   ends = [invent.tune(1, 0), invent.tune(1, count - 1)]
   queries = ends.map(tune => Query.new(tune.notes[..30], 1))
   expect run_invented(1, count, queries).map(matches => matches[0].tune) == ends
+}
+
+test "a part that no core took is noticed" {
+  shares = [Share { parts: [0, 3], lists: [] }, Share { parts: [1, 2], lists: [] }]
+  expect have_every_part(shares, 4) and have_every_part([], 0)
+  expect not have_every_part(shares, 5) and not have_every_part(shares[..1], 4)
 }

@@ -25,3 +25,9 @@ proof fn mark_changes_no_notes(line: [u8]) {
     }
   }
 }
+
+pub proof fn id_has_one_tune(contents: Contents, id: Size, notes: [u8], others: [u8]) {
+  require contents.has(id, notes), contents.has(id, others)
+
+  claim notes == others
+}
