@@ -9,7 +9,7 @@ import ./melody { Pitch }
 import ./report
 import ./search { Match }
 import ./shortlist { Count, Query }
-import ./source { Source }
+import ./source { Contents, Source }
 
 // Finds the fiddle tunes that are most like a half-remembered fragment, in any key.
 type Command =
@@ -74,14 +74,34 @@ fn read_fragment(words: [Text]) -> List<Pitch> {
 
 // Reads a plain file a part at a time. Returns none for a pipe or the like.
 fn search_in_place(path: Path, query: Query) -> List<Match>? {
+  claim every contents: Contents {
+    if succeeds
+        and result is some(matches)
+        and contents is :written(text)
+        and io.holds(path.display(), text) {
+      search.is_best_of(matches, query, contents)
+    }
+  }
+
   stat = try io.stat(path)
   if stat.kind is not :file or stat.size == 0 { return none }
   search.run(Source.of_file(io.open(path)), [query]).pop()
 }
 
+// The file had this text when it was read whole, or else at every read of a part.
+spec fn was_read_as(path: Path, text: [u8]) -> Bool {
+  (every io.read_text(from, _) returned whole { from != path or whole.bytes == text })
+    and (io.read_text returned _ or io.holds(path.display(), text))
+}
+
 fn search_file(file: cli.File, query: Query) -> List<Match> {
   claim if succeeds { search.answers(result, query) }
   claim if succeeds { last search.run returned lists and lists == [result] }
+  claim every contents: Contents {
+    if succeeds and contents is :written(written) and was_read_as(file.path(), written) {
+      search.is_best_of(result, query, contents)
+    }
+  }
 
   // Whatever goes wrong here is either reported below, or was a change that's over by then.
   if (search_in_place(file.path(), query) catch _ { none }) is some(matches) { return matches }
@@ -95,11 +115,29 @@ fn search_file(file: cli.File, query: Query) -> List<Match> {
   }
 }
 
-// Returns the exit code, which is 1 if no tune has anything in common with the fragment.
+// These are the tunes that it asks for: all of the file's, or all twenty thousand of the seed's.
+spec fn Find.names(self, contents: Contents) -> Bool {
+  if @tunes is some(file) {
+    contents is :written(text) and was_read_as(file.path(), text)
+  } else {
+    contents is :invented(seed, count) and seed == (@seed else 1) and count == 20_000
+  }
+}
+
 fn find(words: [Text], options: Find) -> u8 {
   // A search is told nothing of the fragment but its query, which is the same in any key.
   claim before search.run(_, queries) {
     any read_fragment returned notes { queries == [Query.new(notes, options.top)] }
+  }
+
+  // What's shown is the best of those tunes, which `key_never_changes_the_list` goes on from.
+  claim before show(notes, listed) {
+    asked = Query.new(notes, options.top)
+    (any read_fragment returned typed { typed == notes })
+      and search.answers(listed, asked)
+      and every contents: Contents {
+        if options.names(contents) { search.is_best_of(listed, asked, contents) }
+      }
   }
 
   fragment = read_fragment(words)
@@ -109,6 +147,13 @@ fn find(words: [Text], options: Find) -> u8 {
   } else {
     search.run_invented(options.seed else default_seed, invent.tune_count, [query])[0]
   }
+
+  show(fragment, matches)
+}
+
+// Returns the exit code, which is 1 if no tune has anything in common with the fragment.
+fn show(fragment: [Pitch], matches: [Match]) -> u8 {
+  proved require every found in matches { found.is_right(melody.intervals_of(fragment)) }
 
   if matches.is_empty() { return report_error(1, "no tune has any of those intervals") }
 
