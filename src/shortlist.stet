@@ -160,7 +160,7 @@ pub fn Shortlist.score_waiting(edit self) {
   @waiting_notes.clear()
   @keep(scored)
   for tune in scored {
-    if tune.score >= @cutoff.score { @news.push(tune) }
+    if not @cutoff.is_above(tune) { @news.push(tune) }
   }
 }
 
@@ -171,14 +171,14 @@ pub fn Shortlist.keep(edit self, tunes: [Scored]) {
 
   before = @kept.size
   for tune in tunes {
-    if tune.score >= @cutoff.score { @kept.push(tune) }
+    if not @cutoff.is_above(tune) { @kept.push(tune) }
   }
 
   // A long list is left to grow by an eighth, so that it isn't sorted again for every batch.
   if @kept.size > before and @kept.size - @query.count >= @query.count / 8 { @keep_best() }
 }
 
-// Returns the tunes that have reached the bar since the last call. The list keeps them too.
+// Returns the tunes that have made the list since the last call. The list keeps them too.
 pub fn Shortlist.take_news(edit self) -> List<Scored> {
   claim loses_nothing(old self, self) and @bar() == (old self).bar()
 
@@ -189,7 +189,10 @@ pub fn Shortlist.take_news(edit self) -> List<Scored> {
 pub fn Shortlist.raise_bar(edit self, bar: Int) {
   claim loses_nothing(old self, self) and @bar() == max((old self).bar(), bar)
 
-  if bar > @cutoff.score { @cutoff = last_with(bar) }
+  if bar > @cutoff.score {
+    @cutoff = last_with(bar)
+    @kept.retain(tune => tune.score >= bar)
+  }
 }
 
 spec fn is_in_order(tunes: [Scored]) -> Bool {

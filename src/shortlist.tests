@@ -45,3 +45,16 @@ test "the bar rises to the score of a full list's last tune" {
   list.keep([Scored { id: 1, score: 4 }, Scored { id: 2, score: 7 }])
   expect list.bar() == 7
 }
+
+test "a tune that loses a tie for the last place isn't passed on" {
+  var list = Shortlist.new(Query.new([60, 62], 2))
+  for id in [5, 3, 9, 4] { list.add(id, [70, 72], 1) }
+  expect list.take_news().map(tune => tune.id) == [5, 3, 4]
+}
+
+test "a list lets go of the tunes that miss another list's bar" {
+  var list = Shortlist.new(Query.new([60, 62], 5))
+  list.keep([Scored { id: 0, score: 6 }, Scored { id: 1, score: 7 }])
+  list.raise_bar(7)
+  expect list.kept == [Scored { id: 1, score: 7 }]
+}
