@@ -201,7 +201,6 @@ inline fn follow_edge(
     } by {
       prove lane / 64 == k
       prove (old score).value(lane) == had.in_word(k, lane % 64)
-      prove across.value(lane) == across.get(k).value(lane % 64)
     }
   }
 }

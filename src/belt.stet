@@ -198,12 +198,9 @@ pub inline fn Belt.load(edit self, id: Size, notes: [u8], size: Size) {
   lane = take_first(edit @free)
   @free_count -= 1
   (@ids[lane], @sizes[lane]) = (id, u16(size))
-  spec before = @slots
   put_tune(edit @slots, @now, lane, notes, size)
   prove every other in 0..lane_count {
     if other != lane { carries(@slots, @now, other, @riders[other]) }
-  } by {
-    other_lanes_stay(before, @slots, @now, lane, other, @riders[other])
   }
 
   @riders = proof_only(@riders.with_item_at(lane, Rider { id, notes: notes[..size], start: @now }))

@@ -104,7 +104,7 @@ const packed_moves = pack(moves)
 const clear_if_rejected: u64 = 0x1555_5555_5555_5554
 
 inline fn move_for(x: u64) -> u64 {
-  claim result == moves[Int(x >> 60)] by { cases Int(x >> 60) }
+  claim result == moves[Int(x >> 60)]
 
   (packed_moves >> Int((x >> 58) & 60)) & 15
 }
@@ -230,10 +230,7 @@ inline fn Phrase.come_home(edit self, at: Int, choice: Row) {
 
 inline fn cadence_for(at: Int, choice: u64) -> u64 {
   proved require 0 <= at < 2 and choice < 3
-  claim result < 1 << 12
-      and packs(result, 12, way_home(registers[at], Int(choice)), registers[at]) by {
-    cases at, choice
-  }
+  claim result < 1 << 12 and packs(result, 12, way_home(registers[at], Int(choice)), registers[at])
 
   (cadences[at] >> Int((choice <<% 4) & 63)) & 0xffff
 }
@@ -381,7 +378,7 @@ inline fn unpack(packed: u64, bits: u64, table: [Pitch; 16]) -> [Pitch; 16] {
 
 // Puts each four bits at the bottom of a byte, starting with the top ones.
 inline fn spread(packed: u64) -> [u8; 16] {
-  claim every k in 0..16 { result[k] & 15 == nibble(packed, 15 - k) } by { cases k }
+  claim every k in 0..16 { result[k] & 15 == nibble(packed, 15 - k) }
 
   var halves = [u8(0); 16], degrees = [u8(0); 16]
   halves.store_le64(0, packed)

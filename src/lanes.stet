@@ -214,16 +214,7 @@ simd fn sweep<T: Cell + Number>(
           }
         }
 
-        spec (was_left, was_best) = (left[row], best)
         fill_cells(column, strip[row], edit diagonal, edit left[row], edit above, edit best)
-        prove every k in 0..lane_count {
-          if was_best[k] < ceiling {
-            above[k].as_int() == lane_cell(columns, strips, k, strip_size * s + row + 1, at + 1)
-              and is_a_cell(columns, strips, k, above[k].as_int())
-          }
-        } by {
-          prove was_left[k].as_int() == lane_cell(columns, strips, k, strip_size * s + row + 1, at)
-        }
       }
 
       last_row[at] = above

@@ -268,6 +268,7 @@ pub proof fn key_never_changes_the_list(
     only_one_is_best(first, second, Query.new(notes, count), contents)
   }
 
+  // Both searches were asked the same thing.
   shortlist.key_never_changes_the_query(notes, moved, semitones, count)
 }
 
@@ -314,12 +315,6 @@ fn winners(tunes: Source, queries: [Query]) -> List<Winners> {
   var all = List<Winners>()
   for done, ranking in rankings {
     invariant all.size == done and every at, best in all { best.ranking == rankings[at] }
-    invariant every contents: Contents {
-      if tunes.holds(contents) {
-        (every at, query in queries { misses_none(rankings[at], query, contents) })
-          and every at, best in all { best.are_best_of(queries[at], contents) }
-      }
-    }
 
     all.push(Winners { ranking, tunes: tunes.fetch(ranking.map(scored => scored.id)) })
   }

@@ -118,8 +118,6 @@ fn Sifter.add_to_all(edit self, id: Size, notes: [u8]) {
   claim every lookup in @lookups { lookup.has_listed(id, notes) }
 
   for edit lookup in @lookups { lookup.list.add(id, notes, large_batch) }
-
-  proof all_still_follow(old @lookups, @lookups, @belt)
 }
 
 inline fn Sifter.add_to_unsieved(edit self, id: Size, notes: [u8]) {

@@ -206,10 +206,7 @@ pub simd fn read_line(text: [u8], edit notes: List<u8>) -> Line? {
     }
 
     add_picked(words.pitches, starts, edit notes, edit count)
-    if words.end <= 2 * pairs_in_step {
-      prove notation.spells(typed, notes[..count])
-      return Line { size: at + words.end, note_count: count }
-    }
+    if words.end <= 2 * pairs_in_step { return Line { size: at + words.end, note_count: count } }
 
     at += 2 * pairs_in_step
   }

@@ -227,11 +227,6 @@ fn Book.line_at(self, start: Size, edit text: List<u8>) -> List<u8> {
   }
 
   size = @read_lines(max(start - 1, 0), start, edit text)
-  prove every whole: List<u8> {
-    if @holds(whole) and (start == 0 or text[0] == '\n') {
-      notation.line_at(whole, start) == text[min(start, 1)..size]
-    }
-  }
 
   if start == 0 {
     proof mark_changes_no_notes(text[..size])

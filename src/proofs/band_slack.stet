@@ -65,8 +65,6 @@ proof fn level_keeps_up(
     level_keeps_up(sieve, view, lane, fragment, tune, start, i - 1, n - 1)
     level_keeps_up(sieve, view, lane, fragment, tune, start, i - 1, n)
     level_keeps_up(sieve, view, lane, fragment, tune, start, i, n - 1)
-    prove alignment.points_at(fragment, tune, i, start + (n - 1) - 1)
-      <= sieve.points(view, i - 1, lane, n - 1)
   }
 }
 
@@ -186,9 +184,6 @@ proof fn limit_from_above(
     0 <= j <= tune.size
 
   claim ending(fragment, tune, i + 1, j) <= most + 2 * depth(sieve.band_height, i)
-
-  edge = i - depth(sieve.band_height, i)
-  forward.later_rows_gain_two(fragment, tune, edge + 1, most, i + 1, j)
 }
 
 // A tune that's been cleared to its end scores less than the bar.

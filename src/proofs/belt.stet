@@ -52,20 +52,6 @@ spec fn keeps_other_lanes(before: [Slot], after: [Slot], lane: Int) -> Bool {
   }
 }
 
-proof fn other_lanes_stay(
-  before: [Slot],
-  after: [Slot],
-  now: Int,
-  lane: Int,
-  other: Int,
-  rider: Rider?,
-) {
-  require keeps_other_lanes(before, after, lane), 0 <= other < lane_count, other != lane
-  require carries(before, now, other, rider)
-
-  claim carries(after, now, other, rider)
-}
-
 // This step's slot marks just the lanes whose tunes end in it.
 proof fn ending_lanes(belt: Belt) {
   claim every lane in 0..lane_count {

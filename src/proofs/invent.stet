@@ -24,8 +24,6 @@ proof fn top_bits_decide(x: u64, choices: Int, product: u64) {
 
   claim product >> 32 == random.scale_to_range(choices, x)
   claim if product <<% 32 != 0 { random.is_unbiased_draw(choices, x) }
-
-  prove product == Int(x) * choices / (1 << 32)
 }
 
 spec fn has_drawn(before: Streams, after: Streams, k: Int, choices: Int, value: u64) -> Bool {
@@ -59,8 +57,6 @@ proof fn choice_of_24_is_kept(x: u64) {
   require x & clear_if_rejected != 0
 
   claim random.is_unbiased_draw(24, x)
-
-  prove x *% 24 >= 16 by bits
 }
 
 // The four bits that are `at` places from the bottom.
@@ -82,9 +78,7 @@ proof fn nibble_is_added(packed: u64, added: u64) {
   require added < 16
 
   claim nibble((packed <<% 4) | added, 0) == added
-  claim every at in 1..16 { nibble((packed <<% 4) | added, at) == nibble(packed, at - 1) } by {
-    cases at
-  }
+  claim every at in 1..16 { nibble((packed <<% 4) | added, at) == nibble(packed, at - 1) }
 }
 
 spec fn spot_of(so_far: Walk, register: Register) -> Int {
@@ -171,8 +165,6 @@ proof fn cadence_is_added(packed: u64, cadence: u64) {
   claim every at in 0..16 {
     nibble((packed <<% 12) | cadence, at)
       == if at < 3 { nibble(cadence, at) } else { nibble(packed, at - 3) }
-  } by {
-    cases at
   }
 }
 
@@ -181,8 +173,6 @@ proof fn rotation_lifts_nibbles(packed: u64, size: Int) {
 
   claim every k in 0..size {
     nibble(packed.rotate_right(4 * size % 64), 15 - k) == nibble(packed, size - 1 - k)
-  } by {
-    cases size
   }
 }
 

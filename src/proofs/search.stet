@@ -72,6 +72,7 @@ proof fn only_one_is_best(first: [Match], second: [Match], query: Query, content
 
   claim are_alike(first, second)
 
+  // Neither list has left out a better tune that's on the other.
   matches_are_accounted_for(first, second, query, contents)
   matches_are_accounted_for(second, first, query, contents)
   shortlist.only_one_ranking(
@@ -80,7 +81,6 @@ proof fn only_one_is_best(first: [Match], second: [Match], query: Query, content
     query,
   )
 
-  prove first.size == second.size and every at, a in first { a.scored() == second[at].scored() }
   prove every at, a in first { a.tune.notes == second[at].tune.notes } by {
     source.id_has_one_tune(contents, a.id, a.tune.notes, second[at].tune.notes)
   }
