@@ -1,18 +1,25 @@
 # Notes
 
 ## Open questions about the spec
-None.
+These are all about ABC. Each says what the program does for now.
+- Is `K:AM` A minor? "In any case" is taken to cover `m` too, so it is.
+- Does a rest break a tie? Rests are ignored, so `A-zA` is one note.
+- Should a note that's tied into a repeat be heard again? Ties are settled first, so `A-|:AB:|` is
+  played `A B B`.
+- Should music after a stray blank line be refused? It's text between tunes, so it's ignored, and so
+  is a tune whose `X:` is indented.
 
 ## Rules that must always hold
 1. A tune's score is exactly what a plain alignment against that one tune gives, however long my
    fragment is and whichever tunes are scored beside it.
-2. Playing my fragment in another key never changes the ranking.
+2. Playing my fragment in another key, or writing it in one with `--key`, never changes the ranking.
 3. The passage that I'm shown really earns the score that's reported.
 4. Every tune in the collection is searched, however many there are. No tune that's left off my list
    scores more than one that's on it, and the best comes first.
 5. An added ornament or a forgotten note costs me only a little.
-6. A note that I mistype is refused, and never skipped or read as some other note.
+6. A note that I mistype is refused, and never skipped or read as some other note, in ABC too.
 7. A fragment on standard input gets the same answer with a byte order mark at its start as without.
+8. Searching an ABC book gives exactly what searching its printed "Title: notes" lines gives.
 
 ## Other rules that a user would notice
 - A fragment needs at least two notes, and a note has to be on a piano (`A,,,,` to `c'''`).
@@ -28,3 +35,22 @@ None.
   fragment, and then in the tune.
 - Passages are shown in each melody's own key. Black keys are always spelled C#, Eb, F#, G# and Bb.
 - A seed always gives the same tunes and fragments. The default is 1.
+
+### ABC
+README.md has the notation. These are the cases that it leaves open.
+- A tune whose first `T:` is empty is `Untitled`. A tune may have no notes, and then needs no `K:`.
+- A title and its `X:` value have to be UTF-8, but text that's ignored needn't be. `tunes` prints a
+  title's control characters as they are, and `find` replaces them.
+- A line of spaces is blank. An `X:` line is refused if a byte order mark comes before it, as in two
+  books that were joined, or if it ends in a carriage return alone. Either would lose a tune.
+- In a field, a quote that's never closed is plain text, and doesn't hide a comment.
+- Only spaces and other fields may come before the first `K:`, which may be inline.
+- A chord needs a note, and all of its notes have to be on the piano. Their accidentals all last for
+  the bar. A tie inside a chord only counts if it's on the highest note.
+- Grace notes have to be spelled as notes, but may be off the piano.
+- A bar line between two `!`s is refused, and so is a `[` inside an inline field. Notes would be
+  skipped otherwise, as in a book that uses `!` to break lines.
+- An ending's number comes straight after `|`, `|]` or `[`. Any other number that follows a bar line
+  is refused, as in `| 1`, and so are `|1-2` and `::|`.
+- Repeats don't nest: a `|:` replaces one that's still open. One that's never closed is played once.
+- A fragment with `--key` may have fields, comments and repeats. Blank lines and `X:` don't end it.
