@@ -23,12 +23,11 @@ pub table Problem | message: Str {
 pub data BadNote { number: Int, word: Text, problem: Problem }
 
 BadNote is Shown {
-  fn text(self) -> Text {
-    // A byte order mark can't be seen, but isn't among the control characters that main escapes.
-    visible = @word.replace("\u{feff}", `\xef\xbb\xbf`)
-    "note {@number}, \"{visible}\", {@problem.message}"
-  }
+  fn text(self) -> Text { "note {@number}, {quoted(@word)}, {@problem.message}" }
 }
+
+// A byte order mark can't be seen, but isn't among the control characters that main escapes.
+pub fn quoted(typed: Str) -> Text { "\"" + typed.replace("\u{feff}", `\xef\xbb\xbf`) + "\"" }
 
 table semitones_above_c(letter: u8) -> Int? {
   'c'  => 0
@@ -42,7 +41,7 @@ table semitones_above_c(letter: u8) -> Int? {
 }
 
 // Returns a note's MIDI number, which may be off the piano, or none if the word isn't a note.
-fn midi_number(word: [u8]) -> Int? {
+pub fn midi_number(word: [u8]) -> Int? {
   claim result == notation.number_of(word)
 
   letter = try word.first()
