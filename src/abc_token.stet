@@ -8,6 +8,13 @@ pub table Problem | message: Str {
   not_a_note      | "isn't a note"
   unclosed        | "isn't closed on its line"
   unknown_ending  | "isn't a first or second ending"
+  out_of_range    | "is outside a piano's range"
+  in_chord        | "can't be in a chord"
+  empty_chord     | "is a chord with no notes"
+  unknown_key     | "isn't a known key"
+  before_key      | "is music before the K: field"
+  voice           | "starts a voice, and voices can't be read"
+  not_utf8        | "isn't UTF-8"
 }
 
 pub data Mistake { typed: Text, problem: Problem }
