@@ -2,6 +2,7 @@
 import ./abc_token { Mistake, Note }
 import ./key { Key, Shifts }
 import ./melody { Pitch }
+import ./repeats { Player }
 
 // A note whose pitch is settled.
 data Sounded { natural: Int, pitch: Pitch }
@@ -12,10 +13,13 @@ pub type Reader {
   in_bar: Shifts = [0; 12],  // the signature, with this bar's accidentals
   latest: Sounded? = none,
   is_tied: Bool = false,  // A tie has come since the latest note.
-  pub readonly notes: List<Pitch> = [],
+  player: Player = Player.new(),
 }
 
 pub fn Reader.new() -> Reader { Reader {} }
+
+// The notes so far, as they're played.
+pub fn Reader.notes(self) -> [Pitch] { @player.played }
 
 pub fn Reader.set_key(edit self, named: Key) {
   @in_bar = key.shifts(named)
@@ -58,9 +62,14 @@ fn Reader.read_music(edit self, text: [u8]) {
       :note(note) => @add(note, @sound(note, typed))
       :tie => @is_tied = true
       :chord => @read_chord(typed)
-      :bar(_, _) => @in_bar = @signature else panic("music comes after a key")
+      :bar(bar, ending) => {
+        @in_bar = @signature else panic("music comes after a key")
+        @player.pass(bar)
+        if ending is some(number) { @player.start_ending(number) }
+      }
+      :ending(number) => @player.start_ending(number)
       :field => @read_field(typed[1..size - 1])
-      :ending(_) | :ignored => {}
+      :ignored => {}
     }
   }
 }
@@ -87,7 +96,7 @@ fn Reader.sound(edit self, note: Note, typed: [u8]) -> Pitch {
 }
 
 fn Reader.add(edit self, note: Note, pitch: Pitch) {
-  if @held_pitch(note) != pitch { @notes.push(pitch) }
+  if @held_pitch(note) != pitch { @player.add(pitch) }
   @latest = Sounded { natural: note.natural, pitch }
   @is_tied = false
 }

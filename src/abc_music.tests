@@ -6,7 +6,7 @@ fn read(text: Str) -> Reader {
 
 // Returns the notes, or else the mistake.
 fn played(text: Str) -> Text {
-  melody.format(read(text).notes) catch e { "{e}" }
+  melody.format(read(text).notes()) catch e { "{e}" }
 }
 
 test "a key sets its signature from there on" {
@@ -70,4 +70,27 @@ test played {
 test "the title is the first one" {
   expect read("R:reel\nT: Hooray! % a comment\nT:Another\nK:G\n[T:A third]").title == "Hooray!"
   expect read("K:G\nw: 12\" of words").title is none
+}
+
+fn in_c(music: Str) -> Text { played("K:C\n{music}") }
+
+test in_c {
+  "CD|EF:|GA:|"                      => "C D E F C D E F G A G A"
+  "C|:DE::FG:||:AB:|c|]"             => "C D E D E F G F G A B A B c"
+  "|:CD|[1 EF:|[2 GA||Bc|1 d:|2 e|]" => "C D E F C D G A B c d B c e"
+  "CD||EF:|G|:A||B:|"                => "C D E F E F G A B A B"
+  "C[|D:|]E||:F:|:G:||"              => "C D D E F F G G"
+  "|:C|:D:|E:|"                      => "C D D E E"
+  "C|:D|1 E"                         => "C D E"
+  ":|:|C|::|"                        => "C"
+  "|:C|1 D|1 E||F:|2 G:|"            => "C D E F C G G"
+  "C|1 D|2 E||F:|"                   => "C D E F F"
+  "|:C|1 D::E:|"                     => "C D C E E"
+}
+
+test "pitches and ties are settled before repeats are played" {
+  expect in_g("|:F=F[K:F]B|F^F:|F|]") == "F# F Bb F F# F# F Bb F F# F"
+  expect in_c("|:AB A-:|c") == "A B A A B A c"
+  expect in_c("|:C^A-|1 AB:|2 Ac|]") == "C Bb B C Bb A c"
+  expect in_c("A-|:AB:|") == "A B B"
 }
