@@ -15,6 +15,7 @@ pub table Problem | message: Str {
   before_key      | "is music before the K: field"
   voice           | "starts a voice, and voices can't be read"
   not_utf8        | "isn't UTF-8"
+  not_a_line_end  | "doesn't end a line without a line feed"
 }
 
 pub data Mistake { typed: Text, problem: Problem }

@@ -1,0 +1,60 @@
+// Reads a tunebook in ABC notation.
+import ./abc_music { Reader }
+import ./abc_token { Mistake }
+import ./collection { Tune }
+
+pub data BadLine { number: Int, mistake: Mistake }
+
+BadLine is Shown {
+  fn text(self) -> Text { "line {@number}: {@mistake}" }
+}
+
+// `bad_tunes` has each bad tune's first mistake.
+pub type Refusal = no_tunes | bad_tunes(List<BadLine>)
+
+const byte_order_mark = "\u{feff}"
+
+pub fn parse_book(book: [u8]) -> List<Tune> {
+  lines = (book.strip_prefix(byte_order_mark) else book).split('\n').list()
+  var tunes = List<Tune>(), bad_lines = List<BadLine>()
+  for start, line in lines {
+    if not starts_tune(line) { continue }
+    rest = lines[start + 1..]
+    size = rest.find_where(next => starts_tune(next) or next.trim().is_empty()) else rest.size
+    tunes.push(parse_tune(line, rest[..size], start + 1) catch bad_line {
+      bad_lines.push(bad_line)
+      continue
+    })
+  }
+
+  if not bad_lines.is_empty() { fail Refusal.bad_tunes(bad_lines) }
+  if tunes.is_empty() { fail Refusal.no_tunes }
+  tunes
+}
+
+// Joining two books can leave a byte order mark here. That tune is to be refused, and not skipped.
+fn starts_tune(line: [u8]) -> Bool {
+  field = line.strip_prefix(byte_order_mark) else line
+  field.starts_with("X:") and abc_token.starts_field(field)
+}
+
+// `heading` is the tune's `X:` line, which has that line number.
+fn parse_tune(heading: [u8], lines: [[u8]], number: Int) -> Tune {
+  reference = reference_on(heading) catch mistake { fail BadLine { number, mistake } }
+
+  var reader = Reader.new()
+  for at, line in lines {
+    reader.read_line(line) catch mistake { fail BadLine { number: number + 1 + at, mistake } }
+  }
+
+  name = if reader.title is some(title) and not title.is_empty() { title } else { "Untitled" }
+  Tune { title: "{name} (no. {reference})".replace(":", ";"), notes: reader.notes() }
+}
+
+fn reference_on(heading: [u8]) -> Str {
+  if heading.starts_with(byte_order_mark) { fail Mistake.new(byte_order_mark, :unknown) }
+
+  // If lines ended in a carriage return alone, all of the book would pass for this field.
+  if heading.trim_end().has('\r') { fail Mistake.new("\r", :not_a_line_end) }
+  abc_music.value_of(abc_token.without_comment(heading))
+}

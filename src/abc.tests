@@ -1,0 +1,62 @@
+import ./melody
+
+// Returns a line for each tune, or else for each mistake.
+fn listed(book: [u8]) -> List<Text> {
+  parse_book(book).map(tune => "{tune.title}: {melody.format(tune.notes)}") catch refusal {
+    match refusal {
+      :no_tunes => ["no tunes"]
+      :bad_tunes(lines) => lines.map(line => "{line}")
+    }
+  }
+}
+
+test "a tune runs from its X: line to the next, or to a blank line" {
+  book = "Some # words\nX:1\nK:C\nAB\n% a comment\nc\nX:2\nK:G\nF\n \t\nG # \"\nX:|\nX:3\nK:C\nF"
+  expect listed(
+    each("", "\u{feff}") + book.replace("\n", each("\n", "\r\n")) + each("", "\r", "\n")
+  ) == ["Untitled (no. 1): A B c", "Untitled (no. 2): F#", "Untitled (no. 3): F"]
+}
+
+test "nothing carries over from one tune to the next" {
+  expect listed("X:1\nT:One\nK:G\n|:^c-\nX:2\nK:C\ncF:|")
+    == ["One (no. 1): c#", "Untitled (no. 2): c F c F"]
+  expect listed("K:G\nX:1\nK:G\nA\nX:2\nA") == [`line 6: "A" is music before the K: field`]
+}
+
+fn title_of(header: Str) -> Text { parse_book(header)[0].title }
+
+test title_of {
+  "X: 12 \nT: The Kesh \nT:Kerrigan's"        => "The Kesh (no. 12)"
+  "\u{feff}X:1:2\nT:Keys: a study"            => "Keys; a study (no. 1;2)"
+  "X:7 % a comment\nT:\"100%\" Två % another" => "\"100%\" Två (no. 7)"
+  "X:\nT:\nT:Second"                          => "Untitled (no. )"
+}
+
+test "each bad tune's first mistake is named" {
+  book = "X:1\nK:D\nDF#A|\nh\n\nX:2\nK:D\nDFAd|\nX:3\nK:D\nDF\"Em GA|\nBc\"d|\nX:4\nK:H\nV:1\n"
+  expect listed(book) == [
+    `line 3: "#" isn't a note, or a sign that can go there`,
+    `line 11: """ isn't closed on its line`,
+    `line 14: "K:H" isn't a known key`,
+  ]
+}
+
+test "a book needs a tune" {
+  expect listed(each("", "\u{feff}", "%abc-2.1\n", "T:No number\nK:G\nABc\n")) == ["no tunes"]
+}
+
+test "a tune isn't lost to a byte order mark, or to carriage returns" {
+  expect listed("X:1\nK:C\nA\n" + each("\n", "%\n") + "\u{feff}X:2\nK:C\nB")
+    == [`line 5: "\xef\xbb\xbf" isn't a note, or a sign that can go there`]
+  expect listed("X:1\rK:C\rA\r") == ["line 1: \"\r\" doesn't end a line without a line feed"]
+}
+
+test "only the text that's ignored may be in another encoding" {
+  in_latin_1 = "?\nX:1\nC:?\nK:C\n\"?\"A % ?\n" + each("", "T:?", "?")
+  found = listed(in_latin_1.bytes.map(byte => if byte == '?' { 0xe9 } else { byte }))
+  if in_latin_1.ends_with("\n") {
+    expect found == ["Untitled (no. 1): A"]
+  } else {
+    expect found is [mistake] and mistake.starts_with("line 6: ")
+  }
+}
