@@ -46,6 +46,8 @@ pub fn parse(text: Str) -> List<Tune> {
 
 pub fn Tune.line(self) -> Text { "{@title}: {melody.format(@notes)}\n" }
 
+pub fn format(tunes: [Tune]) -> Text { tunes.map(tune => tune.line()).join("") }
+
 // Takes a collection's tunes as they go by. Unlike a closure, it can be claimed to have had them.
 pub trait Visitor {
   // Only the first `size` notes are the tune's.

@@ -2,6 +2,7 @@
 import cli
 import io
 import system
+import ./abc
 import ./collection
 import ./demo
 import ./invent
@@ -15,7 +16,7 @@ import ./source { Contents, Source }
 type Command =
   | find(notes: List<Text>, Find)  // look up notes such as "D F# A d | B G", or standard input's
   | demo(Invented)                 // look up some altered fragments of the invented tunes
-  | tunes(Invented)                // print the invented tunes
+  | tunes(Tunes)                   // print the invented tunes, or an ABC book's
 
 data Find {
   top: Count = 5,    // how many tunes to list
@@ -27,13 +28,19 @@ data Invented {
   seed: Int = default_seed,  // which tunes to invent
 }
 
+data Tunes {
+  abc: cli.File?,  // print this ABC book's tunes, as they're played
+  seed: Int?,      // which tunes to invent if there's no book (1 by default)
+} where abc is none or seed is none, "--seed can't be used with --abc"
+
 const default_seed = 1
 
 Command is cli.Cli
 Find is cli.Cli { top as "-n --top N", tunes as "--tunes FILE" }
+Tunes is cli.Cli { abc as "--abc FILE" }
 
-// The ways that a run can fail. Each one holds the message for the user.
-type Failure = bad_input(Text) | write_failed(Text)
+// The ways that a run can fail. Each one holds what to tell the user.
+type Failure = bad_input(Text) | bad_tunes(List<Text>) | write_failed(Text)
 
 fn print(text: Str) {
   io.with_stdout(add => add(text)) catch e {
@@ -70,6 +77,27 @@ fn read_fragment(words: [Text]) -> List<Pitch> {
   }
 
   notes
+}
+
+// Returns a line "Title: notes" for each of the book's tunes.
+fn read_abc(file: cli.File) -> Text {
+  book = io.read(file.path()) catch e { fail Failure.bad_input("{e}") }
+  tunes = abc.parse_book(book) catch refusal {
+    fail match refusal {
+      :no_tunes => Failure.bad_input("{file.text()}: there are no tunes, which start with X:")
+      :bad_tunes(lines) => Failure.bad_tunes(lines.map(line => "{file.text()}: {line}"))
+    }
+  }
+
+  collection.format(tunes)
+}
+
+fn print_tunes(options: Tunes) {
+  if options.abc is some(file) {
+    print(read_abc(file))
+  } else {
+    print(collection.format(invent.tunes(options.seed else default_seed)))
+  }
 }
 
 // Reads a plain file a part at a time. Returns none for a pipe or the like.
@@ -175,7 +203,7 @@ fn run() -> u8 {
   match command {
     :find(words, options) => return find(words, options)
     :demo(options) => print(demo.run(options.seed))
-    :tunes(options) => print(invent.tunes(options.seed).map(tune => tune.line()).join(""))
+    :tunes(options) => print_tunes(options)
   }
 
   0
@@ -195,6 +223,10 @@ fn main() -> u8 {
   run() catch failure {
     match failure {
       :bad_input(message) => report_error(2, message)
+      :bad_tunes(messages) => {
+        for message in messages { _ = report_error(2, message) }
+        2
+      }
       :write_failed(message) => report_error(3, message)
     }
   }

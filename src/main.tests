@@ -76,7 +76,7 @@ const main_help = """
   Finds the fiddle tunes that are most like a half-remembered fragment, in any key.
     find [NOTES...]  look up notes such as "D F# A d | B G", or standard input's
     demo             look up some altered fragments of the invented tunes
-    tunes            print the invented tunes
+    tunes            print the invented tunes, or an ABC book's
     -h, --help
 
   """
@@ -236,5 +236,144 @@ test "a file is read again if one of its reads fails" with scenarios {
     call = each(0..most_operations)
     main_host().edit_disk(disk => { disk.failing_calls = [call] })
     expect run_command(find_scale) == CommandResult { stdout: two_scales }
+  })
+}
+
+const session_book = """
+  %abc-2.1
+  Tunes from the Tuesday session
+
+  X:1
+  T:Soldier's Joy
+  T:The King's Head
+  R:reel
+  M:4/4
+  L:1/8
+  K:D
+  |:FG|"D"AFDF AFDF|A2d2 d2cB|AFDF AFDF|"A7"G2E2 E2FG|
+  AFDF AFDF|A2d2 d2fg|afdf gece|d2d2 d2:| % the first part
+
+  X: 12
+  T: The Kesh
+  M:6/8
+  K:Gmaj
+  |:~G3 GAB|~A3 ABd|edd gdd|edB dBA|
+  ~G3 GAB|~A3 ABd|edd gdB|1 AGF G2D:|2 AGF G2A||
+
+  """
+
+fn tunes_of(abc_book: Str) -> CommandResult {
+  rewrite_book(abc_book)
+  run_command("tunes --abc book")
+}
+
+test "prints an ABC book's tunes as they're played" with scenarios {
+  joy = "F# G A F# D F# A F# D F# A d d c# B A F# D F# A F# D F# G E E F# G "
+    + "A F# D F# A F# D F# A d d f# g a f# d f# g e c# e d d d"
+  kesh = "G G A B A A B d e d d g d d e d B d B A G G A B A A B d e d d g d B A G F# G"
+  with_tool(() => {
+    expect tunes_of(session_book) == CommandResult {
+      stdout: "Soldier's Joy (no. 1): {joy} {joy}\nThe Kesh (no. 12): {kesh} D {kesh} A\n",
+    }
+  })
+}
+
+const keys_book = """
+  X:1
+  T:Keys: a study
+  K:Ador
+  FCGB|
+  K:Bb
+  BEAe|[K:E Mixolydian]FCGD|[K:F#m]FCGD|[K:none]FB|
+  X:2
+  K:D
+  =cCc'|c^GgG,|G_B=B^^F__E|FE^A[K:G]A|
+
+  """
+
+const keys_played = """
+  Keys; a study (no. 1): F# C G B Bb Eb A eb F# C# G# D F# C# G# D F B
+  Untitled (no. 2): c C c' c# G# g# G#, G Bb B G D F# E Bb A
+
+  """
+
+const marks_book = """
+  X:7
+  T:Marks
+  K:G
+  A2-A B-c ^c-|c c d-^d|\{^g}g>f (3efg (AB) z2 .D/E/|\\
+  w: these are words
+  % a comment doesn't end the tune
+  "Em"!trill!E3/2 [G,D]2 [gB] uTA vB [M:3/4] x Z|]
+
+  """
+
+const repeats_book = """
+  X:1
+  T:No opening sign
+  K:C
+  CD|EF:|GA:|
+
+  X:2
+  T:Back to back
+  K:C
+  C|:DE::FG:||:AB:|c|]
+
+  X:3
+  T:Endings
+  K:C
+  |:CD|[1 EF:|[2 GA||Bc|1 d:|2 e|]
+
+  X:4
+  T:Double bars
+  K:C
+  CD||EF:|G|:A||B:|
+
+  X:5
+  T:As written
+  K:G
+  |:F=F[K:F]B|F^F:|F|]
+
+  """
+
+const repeats_played = """
+  No opening sign (no. 1): C D E F C D E F G A G A
+  Back to back (no. 2): C D E D E F G F G A B A B c
+  Endings (no. 3): C D E F C D G A B c d B c e
+  Double bars (no. 4): C D E F E F G A B A B
+  As written (no. 5): F# F Bb F F# F# F Bb F F# F
+
+  """
+
+test "plays a book's keys, marks and repeats" with scenarios {
+  with_tool(() => {
+    expect tunes_of("\u{feff}" + keys_book.replace("\n", "\r\n"))
+      == CommandResult { stdout: keys_played }
+    expect tunes_of(marks_book)
+      == CommandResult { stdout: "Marks (no. 7): A B c c# c d eb g f# e f# g A B D E E D g A B\n" }
+    expect tunes_of(repeats_book) == CommandResult { stdout: repeats_played }
+  })
+}
+
+const bad_book = "X:1\nT:Sharp sign\nK:D\nDF#A|\n\nX:2\nT:Good\nK:D\nDFAd|\n\n"
+  + "X:3\nT:Open quote\nK:D\nDF\"Em GA|\nBc\"d|\n"
+
+const bad_book_errors = """
+  fiddle: book: line 4: "#" isn't a note, or a sign that can go there
+  fiddle: book: line 14: "\"" isn't closed on its line
+
+  """
+
+test "a bad ABC book is refused" with scenarios {
+  with_tool(() => {
+    command = "tunes"
+    rewrite_book(bad_book)
+    expect run_command("{command} --abc book")
+      == CommandResult { exit_code: 2, stderr: bad_book_errors }
+    expect run_command("{command} --abc empty")
+      == refusal("empty: there are no tunes, which start with X:")
+    expect run_command("{command} --abc x") == refusal("\"x\": no such file or folder")
+    expect run_command("{command} --abc book --seed 1")
+      == refusal("--seed can't be used with --abc (see --help)")
   })
 }
