@@ -21,8 +21,12 @@ type Command =
 data Find {
   top: Count = 5,    // how many tunes to list
   tunes: cli.File?,  // search this file, which has a line "Title: notes" for each tune
+  abc: cli.File?,    // search this tunebook, which is in ABC notation
   seed: Int?,        // which tunes to invent if there's no file (1 by default)
-} where tunes is none or seed is none, "--seed can't be used with --tunes"
+}
+  where tunes is none or seed is none, "--seed can't be used with --tunes",
+    abc is none or tunes is none, "--tunes can't be used with --abc",
+    abc is none or seed is none, "--seed can't be used with --abc"
 
 data Invented {
   seed: Int = default_seed,  // which tunes to invent
@@ -36,7 +40,11 @@ data Tunes {
 const default_seed = 1
 
 Command is cli.Cli
-Find is cli.Cli { top as "-n --top N", tunes as "--tunes FILE" }
+
+Find is cli.Cli {
+  top as "-n --top N", tunes as "--tunes FILE", abc as "--abc FILE"
+}
+
 Tunes is cli.Cli { abc as "--abc FILE" }
 
 // The ways that a run can fail. Each one holds what to tell the user.
@@ -143,6 +151,12 @@ fn search_file(file: cli.File, query: Query) -> List<Match> {
   }
 }
 
+// Searches the very lines that `tunes --abc` prints, so that the two can't disagree.
+fn search_abc(file: cli.File, query: Query) -> List<Match> {
+  book = Source.of_text(read_abc(file))
+  search.run(book, [query])[0] catch _ { panic("a tune reads back from its line") }
+}
+
 // These are the tunes that it asks for: all of the file's, or all twenty thousand of the seed's.
 spec fn Find.names(self, contents: Contents) -> Bool {
   if @tunes is some(file) {
@@ -172,6 +186,8 @@ fn find(words: [Text], options: Find) -> u8 {
   query = Query.new(fragment, options.top)
   matches = if options.tunes is some(file) {
     search_file(file, query)
+  } else if options.abc is some(file) {
+    search_abc(file, query)
   } else {
     search.run_invented(options.seed else default_seed, invent.tune_count, [query])[0]
   }

@@ -86,6 +86,7 @@ const find_help = """
   look up notes such as "D F# A d | B G", or standard input's
     -n, --top N   how many tunes to list (at least 1) (5 by default)
     --tunes FILE  search this file, which has a line "Title: notes" for each tune
+    --abc FILE    search this tunebook, which is in ABC notation
     --seed N      which tunes to invent if there's no file (1 by default)
     -h, --help
 
@@ -366,7 +367,7 @@ const bad_book_errors = """
 
 test "a bad ABC book is refused" with scenarios {
   with_tool(() => {
-    command = "tunes"
+    command = each("tunes", "find D F# A d")
     rewrite_book(bad_book)
     expect run_command("{command} --abc book")
       == CommandResult { exit_code: 2, stderr: bad_book_errors }
@@ -375,5 +376,49 @@ test "a bad ABC book is refused" with scenarios {
     expect run_command("{command} --abc x") == refusal("\"x\": no such file or folder")
     expect run_command("{command} --abc book --seed 1")
       == refusal("--seed can't be used with --abc (see --help)")
+  })
+}
+
+const soldiers_joy = """
+  1. Soldier's Joy (no. 1)
+     scores 24 of 24, for your notes 1-13 and its notes 46-58
+
+     yours  f  d  B  d  c  c  c  E  F  G  E  C  E
+     tune   g  e  c# e  d  d  d  F# G  A  F# D  F#
+     points    +2 +2 +2 +2 +2 +2 +2 +2 +2 +2 +2 +2
+
+  """
+
+test "searches an ABC book" with scenarios {
+  with_tool(() => {
+    rewrite_book(session_book)
+    expect run_command("find --abc book --top 1 'f d B d c c c E F G E C E'")
+      == CommandResult { stdout: soldiers_joy }
+    expect run_command("find --abc book --tunes book D E")
+      == refusal("--tunes can't be used with --abc (see --help)")
+  })
+}
+
+// These might not survive being printed in a line and read again.
+const odd_titles = [
+  "",
+  "A: B",
+  "\u{feff}Marked",
+  "\u{a0}",
+  "Tab\tand\rreturn",
+  "\u{1b}[31m",
+  "| C D",
+]
+
+test "an ABC book gives what its printed lines do" with scenarios {
+  title = odd_titles[each(0..odd_titles.size)]
+  fragment = each("C D E F", "f# g a f# d", "C,, c''")
+  with_tool(() => {
+    printed = tunes_of("X:0\nT: {title}\nK:C\nCDE\nX:\n{repeats_book}\n{session_book}").stdout
+    found = run_command("find --abc book --top 9 {fragment}")
+    expect printed.lines().size == 9
+
+    rewrite_book(printed)
+    expect found == run_command("find --tunes book --top 9 {fragment}")
   })
 }
