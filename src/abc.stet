@@ -1,7 +1,9 @@
-// Reads a tunebook in ABC notation.
+// Reads a tunebook or a fragment in ABC notation.
 import ./abc_music { Reader }
 import ./abc_token { Mistake }
 import ./collection { Tune }
+import ./key { Key }
+import ./melody { Pitch }
 
 pub data BadLine { number: Int, mistake: Mistake }
 
@@ -43,9 +45,7 @@ fn parse_tune(heading: [u8], lines: [[u8]], number: Int) -> Tune {
   reference = reference_on(heading) catch mistake { fail BadLine { number, mistake } }
 
   var reader = Reader.new()
-  for at, line in lines {
-    reader.read_line(line) catch mistake { fail BadLine { number: number + 1 + at, mistake } }
-  }
+  read_lines(edit reader, lines, number + 1)
 
   name = if reader.title is some(title) and not title.is_empty() { title } else { "Untitled" }
   Tune { title: "{name} (no. {reference})".replace(":", ";"), notes: reader.notes() }
@@ -57,4 +57,17 @@ fn reference_on(heading: [u8]) -> Str {
   // If lines ended in a carriage return alone, all of the book would pass for this field.
   if heading.trim_end().has('\r') { fail Mistake.new("\r", :not_a_line_end) }
   abc_music.value_of(abc_token.without_comment(heading))
+}
+
+pub fn parse_fragment(text: Str, key: Key) -> List<Pitch> {
+  var reader = Reader.new()
+  reader.set_key(key)
+  read_lines(edit reader, text.bytes.split('\n').list(), 1)
+  reader.notes()
+}
+
+fn read_lines(edit reader: Reader, lines: [[u8]], first_number: Int) {
+  for at, line in lines {
+    reader.read_line(line) catch mistake { fail BadLine { number: first_number + at, mistake } }
+  }
 }

@@ -1,5 +1,3 @@
-import ./melody
-
 // Returns a line for each tune, or else for each mistake.
 fn listed(book: [u8]) -> List<Text> {
   parse_book(book).map(tune => "{tune.title}: {melody.format(tune.notes)}") catch refusal {
@@ -59,4 +57,9 @@ test "only the text that's ignored may be in another encoding" {
   } else {
     expect found is [mistake] and mistake.starts_with("line 6: ")
   }
+}
+
+test "a fragment is read to its end" {
+  typed = "|:Bb F:|\r\n\nX:1\nK:C % a comment\nF\n"
+  expect melody.format(parse_fragment(typed, 1)) == "B b F# B b F# F"
 }

@@ -6,6 +6,7 @@ import ./abc
 import ./collection
 import ./demo
 import ./invent
+import ./key { Key }
 import ./melody { Pitch }
 import ./report
 import ./search { Match }
@@ -23,6 +24,7 @@ data Find {
   tunes: cli.File?,  // search this file, which has a line "Title: notes" for each tune
   abc: cli.File?,    // search this tunebook, which is in ABC notation
   seed: Int?,        // which tunes to invent if there's no file (1 by default)
+  key: Text?,        // read the notes as ABC music in this key, such as D or Ador
 }
   where tunes is none or seed is none, "--seed can't be used with --tunes",
     abc is none or tunes is none, "--tunes can't be used with --abc",
@@ -42,7 +44,7 @@ const default_seed = 1
 Command is cli.Cli
 
 Find is cli.Cli {
-  top as "-n --top N", tunes as "--tunes FILE", abc as "--abc FILE"
+  top as "-n --top N", tunes as "--tunes FILE", abc as "--abc FILE", key as "--key KEY"
 }
 
 Tunes is cli.Cli { abc as "--abc FILE" }
@@ -56,20 +58,34 @@ fn print(text: Str) {
   }
 }
 
-fn read_fragment(words: [Text]) -> List<Pitch> {
+fn read_key(name: Str) -> Key {
+  key.parse(name.trim())
+    else fail Failure.bad_input("--key {melody.quoted(name)} isn't a known key")
+}
+
+// It's all that was typed, less one byte order mark at the start of standard input.
+spec fn is_all_typed(words: [Text], typed: Str) -> Bool {
+  if words.is_empty() {
+    last io.read_stdin returned input
+      and typed.bytes == if input is [0xef, 0xbb, 0xbf, ..] { input[3..] } else { input }
+  } else {
+    typed == words.join(" ")
+  }
+}
+
+// With a key, the notes are in ABC.
+fn read_fragment(words: [Text], abc_key: Key?) -> List<Pitch> {
   claim if succeeds {
-    last melody.parse returned notes and result == notes and result.size >= 2
+    result.size >= 2
+      and if abc_key is none {
+        last melody.parse returned notes and result == notes
+      } else {
+        last abc.parse_fragment returned notes and result == notes
+      }
   }
 
-  // What's parsed is all that was typed, less one byte order mark at the start of standard input.
-  claim before melody.parse(typed) {
-    if words.is_empty() {
-      last io.read_stdin returned input
-        and typed.bytes == if input is [0xef, 0xbb, 0xbf, ..] { input[3..] } else { input }
-    } else {
-      typed == words.join(" ")
-    }
-  }
+  claim before melody.parse(typed) { is_all_typed(words, typed) }
+  claim before abc.parse_fragment(typed, named) { is_all_typed(words, typed) and abc_key == named }
 
   text = if words.is_empty() {
     bytes = io.read_stdin() catch e { fail Failure.bad_input("{e}") }
@@ -79,7 +95,12 @@ fn read_fragment(words: [Text]) -> List<Pitch> {
     words.join(" ")
   }
 
-  notes = melody.parse(text) catch e { fail Failure.bad_input("{e}") }
+  notes = if abc_key is some(named) {
+    abc.parse_fragment(text, named) catch e { fail Failure.bad_input("the fragment's {e}") }
+  } else {
+    melody.parse(text) catch e { fail Failure.bad_input("{e}") }
+  }
+
   if notes.size < 2 {
     fail Failure.bad_input("a fragment needs at least two notes")
   }
@@ -182,7 +203,8 @@ fn find(words: [Text], options: Find) -> u8 {
       }
   }
 
-  fragment = read_fragment(words)
+  abc_key: Key? = if options.key is some(name) { read_key(name) } else { none }
+  fragment = read_fragment(words, abc_key)
   query = Query.new(fragment, options.top)
   matches = if options.tunes is some(file) {
     search_file(file, query)

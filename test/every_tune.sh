@@ -12,6 +12,7 @@ cat > expected <<END
 END
 "$PROGRAM" find --top 1 "d Bb A F D E D D G A A F D E d Bb A F D E" > out
 diff expected out
+"$PROGRAM" find --key Dm --top 1 "dBAF DEDD|GAAF DEdB|AFDE" | diff expected -
 
 "$PROGRAM" find --top 1 "f# d c# A F# G# F# F# B c# c# A F# G# f# d c# A F# G#" > out
 sed '4s/yours.*/yours  f# d  c# A  F# G# F# F# B  c# c# A  F# G# f# d  c# A  F# G#/' expected |
