@@ -52,5 +52,6 @@ README.md has the notation. These are the cases that it leaves open.
   skipped otherwise, as in a book that uses `!` to break lines.
 - An ending's number comes straight after `|`, `|]` or `[`. Any other number that follows a bar line
   is refused, as in `| 1`, and so are `|1-2` and `::|`.
+- A tuplet may leave out its later numbers, as in `(3::2`. So `(3::` is a tuplet, and not a repeat.
 - Repeats don't nest: a `|:` replaces one that's still open. One that's never closed is played once.
 - A fragment with `--key` may have fields, comments and repeats. Blank lines and `X:` don't end it.
