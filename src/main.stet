@@ -121,7 +121,16 @@ fn read_abc(file: cli.File) -> Text {
   collection.format(tunes)
 }
 
+// `read_abc` gave this text for that book.
+spec fn was_played_as(book: cli.File, text: [u8]) -> Bool {
+  last read_abc(file) returned lines and file.text() == book.text() and lines.bytes == text
+}
+
 fn print_tunes(options: Tunes) {
+  claim before print(text) {
+    if options.abc is some(file) { was_played_as(file, text) }
+  }
+
   if options.abc is some(file) {
     print(read_abc(file))
   } else {
@@ -174,14 +183,23 @@ fn search_file(file: cli.File, query: Query) -> List<Match> {
 
 // Searches the very lines that `tunes --abc` prints, so that the two can't disagree.
 fn search_abc(file: cli.File, query: Query) -> List<Match> {
+  claim if succeeds { search.answers(result, query) }
+  claim every contents: Contents {
+    if succeeds and contents is :written(text) and was_played_as(file, text) {
+      search.is_best_of(result, query, contents)
+    }
+  }
+
   book = Source.of_text(read_abc(file))
   search.run(book, [query])[0] catch _ { panic("a tune reads back from its line") }
 }
 
-// These are the tunes that it asks for: all of the file's, or all twenty thousand of the seed's.
+// These are the tunes that it asks for: all of a file's, or all twenty thousand of the seed's.
 spec fn Find.names(self, contents: Contents) -> Bool {
   if @tunes is some(file) {
     contents is :written(text) and was_read_as(file.path(), text)
+  } else if @abc is some(file) {
+    contents is :written(text) and was_played_as(file, text)
   } else {
     contents is :invented(seed, count) and seed == (@seed else 1) and count == 20_000
   }
@@ -193,6 +211,15 @@ fn find(words: [Text], options: Find) -> u8 {
     any read_fragment returned notes { queries == [Query.new(notes, options.top)] }
   }
 
+  // The fragment is read as ABC just when there's a key, and then in that key.
+  claim before read_fragment(_, signature) {
+    if options.key is some(name) {
+      last read_key(typed) returned named and typed == name and signature == named
+    } else {
+      signature is none
+    }
+  }
+
   // What's shown is the best of those tunes, which `key_never_changes_the_list` goes on from.
   claim before show(notes, listed) {
     asked = Query.new(notes, options.top)
@@ -201,6 +228,13 @@ fn find(words: [Text], options: Find) -> u8 {
       and every contents: Contents {
         if options.names(contents) { search.is_best_of(listed, asked, contents) }
       }
+  }
+
+  // Otherwise that would say nothing of a book that was never read.
+  claim before show(_, _) {
+    if options.abc is some(book) {
+      last read_abc(file) returned _ and file.text() == book.text()
+    }
   }
 
   abc_key: Key? = if options.key is some(name) { read_key(name) } else { none }
