@@ -1,6 +1,7 @@
 // Cuts a line of ABC into tokens, and refuses whatever isn't one.
 //
 // This reads bytes, since the text that a book ignores may be in any encoding.
+import ./abc_notation { is_barring, is_enclosed, is_grace, is_mark, is_notes, is_simple }
 import ./melody
 
 pub table Problem | message: Str {
@@ -43,6 +44,22 @@ pub type Token =
   | field  // So is its field.
   | ignored
 
+// No token stands for text that isn't written as one. Least of all is a stray letter ignored.
+pub spec fn Token.is_written_as(self, typed: [u8]) -> Bool {
+  match self {
+    :note(note) => abc_notation.spells_note(typed, note.accidental, note.natural)
+    :tie => typed == ['-']
+    :chord => is_enclosed(typed, '[', ']')
+    :bar(_, _) | :ending(_) => is_barring(typed)
+    :field => abc_notation.is_field(typed)
+    :ignored => is_mark(typed) or is_grace(typed)
+  }
+}
+
+spec fn starts_with_token(text: [u8], found: (Token, Size)) -> Bool {
+  1 <= found.1 <= text.size and found.0.is_written_as(text[..found.1])
+}
+
 // Returns the line without its comment, or any spaces at its end.
 pub fn without_comment(line: [u8]) -> [u8] {
   var at: Size = 0
@@ -65,6 +82,7 @@ pub fn starts_field(text: [u8]) -> Bool {
 // Returns the token that `text` starts with, and its size.
 pub fn first(text: [u8]) -> (Token, Size) {
   require not text.is_empty()
+  claim if succeeds { starts_with_token(text, result) }
 
   match text {
     ['|' | ':', ..] | ['[', '|', ..] => bar_line(text)
@@ -83,6 +101,10 @@ const ignored_bytes = ascii_set(" \t0123456789/><zxZ)~.HLMOPSTuvy")
 
 // Reads the tokens that may also go between braces.
 fn note_or_mark(text: [u8]) -> (Token, Size) {
+  claim if succeeds {
+    starts_with_token(text, result) and is_simple(text[..result.1])
+  }
+
   match text[0] {
     'A'..='G' | 'a'..='g' | '^' | '_' | '=' => note(text)
     '-' => (:tie, 1)
@@ -142,9 +164,17 @@ fn decoration_size(text: [u8]) -> Size {
 
 // Grace notes are read, though they're ignored, so that a lost brace can't hide real ones.
 fn grace_size(text: [u8]) -> Size {
+  require text.get(0) == '{'
+  claim if succeeds { result <= text.size and is_grace(text[..result]) }
+
   braced = enclosed(text, '}')
   var rest = braced[1..braced.size - 1]
-  while not rest.is_empty() { rest = rest[note_or_mark(rest).1..] }
+  while not rest.is_empty() {
+    invariant if is_notes(rest) { is_notes(abc_notation.inside(braced)) }
+
+    rest = rest[note_or_mark(rest).1..]
+  }
+
   braced.size
 }
 
