@@ -1,4 +1,5 @@
 // Reads the lines of one ABC tune, or of a fragment, and settles the pitch of each note.
+import ./abc_notation { inside, is_music }
 import ./abc_token { Mistake, Note }
 import ./key { Key, Shifts }
 import ./melody { Pitch }
@@ -49,8 +50,13 @@ pub fn value_of(field: [u8]) -> Str {
 }
 
 fn Reader.read_music(edit self, text: [u8]) {
+  // A mistyped note is never skipped.
+  claim if succeeds { is_music(text) }
+
   var rest = text
   while not rest.is_empty() {
+    invariant if is_music(rest) { is_music(text) }
+
     (token, size) = abc_token.first(rest)
     typed = rest[..size]
     rest = rest[size..]
@@ -85,6 +91,9 @@ fn Reader.held_pitch(self, note: Note) -> Pitch? {
 
 // Settles a note's pitch, and keeps its accidental for the rest of the bar.
 fn Reader.sound(edit self, note: Note, typed: [u8]) -> Pitch {
+  // A note's own accidental always has the last word.
+  claim if succeeds and note.accidental is some(shift) { result == note.natural + shift }
+
   letter = note.natural.floor_mod(12)
   if note.accidental is some(shift) {
     @in_bar[letter] = i8(shift)
@@ -102,9 +111,13 @@ fn Reader.add(edit self, note: Note, pitch: Pitch) {
 }
 
 fn Reader.read_chord(edit self, chord: [u8]) {
+  claim if succeeds { is_music(inside(chord)) }
+
   var highest: (Note, Pitch)? = none, previous: Pitch? = none, tied = List<Pitch>()
   var rest = chord[1..chord.size - 1]
   while not rest.is_empty() {
+    invariant if is_music(rest) { is_music(inside(chord)) }
+
     (token, size) = abc_token.first(rest)
     match token {
       :note(note) => {

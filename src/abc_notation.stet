@@ -77,3 +77,16 @@ pub spec fn is_simple(typed: [u8]) -> Bool { is_note(typed) or typed == ['-'] or
 pub spec fn is_grace(typed: [u8]) -> Bool {
   is_enclosed(typed, '{', '}') and is_notes(inside(typed))
 }
+
+// The text is notation from end to end, and so is the inside of each chord.
+pub spec fn is_music(text: [u8]) -> Bool {
+  text.is_empty() or any size in 1..=text.size {
+    typed = text[..size]
+    is_music(text[size..])
+      and (is_simple(typed)
+        or is_grace(typed)
+        or is_barring(typed)
+        or is_field(typed)
+        or (is_enclosed(typed, '[', ']') and is_music(text[1..size - 1])))
+  }
+}

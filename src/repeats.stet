@@ -19,6 +19,11 @@ pub fn Player.start_ending(edit self, ending: Ending) {
 }
 
 pub fn Player.pass(edit self, bar: Bar) {
+  // No note is lost or changed, and a repeat only adds a stretch that has been played already.
+  spec before = old @played
+  claim @played.starts_with(before)
+  claim any from in 0..=before.size { before[from..].starts_with(@played[before.size..]) }
+
   if bar is :repeat_end | :repeat_end_and_start {
     again = copy @played[@start..@first_ending else @played.size]
     @played.extend(again)
