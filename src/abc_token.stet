@@ -38,13 +38,13 @@ pub type Ending = first | second
 pub type Token =
   | note(Note)
   | tie
-  | chord  // Its notes are between its first and last bytes.
+  | chord  // notes in brackets
   | bar(Bar, Ending?)
   | ending(Ending)
-  | field  // So is its field.
+  | field  // a field in brackets
   | ignored
 
-// No token stands for text that isn't written as one. Least of all is a stray letter ignored.
+// Says which text each token may stand for. So a stray letter is never ignored.
 pub spec fn Token.is_written_as(self, typed: [u8]) -> Bool {
   match self {
     :note(note) => abc_notation.spells_note(typed, note.accidental, note.natural)
