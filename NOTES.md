@@ -1,13 +1,13 @@
 # Notes
 
 ## Open questions about the spec
-These are all about ABC. Each says what the program does for now.
-- Is `K:AM` A minor? "In any case" is taken to cover `m` too, so it is.
-- Does a rest break a tie? Rests are ignored, so `A-zA` is one note.
-- Should a note that's tied into a repeat be heard again? Ties are settled first, so `A-|:AB:|` is
-  played `A B B`.
-- Should music after a stray blank line be refused? It's text between tunes, so it's ignored, and so
-  is a tune whose `X:` is indented.
+Both are about comments in a file of tunes. Each says what the program does for now.
+- What should become of an ABC title with a `#` in it? `tunes --abc` prints `Reel #2 (no. 7): A B`,
+  which the rule for comments would cut short, against rule 8. So a `#` inside a title of that shape
+  doesn't start a comment. A line that starts with `#` is always a comment, so `#9 Reel (no. 4)` is
+  printed after a backslash, which `find` doesn't show.
+- Should a sharp that strays from its letter be refused, as in `D F # A` or `D #F A`? It can't be
+  told from a comment, so it's taken for one, and rule 6 doesn't cover the notes after it.
 
 ## Rules that must always hold
 1. A tune's score is exactly what a plain alignment against that one tune gives, however long my
@@ -20,6 +20,8 @@ These are all about ABC. Each says what the program does for now.
 6. A note that I mistype is refused, and never skipped or read as some other note, in ABC too.
 7. A fragment on standard input gets the same answer with a byte order mark at its start as without.
 8. Searching an ABC book gives exactly what searching its printed "Title: notes" lines gives.
+9. Nothing in a comment is ever searched or shown in a result.
+10. The line number in a message counts comment lines too, so it's the one that my editor shows.
 
 ## Other rules that a user would notice
 - A fragment needs at least two notes, and a note has to be on a piano (`A,,,,` to `c'''`).
@@ -28,6 +30,8 @@ These are all about ABC. Each says what the program does for now.
 - Five tunes are listed, unless `--top` says otherwise.
 - In a file of tunes, a title ends at its line's first colon, and blank lines are skipped. One bad
   line refuses the whole file. A tune with fewer than two notes is accepted, and never matches.
+- A comment has to be UTF-8, like the rest of its file, and a carriage return alone doesn't end it.
+  A `#` straight after a colon or a bar line doesn't start one, and is refused as a note.
 - If a file of tunes is edited during a search, it's read again, and is refused if it keeps changing.
   An edit that keeps the file's size and time is only noticed if it moves a listed tune, spoils its
   line or changes its score.
@@ -38,6 +42,10 @@ These are all about ABC. Each says what the program does for now.
 
 ### ABC
 README.md has the notation. These are the cases that it leaves open.
+- `K:AM` is A minor.
+- A rest doesn't break a tie, so `A-zA` is one note. A note that's tied into a repeat isn't heard
+  again, so `A-|:AB:|` is played `A B B`.
+- Music after a blank line is text between tunes, and so is a tune whose `X:` is indented.
 - A tune whose first `T:` is empty is `Untitled`. A tune may have no notes, and then needs no `K:`.
 - A title and its `X:` value have to be UTF-8, but text that's ignored needn't be. `tunes` prints a
   title's control characters as they are, and `find` replaces them.
