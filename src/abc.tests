@@ -30,6 +30,19 @@ test title_of {
   "X:\nT:\nT:Second"                          => "Untitled (no. )"
 }
 
+test "a title is never lost to a comment when its printed line is read back" {
+  pieces = ["", "#", " ", "\t", "\\", "x", "\u{a0}", "\u{feff}"]
+  name = each(pieces) + each(pieces) + each(pieces)
+  for reference in ["1", "#1"] {
+    tunes = parse_book("X:{reference}\nT:{name}\nK:C\nAB")
+    printed = collection.format(tunes)
+    expect collection.parse("\n" + printed) == tunes
+
+    // On the first line, a title may lose its byte order mark.
+    expect collection.parse(printed).map(tune => tune.notes) == [tunes[0].notes]
+  }
+}
+
 test "each bad tune's first mistake is named" {
   book = "X:1\nK:D\nDF#A|\nh\n\nX:2\nK:D\nDFAd|\nX:3\nK:D\nDF\"Em GA|\nBc\"d|\nX:4\nK:H\nV:1\n"
   expect listed(book) == [

@@ -1,4 +1,5 @@
-// A collection of tunes, as text: each line is a title, a colon and the tune's notes.
+// A collection of tunes, as text: each line is a title, a colon and the tune's notes. It may
+// end in a comment, or be nothing but one.
 import ./melody { BadNote, Pitch }
 import ./notation
 
@@ -16,7 +17,32 @@ BadLine is Shown {
   }
 }
 
-// Returns none for a blank line.
+// Cuts at the first # that follows a space or a tab.
+pub fn before_comment(text: Str) -> Str {
+  for at in 1..text.size {
+    if text[at] == '#' and text[at - 1] is ' ' | '\t' { return text[..at] }
+  }
+
+  text
+}
+
+// Whether a line that starts like this has nothing but a comment.
+fn is_comment(start: Str) -> Bool {
+  kept = before_comment(start)
+  start.starts_with("#") or (kept.size < start.size and kept.is_blank())
+}
+
+// An ABC book's printed lines have to read back, so a # inside a title such as "Reel #2 (no. 7)"
+// doesn't start a comment.
+fn is_from_book(title: Str) -> Bool { title.ends_with(")") and title.contains(" (no. ") }
+
+// A backslash keeps the line for "#9 Reel (no. 4)" from being a comment. If such a title already
+// starts with backslashes, it gets one more, so that it reads back too.
+fn needs_backslash(title: Str) -> Bool {
+  is_from_book(title) and is_comment(title.trim_start_chars("\\").trim_prefix("\u{feff}"))
+}
+
+// Returns none for a line that's blank, or has nothing but a comment.
 pub fn parse_line(line: Str) -> Tune? {
   claim if succeeds {
     if result is some(tune) { notation.line_spells(line, tune.notes) } else { line.is_blank() }
@@ -27,11 +53,14 @@ pub fn parse_line(line: Str) -> Tune? {
     name.is_blank() or notation.has_mistake(typed)
   }
 
-  if line.is_blank() { return none }
-  (title, some(rest)) = line.cut(':') else fail Problem.no_title
-  if title.is_blank() { fail Problem.no_title }
-  notes = melody.parse(rest) catch note { fail Problem.bad_note(note) }
-  Tune { title: title.trim(), notes }
+  (head, tail) = line.cut(':')
+  if line.is_blank() or is_comment(head) { return none }
+  rest = tail else fail Problem.no_title
+  is_colon_in_comment = before_comment(head).size < head.size and not is_from_book(head)
+  if head.is_blank() or is_colon_in_comment { fail Problem.no_title }
+  notes = melody.parse(before_comment(rest)) catch note { fail Problem.bad_note(note) }
+  title = head.trim()
+  Tune { title: if needs_backslash(title) { title.trim_prefix("\\") } else { title }, notes }
 }
 
 pub fn parse(text: Str) -> List<Tune> {
@@ -44,7 +73,10 @@ pub fn parse(text: Str) -> List<Tune> {
   tunes
 }
 
-pub fn Tune.line(self) -> Text { "{@title}: {melody.format(@notes)}\n" }
+pub fn Tune.line(self) -> Text {
+  escape = if needs_backslash(@title) { "\\" } else { "" }
+  "{escape}{@title}: {melody.format(@notes)}\n"
+}
 
 pub fn format(tunes: [Tune]) -> Text { tunes.map(tune => tune.line()).join("") }
 

@@ -21,3 +21,38 @@ test "a tune reads back from its line" (notes: List<Pitch>) {
   tune = Tune { title: "Rory's Reel", notes }
   expect parse(tune.line()) == [tune]
 }
+
+// Returns the line as it would be printed, or else its mistake.
+fn reread(line: Str) -> Text {
+  format(parse(line)).trim_end() catch e { "{e}" }
+}
+
+const no_title = "line 1: expected a title, a colon and then notes"
+
+test reread {
+  "In F#: F# A # from: Tuesday # B" => "In F#: F# A"
+  "A: B\t#c\r\n"                    => "A: B"
+  "A: # B"                          => "A:"
+  "A: B #\rC: D"                    => "A: B"
+  "#A: B"                           => ""
+  " \t# A: B"                       => ""
+  "\u{feff}#A: B"                   => ""
+  "\u{feff}\u{feff}#A"              => no_title
+  "Reel #2: A B"                    => no_title
+  ": A # B"                         => no_title
+  "A:# B"                           => `line 1: note 1, "#", isn't a note`
+  "A: B|# c"                        => `line 1: note 2, "#", isn't a note`
+  "A: B\u{a0}# c"                   => "line 1: note 1, \"B\u{a0}#\", isn't a note"
+}
+
+test "a # inside an ABC book's title isn't a comment, but the tune can still be set aside" {
+  line = "Reel #2 (no. 7): A B # c"
+  expect parse(line) == [Tune { title: "Reel #2 (no. 7)", notes: [69, 71] }]
+  expect parse(each("#", "# ", " #", "\t# ", "\u{feff}#") + line).is_empty()
+}
+
+test "only an ABC book's title loses a backslash" {
+  expect parse(`\#9 (no. 4):`)[0].title == "#9 (no. 4)"
+  title = each(`\#9`, `\9 (no. 4)`, `Reel \#9 (no. 4)`)
+  expect parse("{title}:")[0].title == title
+}

@@ -18,6 +18,11 @@ fn refusal(message: Str) -> CommandResult {
   CommandResult { exit_code: 2, stderr: "fiddle: {message}\n" }
 }
 
+const no_match = CommandResult {
+  exit_code: 1,
+  stderr: "fiddle: no tune has any of those intervals\n",
+}
+
 const two_scales = """
   1. Upstairs
      scores 8 of 8, for your notes 1-5 and its notes 1-5
@@ -53,8 +58,7 @@ test "--top shortens the list" with scenarios {
 
 test "says so if nothing matches" with scenarios {
   with_tool(() => {
-    expect run_command("find C, c --tunes " + each("book", "empty"))
-      == CommandResult { exit_code: 1, stderr: "fiddle: no tune has any of those intervals\n" }
+    expect run_command("find C, c --tunes " + each("book", "empty")) == no_match
   })
 }
 
@@ -167,8 +171,10 @@ test "a word with a mark anywhere in it is refused, and shown in full" (
     expect run_command("find", input: "A {word} B") == refusal(message)
     expect run_command("find A '{word}' B") == refusal(message)
 
+    // In a file, a word that starts with # is a comment, which leaves a tune of one note.
     rewrite_book("Pasted: A {word} B")
-    expect run_command("find --tunes book A B") == refusal("book: line 1: {message}")
+    expect run_command("find --tunes book A B")
+      == if word.starts_with("#") { no_match } else { refusal("book: line 1: {message}") }
   })
 }
 
@@ -409,6 +415,11 @@ const odd_titles = [
   "Tab\tand\rreturn",
   "\u{1b}[31m",
   "| C D",
+  "Reel #2",
+  "#9 Reel",
+  "# Reel",
+  "\u{feff}#",
+  "\u{a0}\t#",
 ]
 
 test "an ABC book gives what its printed lines do" with scenarios {
@@ -482,5 +493,101 @@ test "a fragment gets the same list in every key" (degrees: Degrees) with scenar
   with_tool(() => {
     rewrite_book(repeats_book + "\n" + session_book)
     expect listed_in_key(name, degrees) == listed_in_key("C", degrees)
+  })
+}
+
+const commented_reel = """
+  1. Soldier's Joy
+     scores 10 of 10, for your notes 1-6 and its notes 1-6
+
+     yours  A  F# D  F# A  d
+     tune   A  F# D  F# A  d
+     points    +2 +2 +2 +2 +2
+
+  """
+
+const commented_jigs = """
+  1. The Kesh
+     scores 10 of 10, for your notes 1-6 and its notes 1-6
+
+     yours  G  A  B  A  B  d
+     tune   G  A  B  A  B  d
+     points    +2 +2 +2 +2 +2
+
+  2. Slip
+     scores 5 of 10, for your notes 1-5 and its notes 1-5
+
+     yours  G  A  B  A  B
+     tune   G  A  B  d  e
+     points    +2 +2 -1 +2
+
+  """
+
+const commented_short = """
+  1. Short
+     scores 4 of 10, for your notes 1-3 and its notes 1-3
+
+     yours  D  F# A
+     tune   D  F# A
+     points    +2 +2
+
+  """
+
+const commented_cooleys = """
+  1. Cooley's
+     scores 10 of 10, for your notes 1-6 and its notes 1-6
+
+     yours  E  B  B  A  B  E
+     tune   E  B  B  A  B  E
+     points    +2 +2 +2 +2 +2
+
+  """
+
+fn find_in(text: Str, notes: Str) -> CommandResult {
+  rewrite_book(text)
+  run_command("find --tunes book '{notes}'")
+}
+
+test "nothing in a comment is searched or shown" with scenarios {
+  reels = "# Reels\nSoldier's Joy: A F# D F# A d  # from the Tuesday session\n"
+    + "# Old version: A F# D F# A B\n"
+  jigs = "# Jigs: the easy ones\n\n  # learned in March\n"
+    + "The Kesh: G A B A B d e d\t# slowly: mind the F# in the turn\n"
+    + "#\n######\nSlip: G A B d e F# #unfinished\n"
+  with_tool(() => {
+    expect find_in(reels, "A F# D F# A d") == CommandResult { stdout: commented_reel }
+    expect find_in(jigs, "G A B A B d") == CommandResult { stdout: commented_jigs }
+    expect find_in("Short: D F# A # maybe it goes on: d B G\n", "D F# A d B G")
+      == CommandResult { stdout: commented_short }
+    expect find_in(
+      "\u{feff}# My tunes\r\nCooley's: E B B A B E B # in E dorian\r\n# the end",
+      "E B B A B E",
+    ) == CommandResult { stdout: commented_cooleys }
+    expect find_in("# Nothing yet\n# Someday: D F# A d\n", "D F# A d") == no_match
+  })
+}
+
+test "a message's line number counts comment lines" with scenarios {
+  misprint = "# Reels\n\n# Two so far\nFirst: D F# A d # fine\nSecond: D H A d # not checked yet\n"
+  with_tool(() => {
+    expect find_in(misprint, "D F# A d") == refusal(`book: line 5: note 2, "H", isn't a note`)
+    expect find_in("# Reels\nThe one with no name\nFirst: D F# A d\n", "D F# A d")
+      == refusal("book: line 2: expected a title, a colon and then notes")
+  })
+}
+
+test "a fragment has no comments" with scenarios {
+  with_tool(() => {
+    expect find_in("# Reels\nFirst: D F# A d\n", "D F# A d # heard on Tuesday")
+      == refusal(`note 5, "#", isn't a note`)
+  })
+}
+
+test "an ABC title keeps its #" with scenarios {
+  with_tool(() => {
+    expect tunes_of("X:4\nT:#9 Reel\nK:C\nAB\nX:7\nT:Reel #2\nK:C\nAB").stdout
+      == "\\#9 Reel (no. 4): A B\nReel #2 (no. 7): A B\n"
+    expect run_command("find --abc book A B").stdout.lines().filter(line => line.contains("#"))
+      == ["1. #9 Reel (no. 4)", "2. Reel #2 (no. 7)"]
   })
 }

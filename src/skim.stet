@@ -1,11 +1,12 @@
 // Reads the notes of an ordinary line with vector instructions, 124 bytes at a time.
 //
-// It gives up on anything else, such as a mistake or a note of over three characters, and leaves
-// that line to `collection.parse_line`.
+// It gives up on anything else, such as a mistake, a comment or a note of over three characters,
+// and leaves that line to `collection.parse_line`.
 part proofs/skim
 
 import masks
 import cpu/simd512
+import ./collection
 import ./melody { Pitch }
 import ./notation { is_separator, letter_pitch, pitches_before, spells_before, word_at }
 
@@ -255,9 +256,12 @@ spec fn ends_title(text: [u8], at: Int) -> Bool {
 inline fn title_size(text: [u8]) -> Size? {
   claim if result is some(end) { ends_title(text, end) }
 
-  // Most titles are short and ASCII, and start with something visible.
+  // Most titles are short and ASCII, have no #, and start with something visible.
   start = text[..64]
-  stops = masks.bitmask_x64(k => (start[k] == ':') | (start[k] == '\n') | (start[k] >= 128))
+  stops = masks.bitmask_x64(k => {
+    (start[k] == ':') | (start[k] == '\n') | (start[k] == '#') | (start[k] >= 128)
+  })
+
   size = masks.first_set_bit(stops)
   if text[size] == ':' and size > 0 and text[0] is '!'..='~' { size } else { any_title_size(text) }
 }
@@ -267,6 +271,7 @@ fn any_title_size(text: [u8]) -> Size? {
 
   size = try text.find_in(title_ends)
   title = try text[..size].utf8()
+  if title.starts_with("#") or collection.before_comment(title).size < size { return none }
   if text[size] == ':' and not title.is_blank() { size } else { none }
 }
 

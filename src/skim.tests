@@ -11,7 +11,9 @@ fn skimmed(line: [u8], next: Str = "") -> List<u8>? {
   copy notes[..read.note_count]
 }
 
+// This is none for a line with a comment, which the vector reader has to leave alone.
 fn plainly(line: [u8]) -> List<u8>? {
+  if line.contains(" #") or line.contains("\t#") { return none }
   tune = try (collection.parse_line(try line.cut('\n').0.utf8()) catch _ { none })
   tune.notes.map(pitch => u8(pitch))
 }
@@ -22,6 +24,7 @@ test "reads ordinary lines without giving up" (seed: Int) {
     "Sí Bheag:D|bb, f#'\tC,,\r",
     " Rest:",
     "x:b",
+    "Reel in F#: F#",
     "x".repeat(64) + ":b",
     "x".repeat(200) + ":b",
   ] {
@@ -55,6 +58,14 @@ test "a word is read, or a mistake noticed, wherever it comes in a block" {
   for gap in 0..260 {
     line = "T:" + " ".repeat(gap) + word
     expect skimmed(line, "D") == plainly(line) and skimmed(line + " G") == plainly(line + " G")
+  }
+}
+
+test "a comment is left alone, wherever it starts" {
+  comment = each(" #", "\t#", " # D", " #: D")
+  for size in 0..260 {
+    expect skimmed("x".repeat(size) + comment + ": D") is none
+    expect skimmed("T:" + " ".repeat(size) + "D" + comment) is none
   }
 }
 

@@ -304,13 +304,15 @@ inline fn each_line(
   while at < end {
     invariant visitor.extends(old visitor) and has_had_lines(visitor, text, first, at, offset)
 
-    if skim.read_line(text[at..], edit notes) is some(line) {
+    // Only the book's first line starts at 0. A comment may follow its byte order mark.
+    start = if at == 0 and text.starts_with("\u{feff}") { 3 } else { at }
+    if skim.read_line(text[start..], edit notes) is some(line) {
       visitor.add(offset + at, notes, line.note_count)
-      at += line.size + 1
+      at = start + line.size + 1
     } else {
-      line = text[at..].cut('\n').0
+      line = text[start..].cut('\n').0
       if tune_on(line) is some(tune) { visitor.add(offset + at, tune.notes, tune.notes.size) }
-      at += line.size + 1
+      at = start + line.size + 1
     }
   }
 }

@@ -27,13 +27,19 @@ test "each line is read once, wherever the parts are cut" {
   expect all_tunes(in_parts(text, each(1..=70))) == collection.parse(text)
 }
 
+test "comments are skipped, wherever the parts are cut" {
+  text = each("", "\u{feff}") + "#Old: D E\r\nOne: F# # Två: A\n #x: B\n\u{feff}#Two: c\n# End: d"
+  expect all_tunes(in_parts(text, each(1..=60)))
+    == [Tune { title: "One", notes: [66] }, Tune { title: "\u{feff}#Two", notes: [72] }]
+}
+
 test "a line may be longer than a part" {
   text = "Long:" + " D".repeat(each(509, 510, 1500)) + each("", " ") + "\nShort: E F"
   expect all_tunes(in_parts(text, 300)) == collection.parse(text)
 }
 
 test "a bad line makes a book unreadable" {
-  line = each("D E", ": D E", " \u{a0}: D E", "Bad: D H", "Bad: D : E", "Bad: C,,,,")
+  line = each("D E", ": D E", " \u{a0}: D E", "Bad: D H", "Bad: D : E", "Bad: C,,,,", "Bad #: D")
   expect all_tunes(in_parts("Good: D E\n{line}\nGood: E", each(4, 99))) fails Unreadable {}
 }
 

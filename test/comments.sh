@@ -1,0 +1,23 @@
+#!/bin/sh
+# Comments on all 20,000 tunes change no answer, in a file or in a pipe.
+set -eu
+
+"$PROGRAM" tunes > tunes
+notes=$(tail -n 1 tunes | cut -d : -f 2 | cut -d ' ' -f 11-40)
+"$PROGRAM" find --tunes tunes "$notes" > expected
+
+# Each comment has the fragment in it, and would be listed if it were searched.
+{
+  printf '\357\273\277'
+  awk -v notes="$notes" '{ printf "#Old: %s\r\n%s\t# %s\r\n", notes, $0, notes }' tunes
+  printf '# the end'
+} > book
+"$PROGRAM" find --tunes book "$notes" | diff expected -
+cat book | "$PROGRAM" find --tunes /dev/stdin "$notes" | diff expected -
+
+sed '40000s/: /: D H /' book > misprint
+code=0
+"$PROGRAM" find --tunes misprint "$notes" > out 2> err || code=$?
+test "$code" -eq 2
+test ! -s out
+grep -qx "fiddle: misprint: line 40000: note 2, \"H\", isn't a note" err
