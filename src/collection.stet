@@ -19,6 +19,9 @@ BadLine is Shown {
 
 // Cuts at the first # that follows a space or a tab.
 pub fn before_comment(text: Str) -> Str {
+  claim result.bytes == notation.before_comment(text)
+  claim (result.size < text.size) == notation.has_comment(text)
+
   for at in 1..text.size {
     if text[at] == '#' and text[at - 1] is ' ' | '\t' { return text[..at] }
   }
@@ -28,6 +31,8 @@ pub fn before_comment(text: Str) -> Str {
 
 // Whether a line that starts like this has nothing but a comment.
 fn is_comment(start: Str) -> Bool {
+  claim result == notation.is_comment(start)
+
   kept = before_comment(start)
   start.starts_with("#") or (kept.size < start.size and kept.is_blank())
 }
@@ -45,12 +50,21 @@ fn needs_backslash(title: Str) -> Bool {
 // Returns none for a line that's blank, or has nothing but a comment.
 pub fn parse_line(line: Str) -> Tune? {
   claim if succeeds {
-    if result is some(tune) { notation.line_spells(line, tune.notes) } else { line.is_blank() }
+    if result is some(tune) {
+      notation.line_spells(line, tune.notes)
+    } else {
+      line.is_blank() or notation.is_comment(line.cut(':').0)
+    }
   }
+
+  // A comment is skipped, whatever it holds.
+  claim if notation.is_comment(line.cut(':').0) { succeeds and result is none }
 
   // A good line is never refused.
   claim if fails and line.cut(':') is (name, some(typed)) {
-    name.is_blank() or notation.has_mistake(typed)
+    name.is_blank()
+      or not notation.is_title(name)
+      or notation.has_mistake(notation.before_comment(typed))
   }
 
   (head, tail) = line.cut(':')

@@ -74,9 +74,48 @@ pub spec fn spells_before(text: [u8], end: Int, notes: [u8]) -> Bool {
 // Every word of the text is a note, and these are all of them, in order.
 pub spec fn spells(text: [u8], notes: [u8]) -> Bool { spells_before(text, text.size, notes) }
 
-// In a file, the notes are all that follows a line's first colon.
+// A # also starts a comment at the start of a line, which `is_comment` covers.
+pub spec fn starts_comment(text: [u8], at: Int) -> Bool {
+  0 < at < text.size and text[at] == '#' and text[at - 1] is ' ' | '\t'
+}
+
+pub spec fn has_comment(text: [u8]) -> Bool {
+  any at in 0..text.size { starts_comment(text, at) }
+}
+
+// Where the first comment from `from` on starts, or else where the text ends.
+pub spec fn comment_start(text: [u8], from: Int) -> Int {
+  decreases text.size - from
+
+  claim min(from, text.size) <= result <= text.size
+  claim result == text.size or starts_comment(text, result)
+  claim every at in from..result { not starts_comment(text, at) }
+
+  if from >= text.size { return text.size }
+  if starts_comment(text, from) { from } else { comment_start(text, from + 1) }
+}
+
+pub spec fn before_comment(text: [u8]) -> [u8] { text[..comment_start(text, 0)] }
+
+// A line that starts like this has nothing but a comment.
+pub spec fn is_comment(start: [u8]) -> Bool {
+  start.get(0) == '#'
+    or (has_comment(start) and before_comment(start).utf8() is some(kept) and kept.is_blank())
+}
+
+// The colon after this is in no comment. A # inside an ABC book's title doesn't start one.
+pub spec fn is_title(head: [u8]) -> Bool {
+  opaque
+
+  not is_comment(head)
+    and (not has_comment(head) or (head.ends_with(")") and head.contains(" (no. ")))
+}
+
+// In a file, the notes are all that follows a line's first colon, up to any comment.
 pub spec fn line_spells(line: [u8], notes: [u8]) -> Bool {
-  line.find(':') is some(colon) and spells(line[colon + 1..], notes)
+  line.find(':') is some(colon)
+    and is_title(line[..colon])
+    and spells(before_comment(line[colon + 1..]), notes)
 }
 
 // The line that goes on from `at`, without its line feed.
@@ -87,7 +126,8 @@ pub spec fn line_at(text: [u8], at: Int) -> [u8] {
 
 // A file has a tune with these notes, whose line starts at `at`.
 pub spec fn has_tune(text: [u8], at: Int, notes: [u8]) -> Bool {
-  (at == 0 or text.get(at - 1) == '\n') and line_spells(line_at(text, at), notes)
+  start = if at == 0 and text.starts_with("\u{feff}") { 3 } else { at }
+  (at == 0 or text.get(at - 1) == '\n') and line_spells(line_at(text, start), notes)
 }
 
 pub spec fn has_mistake(text: [u8]) -> Bool {
@@ -101,4 +141,42 @@ pub proof fn mistake_spells_nothing(text: [u8], notes: [u8]) {
   require spells(text, notes)
 
   claim not has_mistake(text)
+}
+
+// A text that's all notes has no comment, since no note starts with #.
+pub proof fn notes_have_no_comment(text: [u8], notes: [u8]) {
+  require spells(text, notes)
+
+  claim before_comment(text) == text
+
+  mistake_spells_nothing(text, notes)
+  at = comment_start(text, 0)
+  if at < text.size {
+    prove starts_word(text, at) and word_at(text, at).get(0) == '#'
+    prove pitch_of(word_at(text, at)) is none
+  }
+}
+
+// Whatever is jotted after a tune's notes, it's the same tune.
+pub proof fn comment_is_never_searched(line: [u8], space: u8, jotted: [u8], notes: [u8]) {
+  require line.has(':'), space is ' ' | '\t'
+
+  claim line_spells(line + [space, '#'] + jotted, notes) == line_spells(line + [space], notes)
+
+  (plain, commented) = (line + [space], line + [space, '#'] + jotted)
+  colon = line.find_or_end(':')
+  prove plain.find(':') == colon and commented.find(':') == colon
+  prove plain[..colon] == commented[..colon]
+  (short, long) = (plain[colon + 1..], commented[colon + 1..])
+  prove starts_comment(long, short.size)
+  prove every at in 0..short.size { starts_comment(short, at) == starts_comment(long, at) }
+  prove comment_start(short, 0) == comment_start(long, 0)
+  prove before_comment(short) == before_comment(long)
+}
+
+// A line that starts with # is no tune, even straight after the file's byte order mark.
+pub proof fn set_aside_is_never_searched(text: [u8], at: Int, notes: [u8]) {
+  require text.get(at) == '#' or (at == 0 and text.starts_with("\u{feff}#"))
+
+  claim not has_tune(text, at, notes)
 }

@@ -207,7 +207,10 @@ pub simd fn read_line(text: [u8], edit notes: List<u8>) -> Line? {
     }
 
     add_picked(words.pitches, starts, edit notes, edit count)
-    if words.end <= 2 * pairs_in_step { return Line { size: at + words.end, note_count: count } }
+    if words.end <= 2 * pairs_in_step {
+      proof notation.notes_have_no_comment(typed, notes[..count])
+      return Line { size: at + words.end, note_count: count }
+    }
 
     at += 2 * pairs_in_step
   }
@@ -254,7 +257,7 @@ spec fn ends_title(text: [u8], at: Int) -> Bool {
 }
 
 inline fn title_size(text: [u8]) -> Size? {
-  claim if result is some(end) { ends_title(text, end) }
+  claim if result is some(end) { ends_title(text, end) and notation.is_title(text[..end]) }
 
   // Most titles are short and ASCII, have no #, and start with something visible.
   start = text[..64]
@@ -267,7 +270,7 @@ inline fn title_size(text: [u8]) -> Size? {
 }
 
 fn any_title_size(text: [u8]) -> Size? {
-  claim if result is some(end) { ends_title(text, end) }
+  claim if result is some(end) { ends_title(text, end) and notation.is_title(text[..end]) }
 
   size = try text.find_in(title_ends)
   title = try text[..size].utf8()

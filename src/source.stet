@@ -148,7 +148,11 @@ pub fn Source.fail_if_changed<T: Owned, E>(self, work: fn() -> T fails E | io.Er
 
 fn tune_on(line: [u8]) -> Tune? {
   claim if succeeds {
-    if result is some(tune) { notation.line_spells(line, tune.notes) } else { not line.has(':') }
+    if result is some(tune) {
+      notation.line_spells(line, tune.notes)
+    } else {
+      not line.has(':') or notation.is_comment(line.cut(':').0)
+    }
   }
 
   text = line.utf8() else fail Unreadable {}
@@ -229,7 +233,6 @@ fn Book.line_at(self, start: Size, edit text: List<u8>) -> List<u8> {
   size = @read_lines(max(start - 1, 0), start, edit text)
 
   if start == 0 {
-    proof mark_changes_no_notes(text[..size])
     return text[..size].strip_prefix("\u{feff}") else text[..size]
   }
 

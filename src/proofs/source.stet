@@ -18,14 +18,6 @@ spec fn is_line_at(whole: [u8], start: Int, line: [u8]) -> Bool {
   }
 }
 
-proof fn mark_changes_no_notes(line: [u8]) {
-  claim every notes: List<Pitch> {
-    if line.starts_with("\u{feff}") and notation.line_spells(line[3..], notes) {
-      notation.line_spells(line, notes)
-    }
-  }
-}
-
 pub proof fn id_has_one_tune(contents: Contents, id: Size, notes: [u8], others: [u8]) {
   require contents.has(id, notes), contents.has(id, others)
 
