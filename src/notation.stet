@@ -150,11 +150,6 @@ pub proof fn notes_have_no_comment(text: [u8], notes: [u8]) {
   claim before_comment(text) == text
 
   mistake_spells_nothing(text, notes)
-  at = comment_start(text, 0)
-  if at < text.size {
-    prove starts_word(text, at) and word_at(text, at).get(0) == '#'
-    prove pitch_of(word_at(text, at)) is none
-  }
 }
 
 // Whatever is jotted after a tune's notes, it's the same tune.
@@ -162,16 +157,6 @@ pub proof fn comment_is_never_searched(line: [u8], space: u8, jotted: [u8], note
   require line.has(':'), space is ' ' | '\t'
 
   claim line_spells(line + [space, '#'] + jotted, notes) == line_spells(line + [space], notes)
-
-  (plain, commented) = (line + [space], line + [space, '#'] + jotted)
-  colon = line.find_or_end(':')
-  prove plain.find(':') == colon and commented.find(':') == colon
-  prove plain[..colon] == commented[..colon]
-  (short, long) = (plain[colon + 1..], commented[colon + 1..])
-  prove starts_comment(long, short.size)
-  prove every at in 0..short.size { starts_comment(short, at) == starts_comment(long, at) }
-  prove comment_start(short, 0) == comment_start(long, 0)
-  prove before_comment(short) == before_comment(long)
 }
 
 // A line that starts with # is no tune, even straight after the file's byte order mark.
