@@ -64,3 +64,38 @@ test "the parts of a file have each of its tunes once" (seed: u32)
   book = Book { storage: :in_file(file, size), part_size: rng.between(1, 200) }
   expect all_tunes(:written(book)) == tunes
 }
+
+// Takes the comments out a byte at a time, as README.md tells it, and keeps every line.
+fn without_comments(text: Str) -> Text {
+  var kept = List<u8>(), previous: u8 = '\n', is_in_comment = false
+  for byte in text.bytes {
+    if byte == '#' and previous is '\n' | ' ' | '\t' { is_in_comment = true }
+    if byte == '\n' { is_in_comment = false }
+    if not is_in_comment { kept.push(byte) }
+    previous = byte
+  }
+
+  kept.into_text() else panic("it's only cut at ASCII bytes")
+}
+
+test "a book is read as it would be with its comments taken out" (seed: u32) {
+  starts = ["", "#", " ", "Tune:", "Tune: D", "In F#: F#", "Två: A ", "\u{feff}"]
+  pieces = [" D", " F#", " #", "\t#", " # é", "#", ":", "|", "\r"]
+  var rng = random.new(seed)
+  for _ in 0..20 {
+    var text = "# Tunes"
+    for _ in 0..rng.between(1, 4) {
+      text.add("\n" + starts[rng.below(starts.size)])
+      for _ in 0..rng.below(4) { text.add(pieces[rng.below(pieces.size)]) }
+    }
+
+    book = in_parts(text, rng.between(1, 60))
+    expected = collection.parse(without_comments(text)) catch mistake {
+      expect all_tunes(book) fails Unreadable {}
+      expect ("{collection.parse(text).size}" catch e { "{e}" }) == "{mistake}"
+      continue
+    }
+
+    expect all_tunes(book) == expected
+  }
+}
