@@ -1,6 +1,6 @@
 // These tests run the real main on a simulated machine.
 import sim
-import server/scenarios { CommandResult, main_host, run_command }
+import server/scenarios { CommandResult, main_host, run_command, write_file }
 
 const book = """
   Upstairs: C D E F G A B c
@@ -589,5 +589,19 @@ test "an ABC title keeps its #" with scenarios {
       == "\\#9 Reel (no. 4): A B\nReel #2 (no. 7): A B\n"
     expect run_command("find --abc book A B").stdout.lines().filter(line => line.contains("#"))
       == ["1. #9 Reel (no. 4)", "2. Reel #2 (no. 7)"]
+  })
+}
+
+test "a second --tunes or --abc is refused" with scenarios {
+  with_tool(() => {
+    write_file("jigs.txt", "Kesh: G A B A B d\n")
+    write_file("reels.txt", "Joy: A F# D F# A d\n")
+    expect run_command("find --tunes jigs.txt --tunes reels.txt 'G A B A'")
+      == refusal("--tunes can't be given more than once (see --help)")
+
+    write_file("jigs.abc", "X:1\nT:Kesh\nK:G\nGAB ABd|\n")
+    write_file("reels.abc", "X:1\nT:Joy\nK:D\nAFD FAd|\n")
+    expect run_command(each("tunes", "find G A B A") + " --abc jigs.abc --abc reels.abc")
+      == refusal("--abc can't be given more than once (see --help)")
   })
 }
