@@ -605,3 +605,27 @@ test "a second --tunes or --abc is refused" with scenarios {
       == refusal("--abc can't be given more than once (see --help)")
   })
 }
+
+test "every collection that's named is used, or the command is refused" with scenarios {
+  // Other options may be repeated, and the last one counts.
+  command = each("find A B --top 1 --key G --top 9 --key C", "tunes")
+  options = ["--tunes ", "--tunes=", "--abc ", "--abc="]
+  named = List.filled_by(each(1..=3), _ => options[each(0..options.size)])
+  with_tool(() => {
+    var typed = copy command
+    for at, option in named {
+      title = "Tune{at}"
+      text = if option.contains("abc") { "X:1\nT:{title}\nK:C\nAB" } else { "{title}: A B" }
+      write_file(title, text)
+      typed.add(" {option}{title}")
+    }
+
+    answer = run_command(typed)
+    if answer.exit_code == 0 {
+      for at in 0..named.size { expect answer.stdout.contains("Tune{at}") }
+    } else {
+      expect answer.exit_code == 2 and answer.stdout.is_empty()
+      expect named.size > 1 or (command == "tunes" and named[0].contains("tunes"))
+    }
+  })
+}
