@@ -22,12 +22,14 @@ Both are about comments in a file of tunes. Each says what the program does for 
 8. Searching an ABC book gives exactly what searching its printed "Title: notes" lines gives.
 9. Nothing in a comment is ever searched or shown in a result.
 10. The line number in a message counts comment lines too, so it's the one that my editor shows.
+11. Every collection that I name is searched, or I'm refused.
 
 ## Other rules that a user would notice
 - A fragment needs at least two notes, and a note has to be on a piano (`A,,,,` to `c'''`).
 - One byte order mark is ignored at the very start of standard input or of a file of tunes. Any
   other among the notes, or in an argument's notes, is refused, and is quoted as `\xef\xbb\xbf`.
 - Five tunes are listed, unless `--top` says otherwise.
+- If `--top`, `--seed` or `--key` is repeated, the last one counts.
 - In a file of tunes, a title ends at its line's first colon, and blank lines are skipped. One bad
   line refuses the whole file. A tune with fewer than two notes is accepted, and never matches.
 - A comment has to be UTF-8, like the rest of its file, and a carriage return alone doesn't end it.

@@ -19,25 +19,28 @@ type Command =
   | demo(Invented)                 // look up some altered fragments of the invented tunes
   | tunes(Tunes)                   // print the invented tunes, or an ABC book's
 
+// An option that isn't a list would quietly keep the last of several files.
+type AtMostOneFile = List<cli.File> where it.size <= 1, "can't be given more than once"
+
 data Find {
-  top: Count = 5,    // how many tunes to list
-  tunes: cli.File?,  // search this file, which has a line "Title: notes" for each tune
-  abc: cli.File?,    // search this tunebook, which is in ABC notation
-  seed: Int?,        // which tunes to invent if there's no file (1 by default)
-  key: Text?,        // read the notes as ABC music in this key, such as D or Ador
+  top: Count = 5,        // how many tunes to list
+  tunes: AtMostOneFile,  // search this file, which has a line "Title: notes" for each tune
+  abc: AtMostOneFile,    // search this tunebook, which is in ABC notation
+  seed: Int?,            // which tunes to invent if there's no file (1 by default)
+  key: Text?,            // read the notes as ABC music in this key, such as D or Ador
 }
-  where tunes is none or seed is none, "--seed can't be used with --tunes",
-    abc is none or tunes is none, "--tunes can't be used with --abc",
-    abc is none or seed is none, "--seed can't be used with --abc"
+  where tunes.is_empty() or seed is none, "--seed can't be used with --tunes",
+    abc.is_empty() or tunes.is_empty(), "--tunes can't be used with --abc",
+    abc.is_empty() or seed is none, "--seed can't be used with --abc"
 
 data Invented {
   seed: Int = default_seed,  // which tunes to invent
 }
 
 data Tunes {
-  abc: cli.File?,  // print this ABC book's tunes, as they're played
-  seed: Int?,      // which tunes to invent if there's no book (1 by default)
-} where abc is none or seed is none, "--seed can't be used with --abc"
+  abc: AtMostOneFile,  // print this ABC book's tunes, as they're played
+  seed: Int?,          // which tunes to invent if there's no book (1 by default)
+} where abc.is_empty() or seed is none, "--seed can't be used with --abc"
 
 const default_seed = 1
 
@@ -128,10 +131,10 @@ spec fn was_played_as(book: cli.File, text: [u8]) -> Bool {
 
 fn print_tunes(options: Tunes) {
   claim before print(text) {
-    if options.abc is some(file) { was_played_as(file, text) }
+    if options.abc is [file] { was_played_as(file, text) }
   }
 
-  if options.abc is some(file) {
+  if options.abc is [file] {
     print(read_abc(file))
   } else {
     print(collection.format(invent.tunes(options.seed else default_seed)))
@@ -196,9 +199,9 @@ fn search_abc(file: cli.File, query: Query) -> List<Match> {
 
 // These are the tunes that it asks for: all of a file's, or all twenty thousand of the seed's.
 spec fn Find.names(self, contents: Contents) -> Bool {
-  if @tunes is some(file) {
+  if @tunes is [file] {
     contents is :written(text) and was_read_as(file.path(), text)
-  } else if @abc is some(file) {
+  } else if @abc is [file] {
     contents is :written(text) and was_played_as(file, text)
   } else {
     contents is :invented(seed, count) and seed == (@seed else 1) and count == 20_000
@@ -232,7 +235,7 @@ fn find(words: [Text], options: Find) -> u8 {
 
   // Otherwise that would say nothing of a book that was never read.
   claim before show(_, _) {
-    if options.abc is some(book) {
+    if options.abc is [book] {
       last read_abc(file) returned _ and file.text() == book.text()
     }
   }
@@ -240,9 +243,9 @@ fn find(words: [Text], options: Find) -> u8 {
   abc_key: Key? = if options.key is some(name) { read_key(name) } else { none }
   fragment = read_fragment(words, abc_key)
   query = Query.new(fragment, options.top)
-  matches = if options.tunes is some(file) {
+  matches = if options.tunes is [file] {
     search_file(file, query)
-  } else if options.abc is some(file) {
+  } else if options.abc is [file] {
     search_abc(file, query)
   } else {
     search.run_invented(options.seed else default_seed, invent.tune_count, [query])[0]
@@ -268,7 +271,8 @@ fn show(fragment: [Pitch], matches: [Match]) -> u8 {
 fn run() -> u8 {
   command = cli.read<Command>("fiddle", prints_help: false) catch e {
     if e.reason is not :help { return cli.report(e) }
-    print(e.help.map(line => "{line.unquoted()}\n").join(""))
+    help = e.help.map(line => "{line.unquoted()}\n").join("")
+    print(help.replace(" (can be repeated)", ""))  // cli says that of any list.
     return 0
   }
 

@@ -597,12 +597,12 @@ test "a second --tunes or --abc is refused" with scenarios {
     write_file("jigs.txt", "Kesh: G A B A B d\n")
     write_file("reels.txt", "Joy: A F# D F# A d\n")
     expect run_command("find --tunes jigs.txt --tunes reels.txt 'G A B A'")
-      == refusal("--tunes can't be given more than once (see --help)")
+      == refusal("--tunes: can't be given more than once (see --help)")
 
     write_file("jigs.abc", "X:1\nT:Kesh\nK:G\nGAB ABd|\n")
     write_file("reels.abc", "X:1\nT:Joy\nK:D\nAFD FAd|\n")
     expect run_command(each("tunes", "find G A B A") + " --abc jigs.abc --abc reels.abc")
-      == refusal("--abc can't be given more than once (see --help)")
+      == refusal("--abc: can't be given more than once (see --help)")
   })
 }
 
