@@ -629,3 +629,17 @@ test "every collection that's named is used, or the command is refused" with sce
     }
   })
 }
+
+test "a tune isn't lost to a slip in its X: line" with scenarios {
+  slipped = "X:1\nT:One\nK:C\nAB|\n\nx:2\nT:Two\nK:C\ncd|\n\n  X:3\n  T:Three\n  K:G\n  ef|\n"
+  stderr = """
+    fiddle: book: line 8: "K:C" is outside any tune, so an X: line may be missing
+    fiddle: book: line 13: "K:G" is outside any tune, so an X: line may be missing
+
+    """
+  with_tool(() => {
+    rewrite_book(slipped)
+    expect run_command(each("tunes", "find A B") + " --abc book")
+      == CommandResult { exit_code: 2, stderr }
+  })
+}
