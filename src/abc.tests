@@ -76,3 +76,42 @@ test "a fragment is read to its end" {
   typed = "|:Bb F:|\r\n\nX:1\nK:C % a comment\nF\n"
   expect melody.format(parse_fragment(typed, 1)) == "B b F# B b F# F"
 }
+
+test "whatever slip is made in an X: line, every tune is read or the book is refused" {
+  (start, end) = each((0, 0), (0, 1), (0, 2), (0, 3), (1, 1), (1, 2), (2, 2), (2, 3))
+  (before, after) = each(("", "\nX:3\nK:C\nc"), ("X:1\nK:C\nc\n\n", ""))
+  for slip in [""] + List.filled_by(256, code => "{Char(u8(code))}") {
+    book = before + "X:2"[..start] + slip + "X:2"[end..] + "\nT:Two\nK:C\nAB\n" + after
+    tunes = parse_book(book) catch _ { continue }
+    expect tunes.size == 2 and tunes.any(tune => tune.notes == [69, 71])
+  }
+}
+
+// Three lines of a book, and which of them is to be named.
+table Stretch | typed: Str                | bad_line: Int? {
+  tune        | "X:1\nK:C\nK:G"           | none
+  bad_tune    | "X:1\nK:C\nh"             | 3
+  text        | "%K:G\nSee K:G\nk:G AB|"  | none
+  pasted      | "K:G\nAB|\nT:Late"        | 1
+  indented    | " X:1\n \tK:H % odd\n AB" | 2
+  unmarked    | "X\nT:\nK:"               | 3
+}
+
+test "each K: line outside a tune is named, in order with the bad tunes" (
+  stretches: List<Stretch>,
+) {
+  book = stretches.map(stretch => stretch.typed + "\n\n").join("").replace("\n", each("\n", "\r\n"))
+  var expected = List<Int>()
+  for at, stretch in stretches {
+    if stretch.bad_line is some(number) { expected.push(4 * at + number) }
+  }
+
+  if not expected.is_empty() {
+    expect parse_book(book) fails Refusal.bad_tunes(lines)
+      and lines.map(line => line.number) == expected
+  } else if stretches.has(:tune) {
+    expect parse_book(book).size == stretches.count(stretch => stretch is :tune)
+  } else {
+    expect parse_book(book) fails Refusal.no_tunes
+  }
+}
