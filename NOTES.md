@@ -47,7 +47,8 @@ README.md has the notation. These are the cases that it leaves open.
 - `K:AM` is A minor.
 - A rest doesn't break a tie, so `A-zA` is one note. A note that's tied into a repeat isn't heard
   again, so `A-|:AB:|` is played `A B B`.
-- Music after a blank line is text between tunes, and so is a tune whose `X:` is indented.
+- Music after a blank line is text between tunes, but a `K:` line there is refused, even in the
+  book's heading. A book with such a line and no tunes is refused for that line.
 - A tune whose first `T:` is empty is `Untitled`. A tune may have no notes, and then needs no `K:`.
 - A title and its `X:` value have to be UTF-8, but text that's ignored needn't be. `tunes` prints a
   title's control characters as they are, and `find` replaces them.

@@ -11,18 +11,27 @@ BadLine is Shown {
   fn text(self) -> Text { "line {@number}: {@mistake}" }
 }
 
-// `bad_tunes` has each bad tune's first mistake.
+// `bad_tunes` has each bad tune's first mistake, and each `K:` line that's outside any tune.
 pub type Refusal = no_tunes | bad_tunes(List<BadLine>)
 
 const byte_order_mark = "\u{feff}"
 
 pub fn parse_book(book: [u8]) -> List<Tune> {
   lines = (book.strip_prefix(byte_order_mark) else book).split('\n').list()
-  var tunes = List<Tune>(), bad_lines = List<BadLine>()
+  var tunes = List<Tune>(), bad_lines = List<BadLine>(), tune_end = 0
   for start, line in lines {
+    if start < tune_end { continue }
+    if is_key_line(line) {
+      bad_lines.push(BadLine {
+        number: start + 1,
+        mistake: Mistake.new(line.trim(), :outside_tune),
+      })
+    }
+
     if not starts_tune(line) { continue }
     rest = lines[start + 1..]
     size = rest.find_where(next => starts_tune(next) or next.trim().is_empty()) else rest.size
+    tune_end = start + 1 + size
     tunes.push(parse_tune(line, rest[..size], start + 1) catch bad_line {
       bad_lines.push(bad_line)
       continue
@@ -39,6 +48,9 @@ fn starts_tune(line: [u8]) -> Bool {
   field = line.strip_prefix(byte_order_mark) else line
   field.starts_with("X:") and abc_token.starts_field(field)
 }
+
+// Between tunes, such a line is the sign of a tune that has lost its `X:`.
+fn is_key_line(line: [u8]) -> Bool { line.trim_start_chars(abc_token.spaces).starts_with("K:") }
 
 // `heading` is the tune's `X:` line, which has that line number.
 fn parse_tune(heading: [u8], lines: [[u8]], number: Int) -> Tune {

@@ -18,7 +18,10 @@ test "a tune runs from its X: line to the next, or to a blank line" {
 test "nothing carries over from one tune to the next" {
   expect listed("X:1\nT:One\nK:G\n|:^c-\nX:2\nK:C\ncF:|")
     == ["One (no. 1): c#", "Untitled (no. 2): c F c F"]
-  expect listed("K:G\nX:1\nK:G\nA\nX:2\nA") == [`line 6: "A" is music before the K: field`]
+  expect listed("K:G\nX:1\nK:G\nA\nX:2\nA") == [
+    `line 1: "K:G" is outside any tune, so an X: line may be missing`,
+    `line 6: "A" is music before the K: field`,
+  ]
 }
 
 fn title_of(header: Str) -> Text { parse_book(header)[0].title }
@@ -53,7 +56,9 @@ test "each bad tune's first mistake is named" {
 }
 
 test "a book needs a tune" {
-  expect listed(each("", "\u{feff}", "%abc-2.1\n", "T:No number\nK:G\nABc\n")) == ["no tunes"]
+  expect listed(each("", "\u{feff}", "%abc-2.1\n", "T:No number\nABc\n")) == ["no tunes"]
+  expect listed("T:No number\nK:G\nABc\n")
+    == [`line 2: "K:G" is outside any tune, so an X: line may be missing`]
 }
 
 test "a tune isn't lost to a byte order mark, or to carriage returns" {

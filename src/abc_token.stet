@@ -14,6 +14,7 @@ pub table Problem | message: Str {
   empty_chord     | "is a chord with no notes"
   unknown_key     | "isn't a known key"
   before_key      | "is music before the K: field"
+  outside_tune    | "is outside any tune, so an X: line may be missing"
   voice           | "starts a voice, and voices can't be read"
   not_utf8        | "isn't UTF-8"
   not_a_line_end  | "doesn't end a line without a line feed"
@@ -94,7 +95,7 @@ pub fn first(text: [u8]) -> (Token, Size) {
 }
 
 const digits = ascii_set("0123456789")
-const spaces = ascii_set(" \t")
+pub const spaces = ascii_set(" \t")
 
 // Spaces, lengths, rests, the end of a slur, and marks.
 const ignored_bytes = ascii_set(" \t0123456789/><zxZ)~.HLMOPSTuvy")
