@@ -643,3 +643,23 @@ test "a tune isn't lost to a slip in its X: line" with scenarios {
       == CommandResult { exit_code: 2, stderr }
   })
 }
+
+const stray_sharp =
+  "a sharp goes straight after its letter, and a comment needs a word that isn't a note"
+
+test "a stray sharp is refused" with scenarios {
+  notes = each("A F# D F # A d | B A  # from the Tuesday session", "D #F A", "D F #", "A B # D")
+  with_tool(() => {
+    expect find_in("# Reels\nKesh: G A B A B d # in G\nJoy: {notes}\n", "A F# D F# A d")
+      == refusal("book: line 3: {stray_sharp}")
+  })
+}
+
+test "a comment needs a word that isn't a note, unless it has a line to itself" with scenarios {
+  reels = "# D\n#\n  # A F# D F# A d\nJoy: A F# D F# A d # in D # A B\n"
+    + "Later: # A part still to learn\n"
+  with_tool(() => {
+    expect find_in(reels, "A F# D F# A d")
+      == CommandResult { stdout: commented_reel.replace("Soldier's ", "") }
+  })
+}
