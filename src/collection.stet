@@ -51,7 +51,7 @@ fn needs_backslash(title: Str) -> Bool {
 pub fn parse_line(line: Str) -> Tune? {
   claim if succeeds {
     if result is some(tune) {
-      notation.line_spells(line, tune.notes)
+      notation.line_spells(line, tune.notes) and not notation.has_stray_sharp(line)
     } else {
       line.is_blank() or notation.is_comment(line.cut(':').0)
     }

@@ -56,3 +56,13 @@ test "only an ABC book's title loses a backslash" {
   title = each(`\#9`, `\9 (no. 4)`, `Reel \#9 (no. 4)`)
   expect parse("{title}:")[0].title == title
 }
+
+test "a sharp that strays from its letter never loses a note" (
+  before: List<Pitch>,
+  after: List<Pitch>,
+) {
+  slip = each("F #", "F\t#", "#F", "#F,", "F #|", "F # #")
+  comment = each("", "\r", " # from Tuesday", "\t#in D")
+  line = "Joy: {melody.format(before)} {slip} {melody.format(after)}{comment}"
+  expect parse("Good: D E\n{line}\n") fails BadLine { number: 2, .. }
+}

@@ -97,6 +97,21 @@ pub spec fn comment_start(text: [u8], from: Int) -> Int {
 
 pub spec fn before_comment(text: [u8]) -> [u8] { text[..comment_start(text, 0)] }
 
+// Every word is spelled as a note, though it may be off the piano.
+pub spec fn is_all_notes(text: [u8]) -> Bool {
+  every at in 0..text.size {
+    if starts_word(text, at) { number_of(word_at(text, at)) is not none }
+  }
+}
+
+// What looks like a comment after the line's colon has only notes, up to any next one.
+pub spec fn has_stray_sharp(line: [u8]) -> Bool {
+  colon = line.find(':') else return false
+  typed = line[colon + 1..]
+  start = comment_start(typed, 0)
+  start < typed.size and is_all_notes(before_comment(typed[start + 1..]))
+}
+
 // A line that starts like this has nothing but a comment.
 pub spec fn is_comment(start: [u8]) -> Bool {
   start.get(0) == '#'

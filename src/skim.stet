@@ -180,6 +180,7 @@ pub simd fn read_line(text: [u8], edit notes: List<u8>) -> Line? {
     text.find('\n') == line.size
       and line.note_count <= notes.size
       and notation.line_spells(text[..line.size], notes[..line.note_count])
+      and not notation.has_stray_sharp(text[..line.size])
   }
 
   simd512.enable()
