@@ -1,13 +1,9 @@
 # Notes
 
 ## Open questions about the spec
-Both are about comments in a file of tunes. Each says what the program does for now.
-- What should become of an ABC title with a `#` in it? `tunes --abc` prints `Reel #2 (no. 7): A B`,
-  which the rule for comments would cut short, against rule 8. So a `#` inside a title of that shape
-  doesn't start a comment. A line that starts with `#` is always a comment, so `#9 Reel (no. 4)` is
-  printed after a backslash, which `find` doesn't show.
-- Should a sharp that strays from its letter be refused, as in `D F # A` or `D #F A`? It can't be
-  told from a comment, so it's taken for one, and rule 6 doesn't cover the notes after it.
+Each says what the program does for now.
+- Should a stray sharp be refused if it has an octave mark, as in `c #' d e` for `c#' d e`? The `'`
+  is a word that isn't a note, so that's a comment, and the rest of its tune is lost.
 
 ## Rules that must always hold
 1. A tune's score is exactly what a plain alignment against that one tune gives, however long my
@@ -17,7 +13,8 @@ Both are about comments in a file of tunes. Each says what the program does for 
 4. Every tune in the collection is searched, however many there are. No tune that's left off my list
    scores more than one that's on it, and the best comes first.
 5. An added ornament or a forgotten note costs me only a little.
-6. A note that I mistype is refused, and never skipped or read as some other note, in ABC too.
+6. A note that I mistype is refused, and never skipped or read as some other note, in ABC too,
+   outside the limits that README.md gives.
 7. A fragment on standard input gets the same answer with a byte order mark at its start as without.
 8. Searching an ABC book gives exactly what searching its printed "Title: notes" lines gives.
 9. Nothing in a comment is ever searched or shown in a result.
@@ -34,6 +31,8 @@ Both are about comments in a file of tunes. Each says what the program does for 
   line refuses the whole file. A tune with fewer than two notes is accepted, and never matches.
 - A comment has to be UTF-8, like the rest of its file, and a carriage return alone doesn't end it.
   A `#` straight after a colon or a bar line doesn't start one, and is refused as a note.
+- A word that's spelled as a note but is off the piano doesn't make a comment, so `A B # c''''` is
+  refused. Only spaces, tabs, carriage returns and bar lines part a comment's words, as with notes.
 - If a file of tunes is edited during a search, it's read again, and is refused if it keeps changing.
   An edit that keeps the file's size and time is only noticed if it moves a listed tune, spoils its
   line or changes its score.

@@ -5,7 +5,7 @@ import ./notation
 
 pub data Tune { title: Text, notes: List<Pitch> }
 
-pub type Problem = no_title | bad_note(BadNote)
+pub type Problem = no_title | bad_note(BadNote) | stray_sharp
 pub data BadLine { number: Int, problem: Problem }
 
 BadLine is Shown {
@@ -13,6 +13,8 @@ BadLine is Shown {
     match @problem {
       :no_title => "line {@number}: expected a title, a colon and then notes"
       :bad_note(note) => "line {@number}: {note}"
+      :stray_sharp => "line {@number}: a sharp goes straight after its letter, "
+        + "and a comment needs a word that isn't a note"
     }
   }
 }
@@ -65,6 +67,7 @@ pub fn parse_line(line: Str) -> Tune? {
     name.is_blank()
       or not notation.is_title(name)
       or notation.has_mistake(notation.before_comment(typed))
+      or notation.has_stray_sharp(line)
   }
 
   (head, tail) = line.cut(':')
@@ -72,7 +75,12 @@ pub fn parse_line(line: Str) -> Tune? {
   rest = tail else fail Problem.no_title
   is_colon_in_comment = before_comment(head).size < head.size and not is_from_book(head)
   if head.is_blank() or is_colon_in_comment { fail Problem.no_title }
-  notes = melody.parse(before_comment(rest)) catch note { fail Problem.bad_note(note) }
+  kept = before_comment(rest)
+  notes = melody.parse(kept) catch note { fail Problem.bad_note(note) }
+  if kept.size < rest.size and melody.is_all_notes(before_comment(rest[kept.size + 1..])) {
+    fail Problem.stray_sharp
+  }
+
   title = head.trim()
   Tune { title: if needs_backslash(title) { title.trim_prefix("\\") } else { title }, notes }
 }

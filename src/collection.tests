@@ -29,10 +29,21 @@ fn reread(line: Str) -> Text {
 
 const no_title = "line 1: expected a title, a colon and then notes"
 
+const stray_sharp = "line 1: a sharp goes straight after its letter, "
+  + "and a comment needs a word that isn't a note"
+
 test reread {
   "In F#: F# A # from: Tuesday # B" => "In F#: F# A"
-  "A: B\t#c\r\n"                    => "A: B"
-  "A: # B"                          => "A:"
+  "A: B\t#h\r\n"                    => "A: B"
+  "A: # B part"                     => "A:"
+  "A: B ## c"                       => "A: B"
+  "A: B # c#, d# h"                 => "A: B"
+  "A: B\t#c\r\n"                    => stray_sharp
+  "A: # B"                          => stray_sharp
+  "A: B # # in D"                   => stray_sharp
+  "A: B # c#, d#\t#h"               => stray_sharp
+  "A: B # c''''"                    => stray_sharp
+  "A: H # B"                        => `line 1: note 1, "H", isn't a note`
   "A: B #\rC: D"                    => "A: B"
   "#A: B"                           => ""
   " \t# A: B"                       => ""
@@ -46,9 +57,10 @@ test reread {
 }
 
 test "a # inside an ABC book's title isn't a comment, but the tune can still be set aside" {
-  line = "Reel #2 (no. 7): A B # c"
+  line = "Reel #2 (no. 7): A B # in G"
   expect parse(line) == [Tune { title: "Reel #2 (no. 7)", notes: [69, 71] }]
   expect parse(each("#", "# ", " #", "\t# ", "\u{feff}#") + line).is_empty()
+  expect parse("Reel #2 (no. 7): A B # c") fails BadLine { number: 1, problem: :stray_sharp }
 }
 
 test "only an ABC book's title loses a backslash" {

@@ -67,11 +67,26 @@ pub fn parse(text: Str) -> List<Pitch> {
 
   var notes = List<Pitch>()
   for at in 0..text.size {
-    if separators.has(text[at]) or (at > 0 and not separators.has(text[at - 1])) { continue }
+    if not starts_word(text, at) { continue }
     notes.push(read_note(word_at(text, at), notes.size + 1))
   }
 
   notes
+}
+
+// Whether every word is spelled as a note, though it may be off the piano.
+pub fn is_all_notes(text: Str) -> Bool {
+  claim result == notation.is_all_notes(text)
+
+  for at in 0..text.size {
+    if starts_word(text, at) and midi_number(word_at(text, at)) is none { return false }
+  }
+
+  true
+}
+
+fn starts_word(text: Str, at: Size) -> Bool {
+  not separators.has(text[at]) and (at == 0 or separators.has(text[at - 1]))
 }
 
 fn word_at(text: Str, at: Size) -> Str {

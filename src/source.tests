@@ -78,6 +78,23 @@ fn without_comments(text: Str) -> Text {
   kept.into_text() else panic("it's only cut at ASCII bytes")
 }
 
+// Whether the line's comment comes after its colon, and starts with nothing but notes.
+fn has_stray_sharp(line: Str) -> Bool {
+  spaced = " " + line.replace("\t", " ")
+  [kept, jotted, ..] = spaced.split_text(" #").list() else return false
+  words = jotted.replace("|", " ")
+  kept.has(':') and words.words().all(word => melody.midi_number(word) is not none)
+}
+
+// Reads the text without its comments, as far as any stray sharp.
+fn parse_plainly(text: Str) -> List<Tune> {
+  lines = text.lines()
+  stray = lines.find_where(line => has_stray_sharp(line))
+    else return collection.parse(without_comments(text))
+  _ = collection.parse(without_comments(lines[..stray + 1].join("\n")))
+  fail collection.BadLine { number: stray + 1, problem: :stray_sharp }
+}
+
 test "a book is read as it would be with its comments taken out" (seed: u32) {
   starts = ["", "#", " ", "Tune:", "Tune: D", "In F#: F#", "Två: A ", "\u{feff}"]
   pieces = [" D", " F#", " #", "\t#", " # é", "#", ":", "|", "\r"]
@@ -90,7 +107,7 @@ test "a book is read as it would be with its comments taken out" (seed: u32) {
     }
 
     book = in_parts(text, rng.between(1, 60))
-    expected = collection.parse(without_comments(text)) catch mistake {
+    expected = parse_plainly(text) catch mistake {
       expect all_tunes(book) fails Unreadable {}
       expect ("{collection.parse(text).size}" catch e { "{e}" }) == "{mistake}"
       continue

@@ -9,7 +9,7 @@ notes=$(tail -n 1 tunes | cut -d : -f 2 | cut -d ' ' -f 11-40)
 # Each comment has the fragment in it, and would be listed if it were searched.
 {
   printf '\357\273\277'
-  awk -v notes="$notes" '{ printf "#Old: %s\r\n%s\t# %s\r\n", notes, $0, notes }' tunes
+  awk -v notes="$notes" '{ printf "#Old: %s\r\n%s\t# %s again\r\n", notes, $0, notes }' tunes
   printf '# the end'
 } > book
 "$PROGRAM" find --tunes book "$notes" | diff expected -
@@ -21,3 +21,11 @@ code=0
 test "$code" -eq 2
 test ! -s out
 grep -qx "fiddle: misprint: line 40000: note 2, \"H\", isn't a note" err
+
+# Without its one word that isn't a note, a comment is a stray sharp.
+sed '39998s/ again//' book > misprint
+code=0
+"$PROGRAM" find --tunes misprint "$notes" > out 2> err || code=$?
+test "$code" -eq 2
+test ! -s out
+grep -q "^fiddle: misprint: line 39998: a sharp goes straight after its letter" err
