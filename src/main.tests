@@ -663,3 +663,21 @@ test "a comment needs a word that isn't a note, unless it has a line to itself" 
       == CommandResult { stdout: commented_reel.replace("Soldier's ", "") }
   })
 }
+
+test "an inline field that has lost its ] is refused" with scenarios {
+  music = "GAB ABd|[M:9/8 edd gdd edB|dBA AGF G3|]"
+  mistake = `"[M:9/8 edd gdd edB|" has a bar line in a field, so a ] may be missing`
+  with_tool(() => {
+    expect tunes_of("X:1\nT:Slip\nK:G\n{music}\n") == refusal("book: line 4: {mistake}")
+    expect run_command("find --tunes empty --key G '{music}'")
+      == refusal("the fragment's line 1: {mistake}")
+  })
+}
+
+test "cut time is still read, and text between tunes is still ignored" with scenarios {
+  cut_time = "M:C|\nKeys are given by K: lines.\n%K:G\n\n"
+    + "X:1\nT:Cut time\nM:C|\nK:G\n[M:C|]GABc|[M: C| ]dF[M:3/4]G|]\n\nBAG|\n"
+  with_tool(() => {
+    expect tunes_of(cut_time) == CommandResult { stdout: "Cut time (no. 1): G A B c d F# G\n" }
+  })
+}
