@@ -62,8 +62,22 @@ pub spec fn is_barring(typed: [u8]) -> Bool {
   every byte in typed { byte is '|' | ':' | '[' | ']' | '1' | '2' }
 }
 
+// A field hides no bar of music.
 pub spec fn is_field(typed: [u8]) -> Bool {
-  is_enclosed(typed, '[', ']') and typed.size >= 4 and typed[1].is_letter() and typed[2] == ':'
+  is_enclosed(typed, '[', ']')
+    and typed.size >= 4
+    and typed[1].is_letter()
+    and typed[2] == ':'
+    and (not typed.has('|') or is_cut_time(typed))
+}
+
+// The field is "[M:C|]", with any spaces around the "C|".
+spec fn is_cut_time(field: [u8]) -> Bool {
+  field.get(1) == 'M' and any start in 3..field.size - 2 {
+    field[start] == 'C'
+      and field[start + 1] == '|'
+      and every at in 3..field.size - 1 { start <= at <= start + 1 or field[at] is ' ' | '\t' }
+  }
 }
 
 // The text is notes, ties and marks from end to end.
