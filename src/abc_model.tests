@@ -183,7 +183,9 @@ test "random music is played as the model plays it" (seed: u32) {
   }
 }
 
-const slips = ["F#", "h", "^ ", "c,'", "f'''", "|3", "[V:1]", "[K:H]", "[C|E]", "+", "é"]
+const slips = [
+  "F#", "h", "^ ", "c,'", "f'''", "|3", "[V:1]", "[K:H]", "[C|E]", "[L:1 C|]", "+", "é",
+]
 
 test "a slip anywhere in a tune is refused, with its line" (seed: u32) {
   var rng = random.new(seed)

@@ -11,6 +11,7 @@ pub table Problem | message: Str {
   unknown_ending  | "isn't a first or second ending"
   out_of_range    | "is outside a piano's range"
   in_chord        | "can't be in a chord"
+  bar_in_field    | "has a bar line in a field, so a ] may be missing"
   empty_chord     | "is a chord with no notes"
   unknown_key     | "isn't a known key"
   before_key      | "is music before the K: field"
@@ -182,7 +183,19 @@ fn grace_size(text: [u8]) -> Size {
 fn bracketed(text: [u8]) -> (Token, Size) {
   inside = enclosed(text, ']')[1..]
   if inside.has('[') { fail Mistake.new("[", :unclosed) }
-  (if starts_field(inside) { :field } else { :chord }, inside.size + 1)
+  if not starts_field(inside) { return (:chord, inside.size + 1) }
+
+  // A field that has lost its "]" would otherwise run on to a final "|]".
+  field = inside[..inside.size - 1]
+  if field.find('|') is some(bar) and not is_cut_time(field) {
+    fail Mistake.new(text[..bar + 2], :bar_in_field)
+  }
+
+  (:field, inside.size + 1)
+}
+
+fn is_cut_time(field: [u8]) -> Bool {
+  field.starts_with("M:") and field[2..].trim_chars(spaces) is ['C', '|']
 }
 
 fn bar_line(text: [u8]) -> (Token, Size) {

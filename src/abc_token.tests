@@ -75,6 +75,14 @@ test "a lost closer doesn't hide the notes up to the next one" {
   ) fails Mistake { .. }
 }
 
+test "the only inline field with a | is cut time" {
+  expect tokens("[M:{each("", " ", " \t")}C|{each("", "  ")}]A") == [:field, plain(69)]
+
+  field =
+    each("M:C |", "M:c|", "M:C||", "M:C|A", "M:AC|", "M: |", "m:C|", "L:C|", "K:G AB:|", `r:"|"`)
+  expect tokens("[{field}]") fails Mistake { problem: :bar_in_field, .. }
+}
+
 test tokens {
   "|"      => [:bar(:single, none)]
   "||"     => [:bar(:double, none)]
