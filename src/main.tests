@@ -681,3 +681,22 @@ test "cut time is still read, and text between tunes is still ignored" with scen
     expect tunes_of(cut_time) == CommandResult { stdout: "Cut time (no. 1): G A B c d F# G\n" }
   })
 }
+
+const joined_reel = """
+  1. Joy
+     scores 8 of 10, for your notes 1-5 and its notes 1-5
+
+     yours  A  F# D  F# A
+     tune   A  F# D  F# A
+     points    +2 +2 +2 +2
+
+  """
+
+test "a byte order mark is ignored at the start of any line of tunes" with scenarios {
+  joined = "\u{feff}Octaves: G, G g\n\u{feff}# Old version: A F# D F# A B\n"
+    + each("", "\u{feff}# Reels\r\n\u{feff}\r\n")
+    + "\u{feff}\u{feff}Joy: A F# D F# A d\n"
+  with_tool(() => {
+    expect find_in(joined, "A F# D F# A B") == CommandResult { stdout: joined_reel }
+  })
+}
