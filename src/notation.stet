@@ -112,9 +112,14 @@ pub spec fn has_stray_sharp(line: [u8]) -> Bool {
   start < typed.size and is_all_notes(before_comment(typed[start + 1..]))
 }
 
+// The text without any byte order marks at its start.
+pub spec fn without_marks(text: [u8]) -> [u8] {
+  if text is [0xef, 0xbb, 0xbf, ..] { without_marks(text[3..]) } else { text }
+}
+
 // A line that starts like this has nothing but a comment.
 pub spec fn is_comment(start: [u8]) -> Bool {
-  start.get(0) == '#'
+  without_marks(start).get(0) == '#'
     or (has_comment(start) and before_comment(start).utf8() is some(kept) and kept.is_blank())
 }
 
@@ -141,8 +146,7 @@ pub spec fn line_at(text: [u8], at: Int) -> [u8] {
 
 // A file has a tune with these notes, whose line starts at `at`.
 pub spec fn has_tune(text: [u8], at: Int, notes: [u8]) -> Bool {
-  start = if at == 0 and text.starts_with("\u{feff}") { 3 } else { at }
-  (at == 0 or text.get(at - 1) == '\n') and line_spells(line_at(text, start), notes)
+  (at == 0 or text.get(at - 1) == '\n') and line_spells(line_at(text, at), notes)
 }
 
 pub spec fn has_mistake(text: [u8]) -> Bool {
@@ -174,9 +178,17 @@ pub proof fn comment_is_never_searched(line: [u8], space: u8, jotted: [u8], note
   claim line_spells(line + [space, '#'] + jotted, notes) == line_spells(line + [space], notes)
 }
 
-// A line that starts with # is no tune, even straight after the file's byte order mark.
+// A line that starts with # is no tune, even after byte order marks.
 pub proof fn set_aside_is_never_searched(text: [u8], at: Int, notes: [u8]) {
-  require text.get(at) == '#' or (at == 0 and text.starts_with("\u{feff}#"))
+  require 0 <= at <= text.size, without_marks(text[at..]).get(0) == '#'
 
   claim not has_tune(text, at, notes)
+}
+
+// Two files that are joined have the first one's tunes and then the second's, and no others.
+pub proof fn joining_keeps_tunes(first: [u8], second: [u8], at: Int, notes: [u8]) {
+  require first.last() == '\n'
+
+  claim has_tune(first + second, at, notes)
+    == if at < first.size { has_tune(first, at, notes) } else { has_tune(second, at - first.size, notes) }
 }

@@ -116,3 +116,44 @@ test "a book is read as it would be with its comments taken out" (seed: u32) {
     expect all_tunes(book) == expected
   }
 }
+
+// Returns none if the text is refused. Both readers have to agree.
+fn tunes_in(text: Str, part_size: Int) -> List<Tune>? {
+  tunes = collection.parse(text) catch _ {
+    expect all_tunes(in_parts(text, part_size)) fails Unreadable {}
+    return none
+  }
+
+  expect all_tunes(in_parts(text, part_size)) == tunes
+  tunes
+}
+
+test "joined files have the tunes of each in order, whatever marks they start with" (seed: u32) {
+  lines = [
+    "",
+    " ",
+    "# Reels",
+    "#Old: D E",
+    " # x: A",
+    "Joy: F#",
+    " Två: A # x",
+    `\#9 (no. 4): B`,
+    ": A",
+  ]
+  var rng = random.new(seed), joined = "", expected: List<Tune>? = []
+  for _ in 0..rng.between(1, 4) {
+    var file = ""
+    for _ in 0..rng.below(3) {
+      file.add(lines[rng.below(lines.size)] + ["\n", "\r\n"][rng.below(2)])
+    }
+
+    joined.add("\u{feff}".repeat(rng.below(3)) + file)
+    expected = if expected is some(earlier) and tunes_in(file, 99) is some(tunes) {
+      earlier + tunes
+    } else {
+      none
+    }
+  }
+
+  expect tunes_in(joined, rng.between(1, 60)) == expected
+}
