@@ -20,11 +20,12 @@ Each says what the program does for now.
 9. Nothing in a comment is ever searched or shown in a result.
 10. The line number in a message counts comment lines too, so it's the one that my editor shows.
 11. Every collection that I name is searched, or I'm refused.
+12. Joining files of tunes that each end in a line feed gives the tunes of each, in order.
 
 ## Other rules that a user would notice
 - A fragment needs at least two notes, and a note has to be on a piano (`A,,,,` to `c'''`).
-- One byte order mark is ignored at the very start of standard input or of a file of tunes. Any
-  other among the notes, or in an argument's notes, is refused, and is quoted as `\xef\xbb\xbf`.
+- One byte order mark is ignored at the very start of a fragment on standard input. Any other among
+  notes, there or in an argument or a file, is refused, and is quoted as `\xef\xbb\xbf`.
 - Five tunes are listed, unless `--top` says otherwise.
 - If `--top`, `--seed` or `--key` is repeated, the last one counts.
 - In a file of tunes, a title ends at its line's first colon, and blank lines are skipped. One bad
@@ -51,6 +52,8 @@ README.md has the notation. These are the cases that it leaves open.
 - A tune whose first `T:` is empty is `Untitled`. A tune may have no notes, and then needs no `K:`.
 - A title and its `X:` value have to be UTF-8, but text that's ignored needn't be. `tunes` prints a
   title's control characters as they are, and `find` replaces them.
+- `tunes` prints the byte order marks that a title starts with. `find --abc` leaves out those that
+  start the printed line, as rule 8 needs.
 - A line of spaces is blank. An `X:` line is refused if a byte order mark comes before it, as in two
   books that were joined, or if it ends in a carriage return alone. Either would lose a tune.
 - In a field, a quote that's never closed is plain text, and doesn't hide a comment.

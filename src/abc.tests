@@ -39,10 +39,12 @@ test "a title is never lost to a comment when its printed line is read back" {
   for reference in ["1", "#1"] {
     tunes = parse_book("X:{reference}\nT:{name}\nK:C\nAB")
     printed = collection.format(tunes)
-    expect collection.parse("\n" + printed) == tunes
 
-    // On the first line, a title may lose its byte order mark.
-    expect collection.parse(printed).map(tune => tune.notes) == [tunes[0].notes]
+    // A line loses the byte order marks that it starts with.
+    var title = tunes[0].title[..]
+    while printed.starts_with("\u{feff}") and title.starts_with("\u{feff}") { title = title[3..] }
+    expected = [Tune { title: title.trim(), notes: tunes[0].notes }]
+    expect collection.parse(printed) == expected and collection.parse("\n" + printed) == expected
   }
 }
 

@@ -31,12 +31,21 @@ pub fn before_comment(text: Str) -> Str {
   text
 }
 
+// Any line may start with byte order marks, since files that start with one can be joined.
+pub fn without_marks(line: Str) -> Str {
+  claim result.bytes == notation.without_marks(line)
+
+  var rest = line
+  while rest.strip_prefix("\u{feff}") is some(after) { rest = after }
+  rest
+}
+
 // Whether a line that starts like this has nothing but a comment.
 fn is_comment(start: Str) -> Bool {
   claim result == notation.is_comment(start)
 
   kept = before_comment(start)
-  start.starts_with("#") or (kept.size < start.size and kept.is_blank())
+  without_marks(start).starts_with("#") or (kept.size < start.size and kept.is_blank())
 }
 
 // An ABC book's printed lines have to read back, so a # inside a title such as "Reel #2 (no. 7)"
@@ -44,9 +53,9 @@ fn is_comment(start: Str) -> Bool {
 fn is_from_book(title: Str) -> Bool { title.ends_with(")") and title.contains(" (no. ") }
 
 // A backslash keeps the line for "#9 Reel (no. 4)" from being a comment. If such a title already
-// starts with backslashes, it gets one more, so that it reads back too.
+// has backslashes before its #, it gets one more, so that it reads back too.
 fn needs_backslash(title: Str) -> Bool {
-  is_from_book(title) and is_comment(title.trim_start_chars("\\").trim_prefix("\u{feff}"))
+  is_from_book(title) and is_comment(title.replace("\\", ""))
 }
 
 // Returns none for a line that's blank, or has nothing but a comment.
@@ -81,7 +90,7 @@ pub fn parse_line(line: Str) -> Tune? {
     fail Problem.stray_sharp
   }
 
-  title = head.trim()
+  title = without_marks(head).trim()
   Tune { title: if needs_backslash(title) { title.trim_prefix("\\") } else { title }, notes }
 }
 

@@ -48,7 +48,9 @@ test reread {
   "#A: B"                           => ""
   " \t# A: B"                       => ""
   "\u{feff}#A: B"                   => ""
-  "\u{feff}\u{feff}#A"              => no_title
+  "\u{feff}\u{feff}#A"              => ""
+  "\u{feff}\u{feff} A\u{feff}: B"   => "A\u{feff}: B"
+  "\u{feff}\u{feff}: B"             => no_title
   "Reel #2: A B"                    => no_title
   ": A # B"                         => no_title
   "A:# B"                           => `line 1: note 1, "#", isn't a note`

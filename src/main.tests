@@ -419,6 +419,7 @@ const odd_titles = [
   "#9 Reel",
   "# Reel",
   "\u{feff}#",
+  "\u{feff}\u{feff}#",
   "\u{a0}\t#",
 ]
 

@@ -183,6 +183,18 @@ pub proof fn set_aside_is_never_searched(text: [u8], at: Int, notes: [u8]) {
   require 0 <= at <= text.size, without_marks(text[at..]).get(0) == '#'
 
   claim not has_tune(text, at, notes)
+
+  line = line_at(text, at)
+  cut_keeps_hash(text[at..], line.size)
+  if line.find(':') is some(colon) { cut_keeps_hash(line, colon) }
+}
+
+proof fn cut_keeps_hash(text: [u8], end: Int) {
+  require without_marks(text).get(0) == '#', end == text.size or text.get(end) is some(':' | '\n')
+
+  claim without_marks(text[..end]).get(0) == '#'
+
+  if text is [0xef, 0xbb, 0xbf, ..] { cut_keeps_hash(text[3..], end - 3) }
 }
 
 // Two files that are joined have the first one's tunes and then the second's, and no others.
@@ -190,5 +202,9 @@ pub proof fn joining_keeps_tunes(first: [u8], second: [u8], at: Int, notes: [u8]
   require first.last() == '\n'
 
   claim has_tune(first + second, at, notes)
-    == if at < first.size { has_tune(first, at, notes) } else { has_tune(second, at - first.size, notes) }
+    == if at < first.size {
+      has_tune(first, at, notes)
+    } else {
+      has_tune(second, at - first.size, notes)
+    }
 }

@@ -275,7 +275,8 @@ fn any_title_size(text: [u8]) -> Size? {
 
   size = try text.find_in(title_ends)
   title = try text[..size].utf8()
-  if title.starts_with("#") or collection.before_comment(title).size < size { return none }
+  is_set_aside = collection.without_marks(title).starts_with("#")
+  if is_set_aside or collection.before_comment(title).size < size { return none }
   if text[size] == ':' and not title.is_blank() { size } else { none }
 }
 

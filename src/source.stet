@@ -224,7 +224,6 @@ fn Book.read(self, start: Size, edit into: [u8]) {
   }
 }
 
-// A byte order mark at the start of the book isn't part of the first title.
 fn Book.line_at(self, start: Size, edit text: List<u8>) -> List<u8> {
   claim every whole: List<u8> {
     if succeeds and @holds(whole) { is_line_at(whole, start, result) }
@@ -232,9 +231,7 @@ fn Book.line_at(self, start: Size, edit text: List<u8>) -> List<u8> {
 
   size = @read_lines(max(start - 1, 0), start, edit text)
 
-  if start == 0 {
-    return text[..size].strip_prefix("\u{feff}") else text[..size]
-  }
+  if start == 0 { return text[..size] }
 
   // If the file has changed, a line may no longer start here.
   text[..size].strip_prefix("\n") else fail Unreadable {}
@@ -307,15 +304,13 @@ inline fn each_line(
   while at < end {
     invariant visitor.extends(old visitor) and has_had_lines(visitor, text, first, at, offset)
 
-    // Only the book's first line starts at 0. A comment may follow its byte order mark.
-    start = if at == 0 and text.starts_with("\u{feff}") { 3 } else { at }
-    if skim.read_line(text[start..], edit notes) is some(line) {
+    if skim.read_line(text[at..], edit notes) is some(line) {
       visitor.add(offset + at, notes, line.note_count)
-      at = start + line.size + 1
+      at += line.size + 1
     } else {
-      line = text[start..].cut('\n').0
+      line = text[at..].cut('\n').0
       if tune_on(line) is some(tune) { visitor.add(offset + at, tune.notes, tune.notes.size) }
-      at = start + line.size + 1
+      at += line.size + 1
     }
   }
 }

@@ -29,8 +29,7 @@ test "each line is read once, wherever the parts are cut" {
 
 test "comments are skipped, wherever the parts are cut" {
   text = each("", "\u{feff}") + "#Old: D E\r\nOne: F# # Två: A\n #x: B\n\u{feff}#Two: c\n# End: d"
-  expect all_tunes(in_parts(text, each(1..=60)))
-    == [Tune { title: "One", notes: [66] }, Tune { title: "\u{feff}#Two", notes: [72] }]
+  expect all_tunes(in_parts(text, each(1..=60))) == [Tune { title: "One", notes: [66] }]
 }
 
 test "a line may be longer than a part" {
@@ -63,6 +62,13 @@ test "the parts of a file have each of its tunes once" (seed: u32)
   size = file.size()
   book = Book { storage: :in_file(file, size), part_size: rng.between(1, 200) }
   expect all_tunes(:written(book)) == tunes
+}
+
+// Takes the byte order marks off the start of each line but the first.
+fn without_marks(text: Str) -> Text {
+  var kept = copy text
+  while kept.contains("\n\u{feff}") { kept = kept.replace("\n\u{feff}", "\n") }
+  kept
 }
 
 // Takes the comments out a byte at a time, as README.md tells it, and keeps every line.
@@ -107,7 +113,7 @@ test "a book is read as it would be with its comments taken out" (seed: u32) {
     }
 
     book = in_parts(text, rng.between(1, 60))
-    expected = parse_plainly(text) catch mistake {
+    expected = parse_plainly(without_marks(text)) catch mistake {
       expect all_tunes(book) fails Unreadable {}
       expect ("{collection.parse(text).size}" catch e { "{e}" }) == "{mistake}"
       continue

@@ -15,6 +15,11 @@ notes=$(tail -n 1 tunes | cut -d : -f 2 | cut -d ' ' -f 11-40)
 "$PROGRAM" find --tunes book "$notes" | diff expected -
 cat book | "$PROGRAM" find --tunes /dev/stdin "$notes" | diff expected -
 
+# Nor does a byte order mark on every line, as if each had been a file of its own.
+LC_ALL=C sed "s/^/$(printf '\357\273\277')/" book > joined
+"$PROGRAM" find --tunes joined "$notes" | diff expected -
+cat joined | "$PROGRAM" find --tunes /dev/stdin "$notes" | diff expected -
+
 sed '40000s/: /: D H /' book > misprint
 code=0
 "$PROGRAM" find --tunes misprint "$notes" > out 2> err || code=$?
