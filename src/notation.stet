@@ -186,7 +186,6 @@ pub proof fn set_aside_is_never_searched(text: [u8], at: Int, notes: [u8]) {
 
   line = line_at(text, at)
   cut_keeps_hash(text[at..], line.size)
-  if line.find(':') is some(colon) { cut_keeps_hash(line, colon) }
 }
 
 proof fn cut_keeps_hash(text: [u8], end: Int) {
