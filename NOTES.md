@@ -1,9 +1,8 @@
 # Notes
 
 ## Open questions about the spec
-Each says what the program does for now.
 - Should a stray sharp be refused if it has an octave mark, as in `c #' d e` for `c#' d e`? The `'`
-  is a word that isn't a note, so that's a comment, and the rest of its tune is lost.
+  is a word that isn't a note, so for now that's a comment, and the rest of its tune is lost.
 
 ## Rules that must always hold
 1. A tune's score is exactly what a plain alignment against that one tune gives, however long my
@@ -19,7 +18,7 @@ Each says what the program does for now.
 8. Searching an ABC book gives exactly what searching its printed "Title: notes" lines gives.
 9. Nothing in a comment is ever searched or shown in a result.
 10. The line number in a message counts comment lines too, so it's the one that my editor shows.
-11. Every collection that I name is searched, or I'm refused.
+11. Every collection that I name is searched, or I'm refused, outside README.md's limits.
 12. Joining files of tunes that each end in a line feed gives the tunes of each, in order.
 
 ## Other rules that a user would notice
@@ -63,8 +62,8 @@ README.md has the notation. These are the cases that it leaves open.
 - Grace notes have to be spelled as notes, but may be off the piano.
 - A bar line between two `!`s is refused, and so is a `[` inside an inline field. Notes would be
   skipped otherwise, as in a book that uses `!` to break lines.
-- An ending's number comes straight after `|`, `|]` or `[`. Any other number that follows a bar line
-  is refused, as in `| 1`, and so are `|1-2` and `::|`.
+- An ending's number comes straight after `|`, `|]` or `[`. One that follows a bar line and spaces
+  is refused, as in `| 1`, and so are `|:1`, `|1-2` and `::|`.
 - A tuplet may leave out its later numbers, as in `(3::2`. So `(3::` is a tuplet, and not a repeat.
 - Repeats don't nest: a `|:` replaces one that's still open. One that's never closed is played once.
 - A fragment with `--key` may have fields, comments and repeats. Blank lines and `X:` don't end it.
