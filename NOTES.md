@@ -1,9 +1,5 @@
 # Notes
 
-## Open questions about the spec
-- Should a stray sharp be refused if it has an octave mark, as in `c #' d e` for `c#' d e`? The `'`
-  is a word that isn't a note, so for now that's a comment, and the rest of its tune is lost.
-
 ## Rules that must always hold
 1. A tune's score is exactly what a plain alignment against that one tune gives, however long my
    fragment is and whichever tunes are scored beside it.
@@ -14,7 +10,8 @@
 5. An added ornament or a forgotten note costs me only a little.
 6. A note that I mistype is refused, and never skipped or read as some other note, in ABC too,
    outside the limits that README.md gives.
-7. A fragment on standard input gets the same answer with a byte order mark at its start as without.
+7. A fragment on standard input gets the same answer with one byte order mark at its start as
+   without. Any other such mark among notes is refused, and is quoted as `\xef\xbb\xbf`.
 8. Searching an ABC book gives exactly what searching its printed "Title: notes" lines gives.
 9. Nothing in a comment is ever searched or shown in a result.
 10. The line number in a message counts comment lines too, so it's the one that my editor shows.
@@ -23,14 +20,12 @@
 
 ## Other rules that a user would notice
 - A fragment needs at least two notes, and a note has to be on a piano (`A,,,,` to `c'''`).
-- One byte order mark is ignored at the very start of a fragment on standard input. Any other among
-  notes, there or in an argument or a file, is refused, and is quoted as `\xef\xbb\xbf`.
-- Five tunes are listed, unless `--top` says otherwise.
+- Five tunes are listed, unless `--top` says otherwise. `--seed` can't be used with `--tunes`.
 - If `--top`, `--seed` or `--key` is repeated, the last one counts.
 - In a file of tunes, a title ends at its line's first colon, and blank lines are skipped. One bad
   line refuses the whole file. A tune with fewer than two notes is accepted, and never matches.
-- A comment has to be UTF-8, like the rest of its file, and a carriage return alone doesn't end it.
-  A `#` straight after a colon or a bar line doesn't start one, and is refused as a note.
+- A comment has to be UTF-8, like the rest of its file. A `#` straight after a colon or a bar line
+  doesn't start one, and is refused as a note.
 - A word that's spelled as a note but is off the piano doesn't make a comment, so `A B # c''''` is
   refused. Only spaces, tabs, carriage returns and bar lines part a comment's words, as with notes.
 - If a file of tunes is edited during a search, it's read again, and is refused if it keeps changing.
@@ -46,15 +41,14 @@ README.md has the notation. These are the cases that it leaves open.
 - `K:AM` is A minor.
 - A rest doesn't break a tie, so `A-zA` is one note. A note that's tied into a repeat isn't heard
   again, so `A-|:AB:|` is played `A B B`.
-- Music after a blank line is text between tunes, but a `K:` line there is refused, even in the
-  book's heading. A book with such a line and no tunes is refused for that line.
+- A line of spaces is blank, and music after it is text between tunes. A `K:` line outside a tune is
+  refused even in the book's heading, and is named even if the book has no tunes.
 - A tune whose first `T:` is empty is `Untitled`. A tune may have no notes, and then needs no `K:`.
-- A title and its `X:` value have to be UTF-8, but text that's ignored needn't be. `tunes` prints a
-  title's control characters as they are, and `find` replaces them.
-- `tunes` prints the byte order marks that a title starts with. `find --abc` leaves out those that
-  start the printed line, as rule 8 needs.
-- A line of spaces is blank. An `X:` line is refused if a byte order mark comes before it, as in two
-  books that were joined, or if it ends in a carriage return alone. Either would lose a tune.
+- A title and its `X:` value have to be UTF-8, but text that's ignored needn't be.
+- `tunes` prints a title's control characters and byte order marks as they are. `find` replaces the
+  control characters, and leaves out the marks that start the printed line, as rule 8 needs.
+- A book may start with one byte order mark. An `X:` line is refused if another comes before it, as
+  in two books that were joined, or if it ends in a carriage return alone. Either would lose a tune.
 - In a field, a quote that's never closed is plain text, and doesn't hide a comment.
 - Only spaces and other fields may come before the first `K:`, which may be inline.
 - A chord needs a note, and all of its notes have to be on the piano. Their accidentals all last for
