@@ -1,5 +1,5 @@
-// These tests run the real main on a simulated machine. They cover the options and the list, and
-// those in end_to_end/ use the same helpers for each kind of input.
+// These tests run the real main on a simulated machine. They cover the options, and those in
+// end_to_end/ use the same helpers for the other subjects.
 import server/scenarios { CommandResult, run_command, write_file }
 
 pub const book = """
@@ -82,6 +82,14 @@ test "bad input is refused" with scenarios {
       == refusal("book: line 2: note 2, \"H\", isn't a note")
     expect run_command("find D E --tunes book --seed 2")
       == refusal("--seed can't be used with --tunes (see --help)")
+  })
+}
+
+test "a file's notes may reach the ends of the piano, and no further" with scenarios {
+  tunes = "Edges: A,,,, c'''\nBeyond: A,,,, c#'''\n"
+  with_tool(() => {
+    expect run_with_book(tunes, `find --tunes book "A,,,, c'''"`)
+      == refusal(`book: line 2: note 2, "c#'''", is outside a piano's range`)
   })
 }
 

@@ -114,6 +114,21 @@ test "plays a book's keys, marks and repeats" with scenarios {
   })
 }
 
+const corners_played = """
+  \\#9 Reel (no. 4): A B B c F
+  Reel #2 (no. 7): A A A F# G A B c# d c# d
+
+  """
+
+test "plays ties into repeats and over rests, and a tune with no notes" with scenarios {
+  corners = "X:4\nT:#9 Reel\nK:AM\nA-|:AB:|cF\n\n"
+    + "X:7\nT:Reel #2\nK:D\nA-zA [DA]A (3::2FGA|:B|:cd:|\n\nX:8\nT:\nT:Second\n"
+  with_tool(() => {
+    expect run_with_book(corners, "tunes --abc book")
+      == CommandResult { stdout: corners_played + "Untitled (no. 8): \n" }
+  })
+}
+
 test "cut time is still read, and text between tunes is still ignored" with scenarios {
   cut_time = "M:C|\nKeys are given by K: lines.\n%K:G\n\n"
     + "X:1\nT:Cut time\nM:C|\nK:G\n[M:C|]GABc|[M: C| ]dF[M:3/4]G|]\n\nBAG|\n"
@@ -212,6 +227,18 @@ test "a tune isn't lost to a slip in its X: line" with scenarios {
     """
   with_tool(() => {
     expect run_with_book(slipped, each("tunes", "find A B") + " --abc book")
+      == CommandResult { exit_code: 2, stderr }
+  })
+}
+
+test "a K: line in the heading and a voice are both named" with scenarios {
+  stderr = """
+    fiddle: book: line 1: "K:G" is outside any tune, so an X: line may be missing
+    fiddle: book: line 5: "V:1" starts a voice, and voices can't be read
+
+    """
+  with_tool(() => {
+    expect run_with_book("K:G\n\nX:1\nK:G\nV:1\nAB|\n", "find --abc book 'A B'")
       == CommandResult { exit_code: 2, stderr }
   })
 }

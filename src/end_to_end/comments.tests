@@ -71,6 +71,33 @@ test "nothing in a comment is searched or shown" with scenarios {
   })
 }
 
+const numbered_reels = """
+  1. #9 Reel (no. 4)
+     scores 8 of 8, for your notes 1-5 and its notes 1-5
+
+     yours  D  E  E  F  Bb,
+     tune   A  B  B  c  F
+     points    +2 +2 +2 +2
+
+  2. Reel #2 (no. 7)
+     scores 6 of 8, for your notes 1-4 and its notes 1-4
+
+     yours  D  E  E  F
+     tune   G  A  A  Bb
+     points    +2 +2 +2
+
+  """
+
+test "a # in an ABC book's printed title isn't a comment, unless it starts the line"
+    with scenarios {
+  printed = "\\#9 Reel (no. 4): A B B c F\nReel #2 (no. 7): G A A Bb # in F\n"
+    + "# Reel #3 (no. 9): D E E F Bb,\n"
+  with_tool(() => {
+    expect run_with_book(printed, "find --tunes book 'D E E F Bb,'")
+      == CommandResult { stdout: numbered_reels }
+  })
+}
+
 test "a message's line number counts comment lines" with scenarios {
   misprint = "# Reels\n\n# Two so far\nFirst: D F# A d # fine\nSecond: D H A d # not checked yet\n"
   untitled = "# Reels\nThe one with no name\nFirst: D F# A d\n"
