@@ -16,15 +16,6 @@ fn model_scores(fragment: [Pitch], tunes: [List<Pitch>]) -> List<Int> {
   tunes.map(tune => model.score(fragment, tune))
 }
 
-fn narrow_tunes(edit rng: random.Rng, count: Int, longest: Int) -> List<List<Pitch>> {
-  var tunes = List<List<Pitch>>()
-  for _ in 0..count {
-    tunes.push(model.narrow_melody(edit rng, rng.between(0, longest)))
-  }
-
-  tunes
-}
-
 test "any tunes get the textbook's scores" (fragment: List<Pitch>, tunes: List<List<Pitch>>) {
   expect scores_of(fragment, tunes) == model_scores(fragment, tunes)
 }
@@ -32,14 +23,14 @@ test "any tunes get the textbook's scores" (fragment: List<Pitch>, tunes: List<L
 test "similar tunes of mixed lengths get the textbook's scores, in several groups" (seed: u32) {
   var rng = random.new(seed)
   fragment = model.narrow_melody(edit rng, rng.below(20))
-  tunes = narrow_tunes(edit rng, rng.below(140), 30)
+  tunes = model.narrow_melodies(edit rng, rng.below(140), 30)
   expect scores_of(fragment, tunes) == model_scores(fragment, tunes)
 }
 
 test "lanes of every width give the same scores" (seed: u32) {
   var rng = random.new(seed)
   fragment = model.narrow_melody(edit rng, rng.below(20))
-  tunes = narrow_tunes(edit rng, lane_count, 30)
+  tunes = model.narrow_melodies(edit rng, lane_count, 30)
   columns = columns_of(as_bytes(tunes), List.filled_by(lane_count, k => Int(k)))
   strips = strips_of(intervals(fragment))
   expected = model_scores(fragment, tunes)
@@ -50,7 +41,7 @@ test "lanes of every width give the same scores" (seed: u32) {
 
 test "scores around the top of a byte are exact, and so are their neighbors'" {
   var rng = random.new(1)
-  tunes = [model.narrow_melody(edit rng, 140)] + narrow_tunes(edit rng, 3, 80)
+  tunes = [model.narrow_melody(edit rng, 140)] + model.narrow_melodies(edit rng, 3, 80)
   var fragment = copy tunes[0][..each(126..=132)]
   if each(false, true) { fragment.insert(30, fragment[30]) }  // This gap takes off a point.
   expect scores_of(fragment, tunes) == model_scores(fragment, tunes)
@@ -81,7 +72,7 @@ test "wide lanes give up once a score nears their limit, and not before" {
 
 test "a score that outgrows 8 and then 16 bits is exact, and so are its neighbors'" {
   var rng = random.new(1)
-  tunes = narrow_tunes(edit rng, 3, 80) + [model.narrow_melody(edit rng, 160)]
+  tunes = model.narrow_melodies(edit rng, 3, 80) + [model.narrow_melody(edit rng, 160)]
   fragment = tunes[3][..each(152, 153, 160)]
   columns = columns_of(as_bytes(tunes), [0, 1, 2, 3])
   found = group_scores(columns, strips_of(intervals(fragment)), u16_limit: 305)
@@ -91,6 +82,7 @@ test "a score that outgrows 8 and then 16 bits is exact, and so are its neighbor
 test "a huge tune and the short ones beside it get the textbook's scores" {
   var rng = random.new(1)
   fragment = model.narrow_melody(edit rng, 20)
-  tunes = narrow_tunes(edit rng, 5, 40) + [[], model.narrow_melody(edit rng, each(4095, 4096))]
+  tunes =
+    model.narrow_melodies(edit rng, 5, 40) + [[], model.narrow_melody(edit rng, each(4095, 4096))]
   expect scores_of(fragment, tunes) == model_scores(fragment, tunes)
 }

@@ -28,3 +28,7 @@ pub fn narrow_melody(edit rng: random.Rng, size: Int) -> List<Pitch> {
   for _ in 0..size { notes.push(Pitch(rng.between(60, 65))) }
   notes
 }
+
+pub fn narrow_melodies(edit rng: random.Rng, count: Int, longest: Int) -> List<List<Pitch>> {
+  List.filled_by(count, _ => narrow_melody(edit rng, rng.between(0, longest)))
+}

@@ -4,24 +4,16 @@ import ./melody { Pitch }
 import ./model
 import ./shortlist { Count }
 import ./sieving { variation, wide_melody }
-import ./source { Book }
+import ./source { in_parts }
 
-fn narrow_tunes(edit rng: random.Rng) -> List<Tune> {
-  var tunes = List<Tune>()
-  for n in 0..rng.below(50) {
-    tunes.push(Tune { title: "{n}", notes: model.narrow_melody(edit rng, rng.below(25)) })
-  }
-
-  tunes
-}
-
-fn in_parts(tunes: [Tune], part_size: Int) -> Source {
-  :written(Book { storage: :in_memory(tunes.map(tune => tune.line()).join("")), part_size })
+// Each tune's title is its position.
+fn numbered(melodies: [List<Pitch>]) -> List<Tune> {
+  List.filled_by(melodies.size, n => Tune { title: "{n}", notes: melodies[n] })
 }
 
 // The parts are small, so that several cores share them.
 fn look_up(tunes: [Tune], fragment: [Pitch], count: Count) -> List<Match> {
-  run(in_parts(tunes, 200), [Query.new(fragment, count)])[0]
+  run(in_parts(collection.format(tunes), 200), [Query.new(fragment, count)])[0]
 }
 
 // Picks the textbook's best score again and again, and returns the titles and scores.
@@ -46,22 +38,20 @@ test "lists what picking the textbook's best score again and again would" (
   count: Count,
 ) {
   var rng = random.new(seed)
-  tunes = narrow_tunes(edit rng)
+  tunes = numbered(model.narrow_melodies(edit rng, rng.below(50), 24))
   fragment = model.narrow_melody(edit rng, rng.below(12))
   expect titles_and_scores(look_up(tunes, fragment, count)) == textbook_list(tunes, fragment, count)
 }
 
 // There are enough of these for every core to start its sieves. Many tie, and the best come last.
 fn sievable_tunes(edit rng: random.Rng, fragment: [Pitch]) -> List<Tune> {
-  List.filled_by(700, n => {
-    notes = match n {
-      _ if n % 10 == 0 => copy fragment[2..]
-      _ if n % 10 == 5 and n > 500 => variation(edit rng, fragment)
-      else => wide_melody(edit rng, rng.between(2, 12))
-    }
-
-    Tune { title: "{n}", notes }
+  melodies = List.filled_by(700, n => match n {
+    _ if n % 10 == 0 => copy fragment[2..]
+    _ if n % 10 == 5 and n > 500 => variation(edit rng, fragment)
+    else => wide_melody(edit rng, rng.between(2, 12))
   })
+
+  numbered(melodies)
 }
 
 // The first fragment suits the close sieve, and the second the band sieve.
@@ -76,7 +66,7 @@ test "cores that sieve list what the textbook does, in whatever order they run" 
   var rng = random.new(1)
   fragments = sievable_fragments(edit rng)
   tunes = sievable_tunes(edit rng, fragments[0])
-  book = in_parts(tunes, 500)
+  book = in_parts(collection.format(tunes), 500)
   expected = fragments.map(fragment => textbook_list(tunes, fragment, 5))
   simulate(only: [], () => {
     expect run(book, fragments.map(notes => Query.new(notes, 5))).map(titles_and_scores) == expected
@@ -113,7 +103,7 @@ test "three cores that all sieve, and share their bar, list what the textbook do
 
 test "a fragment that's typed in any key finds the same matches" {
   var rng = random.new(3)
-  tunes = narrow_tunes(edit rng)
+  tunes = numbered(model.narrow_melodies(edit rng, rng.below(50), 24))
   fragment = model.narrow_melody(edit rng, 12)
   semitones = each(-39, -12, -1, 1, 7, 43)
   typed = melody.format(fragment.map(pitch => Pitch(Int(pitch) + semitones)))
@@ -130,7 +120,7 @@ test "ties keep the collection's order, however the cores share its parts" {
 
 test "every tune is listed if the list has room, however many parts there are" {
   tunes = List.filled_by(300, n => Tune { title: "{n}", notes: [60, 62] })
-  book = in_parts(tunes, each(1, 2, 9, 1000, 9000))
+  book = in_parts(collection.format(tunes), each(1, 2, 9, 1000, 9000))
   expect run(book, [Query.new([60, 62], 300)])[0].map(found => found.tune) == tunes
 }
 

@@ -17,7 +17,7 @@ fn all_tunes(tunes: Source) -> List<Tune> {
   fetched
 }
 
-fn in_parts(text: Str, part_size: Int) -> Source {
+pub fn in_parts(text: Str, part_size: Int) -> Source {
   :written(Book { storage: :in_memory(text), part_size })
 }
 
