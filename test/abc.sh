@@ -1,6 +1,7 @@
 #!/bin/sh
 # Writes the 20,000 invented tunes as an ABC book, and searches it in a file and in a pipe.
 set -eu
+. "$(dirname "$0")/helpers.sh"
 
 "$PROGRAM" tunes > tunes
 
@@ -18,12 +19,7 @@ cat book | "$PROGRAM" find --abc /dev/stdin "$notes" | diff listed -
 
 # Every bad tune is named, however many there are.
 sed 's/|]$/#/' book > misprint
-code=0
-"$PROGRAM" find --abc misprint "$notes" > out 2> err || code=$?
-test "$code" -eq 2
-test ! -s out
+expect_refusal find --abc misprint "$notes"
 test "$(grep -c '^fiddle: misprint: line [0-9]*: "#"' err)" -eq 20000
 
-code=0
-"$PROGRAM" tunes --abc book > /dev/full 2> err || code=$?
-test "$code" -eq 3
+expect_lost_output tunes --abc book

@@ -1,6 +1,7 @@
 #!/bin/sh
 # Comments on all 20,000 tunes change no answer, in a file or in a pipe.
 set -eu
+. "$(dirname "$0")/helpers.sh"
 
 "$PROGRAM" tunes > tunes
 notes=$(tail -n 1 tunes | cut -d : -f 2 | cut -d ' ' -f 11-40)
@@ -21,16 +22,10 @@ LC_ALL=C sed "s/^/$(printf '\357\273\277')/" book > joined
 cat joined | "$PROGRAM" find --tunes /dev/stdin "$notes" | diff expected -
 
 sed '40000s/: /: D H /' book > misprint
-code=0
-"$PROGRAM" find --tunes misprint "$notes" > out 2> err || code=$?
-test "$code" -eq 2
-test ! -s out
+expect_refusal find --tunes misprint "$notes"
 grep -qx "fiddle: misprint: line 40000: note 2, \"H\", isn't a note" err
 
 # Without its one word that isn't a note, a comment is a stray sharp.
 sed '39998s/ again//' book > misprint
-code=0
-"$PROGRAM" find --tunes misprint "$notes" > out 2> err || code=$?
-test "$code" -eq 2
-test ! -s out
+expect_refusal find --tunes misprint "$notes"
 grep -q "^fiddle: misprint: line 39998: a sharp goes straight after its letter" err

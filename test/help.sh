@@ -1,6 +1,7 @@
 #!/bin/sh
 # Help that can't be written is reported just as the demo's output is.
 set -eu
+. "$(dirname "$0")/helpers.sh"
 
 "$PROGRAM" demo > /dev/full 2> expected || true
 grep -q 'the output is incomplete' expected
@@ -9,8 +10,6 @@ for request in --help -h help "help find" "find --help" "find D E -h" "demo --he
   "$PROGRAM" $request > out
   grep -q '^usage: fiddle' out
 
-  code=0
-  "$PROGRAM" $request > /dev/full 2> err || code=$?
-  test "$code" -eq 3
+  expect_lost_output $request
   cmp err expected
 done

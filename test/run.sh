@@ -1,6 +1,7 @@
 #!/bin/sh
 # Tries the built program, $PROGRAM, on all of the invented tunes. It runs in an empty folder.
 set -eu
+. "$(dirname "$0")/helpers.sh"
 
 "$PROGRAM" tunes > tunes
 test "$(wc -l < tunes)" -eq 20000
@@ -17,10 +18,7 @@ test "$(head -n 1 invented)" = "1. ${line%%:*}"
 # One mistyped note refuses the file, whichever core meets it, though its tune wouldn't be listed.
 for number in 1 9876 20000; do
   sed "${number}s/: /: D H /" tunes > misprint
-  code=0
-  "$PROGRAM" find --tunes misprint "$notes" > out 2> err || code=$?
-  test "$code" -eq 2
-  test ! -s out
+  expect_refusal find --tunes misprint "$notes"
   grep -qx "fiddle: misprint: line $number: note 2, \"H\", isn't a note" err
 done
 
@@ -35,7 +33,5 @@ tail -n 1 demo | grep -x 'Of 36 fragments, 36 put their own tune first, and 36 h
 "$PROGRAM" demo --seed 2 > other_demo
 if cmp -s demo other_demo; then echo "the demo ignored --seed"; exit 1; fi
 
-code=0
-"$PROGRAM" find "$notes" > /dev/full 2> err || code=$?
-test "$code" -eq 3
+expect_lost_output find "$notes"
 grep -q 'the output is incomplete' err
