@@ -4,8 +4,9 @@ part invent_lanes, recipe, proofs/invent
 import parallel
 import random { Rng }
 import cpu/simd512
-import ./collection { Tune, Visitor }
+import ./collection { Tune }
 import ./melody { Pitch }
+import ./visitor { Visitor }
 
 pub const tune_count = 20_000
 

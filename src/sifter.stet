@@ -5,10 +5,10 @@ import ./alignment
 import ./band_sieve { BandSieve }
 import ./belt { Belt, Bits, Class, View, is_set, lane_count, no_bits, word_count }
 import ./close_sieve { CloseSieve }
-import ./collection { Visitor }
 import ./melody { Interval, intervals_of, is_playable }
 import ./shortlist { Query, Scored, Shortlist, is_scored }
 import ./tile { piece_size }
+import ./visitor { Visitor }
 
 type Sieve = close(CloseSieve) | bands(BandSieve)
 

@@ -3,11 +3,12 @@ part proofs/source
 
 import io
 import parallel
-import ./collection { Tune, Visitor }
+import ./collection { Tune }
 import ./invent
 import ./melody { Pitch }
 import ./notation { has_tune }
 import ./skim
+import ./visitor { Visitor }
 
 // An invented tune's id is its number. Any other's is the offset of its line.
 pub type Source = invented(seed: Int, count: Size) | written(Book)

@@ -1,5 +1,5 @@
 // A visitor for the other tests, which keeps whatever it's given.
-import ./collection { Visitor }
+import ./visitor { Visitor }
 
 pub data Visits { tunes: List<(Size, List<u8>)> = [] }
 
