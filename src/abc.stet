@@ -1,6 +1,7 @@
 // Reads a tunebook or a fragment in ABC notation.
 import ./abc_music { Reader }
 import ./abc_token { Mistake }
+import ./byte_order
 import ./collection { Tune }
 import ./key { Key }
 import ./melody { Pitch }
@@ -14,10 +15,8 @@ BadLine is Shown {
 // `bad_tunes` has each bad tune's first mistake, and each `K:` line that's outside any tune.
 pub type Refusal = no_tunes | bad_tunes(List<BadLine>)
 
-const byte_order_mark = "\u{feff}"
-
 pub fn parse_book(book: [u8]) -> List<Tune> {
-  lines = (book.strip_prefix(byte_order_mark) else book).split('\n').list()
+  lines = (book.strip_prefix(byte_order.mark) else book).split('\n').list()
   var tunes = List<Tune>(), bad_lines = List<BadLine>(), tune_end = 0
   for start, line in lines {
     if start < tune_end { continue }
@@ -45,7 +44,7 @@ pub fn parse_book(book: [u8]) -> List<Tune> {
 
 // Joining two books can leave a byte order mark here. That tune is to be refused, and not skipped.
 fn starts_tune(line: [u8]) -> Bool {
-  field = line.strip_prefix(byte_order_mark) else line
+  field = line.strip_prefix(byte_order.mark) else line
   field.starts_with("X:") and abc_token.starts_field(field)
 }
 
@@ -64,7 +63,7 @@ fn parse_tune(heading: [u8], lines: [[u8]], number: Int) -> Tune {
 }
 
 fn reference_on(heading: [u8]) -> Str {
-  if heading.starts_with(byte_order_mark) { fail Mistake.new(byte_order_mark, :unknown) }
+  if heading.starts_with(byte_order.mark) { fail Mistake.new(byte_order.mark, :unknown) }
 
   // If lines ended in a carriage return alone, all of the book would pass for this field.
   if heading.trim_end().has('\r') { fail Mistake.new("\r", :not_a_line_end) }

@@ -1,5 +1,8 @@
 // A collection of tunes, as text: each line is a title, a colon and the tune's notes. It may
 // end in a comment, or be nothing but one.
+//
+// Any line may start with byte order marks, so that files that start with one can be joined.
+import ./byte_order
 import ./melody { BadNote, Pitch }
 import ./notation
 
@@ -31,21 +34,12 @@ pub fn before_comment(text: Str) -> Str {
   text
 }
 
-// Any line may start with byte order marks, since files that start with one can be joined.
-pub fn without_marks(line: Str) -> Str {
-  claim result.bytes == notation.without_marks(line)
-
-  var rest = line
-  while rest.strip_prefix("\u{feff}") is some(after) { rest = after }
-  rest
-}
-
 // Whether a line that starts like this has nothing but a comment.
 fn is_comment(start: Str) -> Bool {
   claim result == notation.is_comment(start)
 
   kept = before_comment(start)
-  without_marks(start).starts_with("#") or (kept.size < start.size and kept.is_blank())
+  byte_order.trim_marks(start).starts_with("#") or (kept.size < start.size and kept.is_blank())
 }
 
 // An ABC book's printed lines have to read back, so a # inside a title such as "Reel #2 (no. 7)"
@@ -90,7 +84,7 @@ pub fn parse_line(line: Str) -> Tune? {
     fail Problem.stray_sharp
   }
 
-  title = without_marks(head).trim()
+  title = byte_order.trim_marks(head).trim()
   Tune { title: if needs_backslash(title) { title.trim_prefix("\\") } else { title }, notes }
 }
 

@@ -3,6 +3,7 @@ import cli
 import io
 import system
 import ./abc
+import ./byte_order
 import ./collection
 import ./demo
 import ./invent
@@ -93,7 +94,7 @@ fn read_fragment(words: [Text], abc_key: Key?) -> List<Pitch> {
   text = if words.is_empty() {
     bytes = io.read_stdin() catch e { fail Failure.bad_input("{e}") }
     saved = bytes.utf8() else fail Failure.bad_input("the notes aren't UTF-8")
-    copy saved.trim_prefix("\u{feff}")
+    copy saved.trim_prefix(byte_order.mark)
   } else {
     words.join(" ")
   }

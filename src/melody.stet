@@ -2,6 +2,7 @@
 //
 // A note is a letter, then # or b if it's sharp or flat, then any octave marks. C is middle C and c
 // is the octave above it. Each comma goes down an octave, and each apostrophe goes up one.
+import ./byte_order
 import ./notation
 
 // The piano's keys, by their MIDI numbers.
@@ -27,7 +28,7 @@ BadNote is Shown {
 }
 
 // A byte order mark can't be seen, but isn't among the control characters that main escapes.
-pub fn quoted(typed: Str) -> Text { "\"" + typed.replace("\u{feff}", `\xef\xbb\xbf`) + "\"" }
+pub fn quoted(typed: Str) -> Text { "\"" + byte_order.escape_marks(typed) + "\"" }
 
 table semitones_above_c(letter: u8) -> Int? {
   'c'  => 0

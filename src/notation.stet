@@ -24,10 +24,10 @@ pub spec fn letter_pitch(letter: u8) -> Int {
   }
 }
 
-// How many octaves some marks go up, if they're all commas or all apostrophes.
-spec fn octaves(marks: [u8]) -> Int? {
-  if every mark in marks { mark == ',' } { return -marks.size }
-  if every mark in marks { mark == '\'' } { return marks.size }
+// How many octaves a note's octave marks go up, if they're all commas or all apostrophes.
+spec fn octaves(octave_marks: [u8]) -> Int? {
+  if every byte in octave_marks { byte == ',' } { return -octave_marks.size }
+  if every byte in octave_marks { byte == '\'' } { return octave_marks.size }
   none
 }
 
@@ -112,14 +112,14 @@ pub spec fn has_stray_sharp(line: [u8]) -> Bool {
   start < typed.size and is_all_notes(before_comment(typed[start + 1..]))
 }
 
-// The text without any byte order marks at its start.
-pub spec fn without_marks(text: [u8]) -> [u8] {
-  if text is [0xef, 0xbb, 0xbf, ..] { without_marks(text[3..]) } else { text }
+// Only those at the start of the text are left out.
+pub spec fn without_byte_order_marks(text: [u8]) -> [u8] {
+  if text is [0xef, 0xbb, 0xbf, ..] { without_byte_order_marks(text[3..]) } else { text }
 }
 
 // A line that starts like this has nothing but a comment.
 pub spec fn is_comment(start: [u8]) -> Bool {
-  without_marks(start).get(0) == '#'
+  without_byte_order_marks(start).get(0) == '#'
     or (has_comment(start) and before_comment(start).utf8() is some(kept) and kept.is_blank())
 }
 
@@ -180,7 +180,7 @@ pub proof fn comment_is_never_searched(line: [u8], space: u8, jotted: [u8], note
 
 // A line that starts with # is no tune, even after byte order marks.
 pub proof fn set_aside_is_never_searched(text: [u8], at: Int, notes: [u8]) {
-  require 0 <= at <= text.size, without_marks(text[at..]).get(0) == '#'
+  require 0 <= at <= text.size, without_byte_order_marks(text[at..]).get(0) == '#'
 
   claim not has_tune(text, at, notes)
 
@@ -189,9 +189,10 @@ pub proof fn set_aside_is_never_searched(text: [u8], at: Int, notes: [u8]) {
 }
 
 proof fn cut_keeps_hash(text: [u8], end: Int) {
-  require without_marks(text).get(0) == '#', end == text.size or text.get(end) is some(':' | '\n')
+  require without_byte_order_marks(text).get(0) == '#',
+    end == text.size or text.get(end) is some(':' | '\n')
 
-  claim without_marks(text[..end]).get(0) == '#'
+  claim without_byte_order_marks(text[..end]).get(0) == '#'
 
   if text is [0xef, 0xbb, 0xbf, ..] { cut_keeps_hash(text[3..], end - 3) }
 }

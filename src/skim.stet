@@ -6,6 +6,7 @@ part proofs/skim
 
 import masks
 import cpu/simd512
+import ./byte_order
 import ./collection
 import ./melody { Pitch }
 import ./notation { is_separator, letter_pitch, pitches_before, spells_before, word_at }
@@ -275,7 +276,7 @@ fn any_title_size(text: [u8]) -> Size? {
 
   size = try text.find_in(title_ends)
   title = try text[..size].utf8()
-  is_set_aside = collection.without_marks(title).starts_with("#")
+  is_set_aside = byte_order.trim_marks(title).starts_with("#")
   if is_set_aside or collection.before_comment(title).size < size { return none }
   if text[size] == ':' and not title.is_blank() { size } else { none }
 }

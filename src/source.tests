@@ -65,7 +65,7 @@ test "the parts of a file have each of its tunes once" (seed: u32)
 }
 
 // Takes the byte order marks off the start of each line but the first.
-fn without_marks(text: Str) -> Text {
+fn without_byte_order_marks(text: Str) -> Text {
   var kept = copy text
   while kept.contains("\n\u{feff}") { kept = kept.replace("\n\u{feff}", "\n") }
   kept
@@ -113,7 +113,7 @@ test "a book is read as it would be with its comments taken out" (seed: u32) {
     }
 
     book = in_parts(text, rng.between(1, 60))
-    expected = parse_plainly(without_marks(text)) catch mistake {
+    expected = parse_plainly(without_byte_order_marks(text)) catch mistake {
       expect all_tunes(book) fails Unreadable {}
       expect ("{collection.parse(text).size}" catch e { "{e}" }) == "{mistake}"
       continue
