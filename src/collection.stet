@@ -22,35 +22,69 @@ BadLine is Shown {
   }
 }
 
-// Cuts at the first # that follows a space or a tab.
-pub fn before_comment(text: Str) -> Str {
-  claim result.bytes == notation.before_comment(text)
-  claim (result.size < text.size) == notation.has_comment(text)
+// Cuts at the first # that follows a space or a tab. Returns what's before it, and what's after it
+// if there is one.
+fn cut_comment(text: Str) -> (Str, Str?) {
+  claim result.0.bytes == notation.before_comment(text)
+  claim (result.1 is not none) == notation.has_comment(text)
+  claim if result.1 is some(comment) { comment.bytes == text.bytes[result.0.size + 1..] }
 
   for at in 1..text.size {
-    if text[at] == '#' and text[at - 1] is ' ' | '\t' { return text[..at] }
+    if text[at] == '#' and text[at - 1] is ' ' | '\t' { return (text[..at], text[at + 1..]) }
   }
 
-  text
+  (text, none)
 }
 
-// Whether a line that starts like this has nothing but a comment.
-fn is_comment(start: Str) -> Bool {
-  claim result == notation.is_comment(start)
+// What a line starts with, going by its *head*: the text before its first colon, or else all of it.
+pub type Start =
+  | blank
+  | comment
+  | title
+  | title_then_comment  // Any colon is in the comment, and so doesn't end the title.
 
-  kept = before_comment(start)
-  byte_order.trim_marks(start).starts_with("#") or (kept.size < start.size and kept.is_blank())
+pub fn start_of(head: Str) -> Start {
+  claim (result is :comment) == notation.is_comment(head)
+  claim (result is :title) == (notation.is_title(head) and not head.is_blank())
+  claim if result is :blank { head.is_blank() }
+
+  if byte_order.trim_marks(head).starts_with("#") { return :comment }
+  (kept, comment) = cut_comment(head)
+  proof utf8_chars_cut(head, kept.size)  // The head is only blank if what's kept is.
+  if kept.is_blank() and comment is none { return :blank }
+  if kept.is_blank() { return :comment }
+  if comment is none or is_from_book(head) { :title } else { :title_then_comment }
 }
 
 // An ABC book's printed lines have to read back, so a # inside a title such as "Reel #2 (no. 7)"
 // doesn't start a comment.
 fn is_from_book(title: Str) -> Bool { title.ends_with(")") and title.contains(" (no. ") }
 
-// A backslash keeps the line for "#9 Reel (no. 4)" from being a comment. If such a title already
-// has backslashes before its #, it gets one more, so that it reads back too.
+// A book's title such as "#9 Reel (no. 4)" would make its line a comment, so `Tune.line` puts a
+// backslash before it, and `read_title` takes that off.
+//
+// One asks about the title without that backslash, and the other with it. To give both the same
+// answer, this ignores all backslashes. So "\#9 Reel (no. 4)" gets a second, and reads back too.
 fn needs_backslash(title: Str) -> Bool {
-  is_from_book(title) and is_comment(title.replace("\\", ""))
+  is_from_book(title) and start_of(title.replace("\\", "")) is :comment
 }
+
+fn read_title(head: Str) -> Str {
+  title = byte_order.trim_marks(head).trim()
+  if needs_backslash(title) { title.trim_prefix("\\") } else { title }
+}
+
+// Reads what follows a title's colon, up to any comment.
+fn read_notes(typed: Str) -> List<Pitch> {
+  (kept, comment) = cut_comment(typed)
+  notes = melody.parse(kept) catch note { fail Problem.bad_note(note) }
+  if comment is some(jotted) and may_be_stray_sharp(jotted) { fail Problem.stray_sharp }
+  notes
+}
+
+// "D F # A" would lose its last note to a comment. So a comment needs a word that isn't a note,
+// before any second comment.
+fn may_be_stray_sharp(comment: Str) -> Bool { melody.is_all_notes(cut_comment(comment).0) }
 
 // Returns none for a line that's blank, or has nothing but a comment.
 pub fn parse_line(line: Str) -> Tune? {
@@ -74,18 +108,11 @@ pub fn parse_line(line: Str) -> Tune? {
   }
 
   (head, tail) = line.cut(':')
-  if line.is_blank() or is_comment(head) { return none }
-  rest = tail else fail Problem.no_title
-  is_colon_in_comment = before_comment(head).size < head.size and not is_from_book(head)
-  if head.is_blank() or is_colon_in_comment { fail Problem.no_title }
-  kept = before_comment(rest)
-  notes = melody.parse(kept) catch note { fail Problem.bad_note(note) }
-  if kept.size < rest.size and melody.is_all_notes(before_comment(rest[kept.size + 1..])) {
-    fail Problem.stray_sharp
+  match (start_of(head), tail) {
+    (:comment, _) | (:blank, none) => none
+    (:title, some(typed)) => Tune { title: read_title(head), notes: read_notes(typed) }
+    (:blank, some(_)) | (:title, none) | (:title_then_comment, _) => fail Problem.no_title
   }
-
-  title = byte_order.trim_marks(head).trim()
-  Tune { title: if needs_backslash(title) { title.trim_prefix("\\") } else { title }, notes }
 }
 
 pub fn parse(text: Str) -> List<Tune> {

@@ -22,6 +22,17 @@ test "a tune reads back from its line" (notes: List<Pitch>) {
   expect parse(tune.line()) == [tune]
 }
 
+test start_of {
+  ""                => :blank
+  "\u{feff} \u{a0}" => :blank
+  "\u{feff}#Joy"    => :comment
+  " \t# Joy"        => :comment
+  "#9 Reel (no. 4)" => :comment
+  "Reel in F#"      => :title
+  "Reel #2 (no. 7)" => :title
+  "Reel #2"         => :title_then_comment
+}
+
 // Returns the line as it would be printed, or else its mistake.
 fn reread(line: Str) -> Text {
   format(parse(line)).trim_end() catch e { "{e}" }

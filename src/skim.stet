@@ -6,7 +6,6 @@ part proofs/skim
 
 import masks
 import cpu/simd512
-import ./byte_order
 import ./collection
 import ./melody { Pitch }
 import ./notation { is_separator, letter_pitch, pitches_before, spells_before, word_at }
@@ -275,10 +274,8 @@ fn any_title_size(text: [u8]) -> Size? {
   claim if result is some(end) { ends_title(text, end) and notation.is_title(text[..end]) }
 
   size = try text.find_in(title_ends)
-  title = try text[..size].utf8()
-  is_set_aside = byte_order.trim_marks(title).starts_with("#")
-  if is_set_aside or collection.before_comment(title).size < size { return none }
-  if text[size] == ':' and not title.is_blank() { size } else { none }
+  if text[size] != ':' { return none }
+  if collection.start_of(try text[..size].utf8()) is :title { size } else { none }
 }
 
 // Puts the lanes that `mask` picks at the start of `out`, and leaves rubbish after them.

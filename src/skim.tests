@@ -69,6 +69,11 @@ test "a comment is left alone, wherever it starts" {
   }
 }
 
+test "a # inside an ABC book's title isn't a comment, but the tune can still be set aside" {
+  expect skimmed("Reel #2 (no. 7): A B") == [69, 71]
+  expect skimmed(each("#", " #", "\u{feff}#") + "9 Reel (no. 4): A B") is none
+}
+
 test "a damaged line is never read as other notes" (seed: u32) {
   var rng = random.new(seed), line = copy invent.tune(seed, 0).line().trim_end().bytes
   for _ in 0..3 {
