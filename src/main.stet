@@ -54,7 +54,9 @@ Find is cli.Cli {
 Tunes is cli.Cli { abc as "--abc FILE" }
 
 // The ways that a run can fail. Each one holds what to tell the user.
-type Failure = bad_input(Text) | bad_tunes(List<Text>) | write_failed(Text)
+type Failure = refused(messages: List<Text>) | write_failed(Text)
+
+fn Failure.bad_input(take message: Text) -> Failure { :refused([message]) }
 
 fn print(text: Str) {
   io.with_stdout(add => add(text)) catch e {
@@ -118,7 +120,7 @@ fn read_abc(file: cli.File) -> Text {
   tunes = abc.parse_book(book) catch refusal {
     fail match refusal {
       :no_tunes => Failure.bad_input("{file.text()}: there are no tunes, which start with X:")
-      :bad_tunes(lines) => Failure.bad_tunes(lines.map(line => "{file.text()}: {line}"))
+      :bad_tunes(lines) => Failure.refused(lines.map(line => "{file.text()}: {line}"))
     }
   }
 
@@ -299,8 +301,7 @@ fn main() -> u8 {
 
   run() catch failure {
     match failure {
-      :bad_input(message) => report_error(2, message)
-      :bad_tunes(messages) => {
+      :refused(messages) => {
         for message in messages { _ = report_error(2, message) }
         2
       }
