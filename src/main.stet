@@ -53,6 +53,16 @@ Find is cli.Cli {
 
 Tunes is cli.Cli { abc as "--abc FILE" }
 
+// The tunes that a command's options name.
+type Collection = invented(seed: Int) | file_of_tunes(cli.File) | abc_book(cli.File)
+
+// The options' own rules have already refused any two of these together.
+fn Collection.new(tunes: [cli.File], abc: [cli.File], seed: Int?) -> Collection {
+  if tunes is [file] { return :file_of_tunes(file) }
+  if abc is [file] { return :abc_book(file) }
+  :invented(seed else default_seed)
+}
+
 // The ways that a run can fail. Each one holds what to tell the user.
 type Failure = refused(messages: List<Text>) | write_failed(Text)
 
@@ -137,10 +147,10 @@ fn print_tunes(options: Tunes) {
     if options.abc is [file] { was_played_as(file, text) }
   }
 
-  if options.abc is [file] {
-    print(read_abc(file))
-  } else {
-    print(collection.format(invent.tunes(options.seed else default_seed)))
+  match Collection.new([], options.abc, options.seed) {
+    :invented(seed) => print(collection.format(invent.tunes(seed)))
+    :abc_book(file) => print(read_abc(file))
+    :file_of_tunes(_) => panic("`tunes` has no --tunes option")
   }
 }
 
@@ -246,12 +256,10 @@ fn find(words: [Text], options: Find) -> u8 {
   abc_key: Key? = if options.key is some(name) { read_key(name) } else { none }
   fragment = read_fragment(words, abc_key)
   query = Query.new(fragment, options.top)
-  matches = if options.tunes is [file] {
-    search_file(file, query)
-  } else if options.abc is [file] {
-    search_abc(file, query)
-  } else {
-    search.run_invented(options.seed else default_seed, invent.tune_count, [query])[0]
+  matches = match Collection.new(options.tunes, options.abc, options.seed) {
+    :invented(seed) => search.run_invented(seed, invent.tune_count, [query])[0]
+    :file_of_tunes(file) => search_file(file, query)
+    :abc_book(file) => search_abc(file, query)
   }
 
   show(fragment, matches)
