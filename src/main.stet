@@ -170,6 +170,23 @@ fn search_in_place(path: Path, query: Query) -> List<Match>? {
   search.run(Source.of_file(io.open(path)), [query]).pop()
 }
 
+// Reads all of the file first, so it may be a pipe, and can't change during the search.
+fn search_whole(file: cli.File, query: Query) -> List<Match> {
+  text = io.read_text(file.path()) catch e { fail Failure.bad_input("{e}") }
+  book = Source.of_text(text)
+  search.run(book, [query])[0] catch _ {
+    fail Failure.bad_input("{file.text()}: {first_bad_line(book)}")
+  }
+}
+
+// A search takes a text's parts in any order, so it can't tell which bad line comes first, or its
+// number. This reads the text again from its start.
+fn first_bad_line(unreadable: Source) -> collection.BadLine {
+  text = unreadable.text() else panic("it was made from a text")
+  _ = collection.parse(text) catch bad_line { return bad_line }
+  panic("only a bad line makes a text unreadable")
+}
+
 // The file had this text when it was read whole, or else at every read of a part.
 spec fn was_read_as(path: Path, text: [u8]) -> Bool {
   (every io.read_text(from, _) returned whole { from != path or whole.bytes == text })
@@ -185,16 +202,9 @@ fn search_file(file: cli.File, query: Query) -> List<Match> {
     }
   }
 
-  // Whatever goes wrong here is either reported below, or was a change that's over by then.
-  if (search_in_place(file.path(), query) catch _ { none }) is some(matches) { return matches }
-
-  text = io.read_text(file.path()) catch e { fail Failure.bad_input("{e}") }
-  book = Source.of_text(text)
-  search.run(book, [query])[0] catch _ {
-    whole = book.text() else panic("it was made from a text")
-    _ = collection.parse(whole) catch e { fail Failure.bad_input("{file.text()}: {e}") }
-    panic("only a bad line makes a text unreadable")
-  }
+  // Whatever goes wrong in place is either reported by the second try, or is a change that's over
+  // by then.
+  (search_in_place(file.path(), query) catch _ { none }) else search_whole(file, query)
 }
 
 // Searches the very lines that `tunes --abc` prints, so that the two can't disagree.
