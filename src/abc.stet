@@ -1,6 +1,7 @@
 // Reads a tunebook or a fragment in ABC notation.
+import ./abc_mistake { Mistake }
 import ./abc_music { Reader }
-import ./abc_token { Mistake }
+import ./abc_token
 import ./byte_order
 import ./collection { Tune }
 import ./key { Key }

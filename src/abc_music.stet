@@ -1,6 +1,7 @@
 // Reads the lines of one ABC tune, or of a fragment, and settles the pitch of each note.
+import ./abc_mistake { Mistake }
 import ./abc_notation { inside, is_music }
-import ./abc_token { Mistake, Note }
+import ./abc_token { Note }
 import ./key { Key, Shifts }
 import ./melody { Pitch }
 import ./repeats { Player }
