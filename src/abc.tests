@@ -3,7 +3,7 @@ fn listed(book: [u8]) -> List<Text> {
   parse_book(book).map(tune => "{tune.title}: {melody.format(tune.notes)}") catch refusal {
     match refusal {
       :no_tunes => ["no tunes"]
-      :bad_tunes(lines) => lines.map(line => "{line}")
+      :bad_lines(lines) => lines.map(line => "{line}")
     }
   }
 }
@@ -114,7 +114,7 @@ test "each K: line outside a tune is named, in order with the bad tunes" (
   }
 
   if not expected.is_empty() {
-    expect parse_book(book) fails Refusal.bad_tunes(lines)
+    expect parse_book(book) fails Refusal.bad_lines(lines)
       and lines.map(line => line.number) == expected
   } else if stretches.has(:tune) {
     expect parse_book(book).size == stretches.count(stretch => stretch is :tune)

@@ -194,7 +194,7 @@ test "a slip anywhere in a tune is refused, with its line" (seed: u32) {
   before = "X:1\n" + pieces[..at].join("").replace("\nK:", "%\nK:")
   after = pieces[at..].join("").replace("\nK:", "%\nK:")
   for slip in slips {
-    expect abc.parse_book("{before} {slip} {after}") fails abc.Refusal.bad_tunes([bad])
+    expect abc.parse_book("{before} {slip} {after}") fails abc.Refusal.bad_lines([bad])
       and bad.number == before.count("\n") + 1
   }
 }

@@ -130,7 +130,7 @@ fn read_abc(file: cli.File) -> Text {
   tunes = abc.parse_book(book) catch refusal {
     fail match refusal {
       :no_tunes => Failure.bad_input("{file.text()}: there are no tunes, which start with X:")
-      :bad_tunes(lines) => Failure.refused(lines.map(line => "{file.text()}: {line}"))
+      :bad_lines(lines) => Failure.refused(lines.map(line => "{file.text()}: {line}"))
     }
   }
 
