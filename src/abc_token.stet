@@ -127,8 +127,8 @@ fn slur_or_tuplet_size(text: [u8]) -> Size {
 
 // Returns the start of the text, up to and including the byte that closes its first one.
 fn enclosed(text: [u8], closer: u8) -> [u8] {
-  inside = text[1..].find(closer) else fail Mistake.new(text[..1], :unclosed)
-  text[..inside + 2]
+  inside_size = text[1..].find(closer) else fail Mistake.new(text[..1], :unclosed)
+  text[..inside_size + 2]
 }
 
 // Some books break lines with "!", and the bars between two of those mustn't be skipped.
@@ -155,17 +155,17 @@ fn grace_size(text: [u8]) -> Size {
 }
 
 fn bracketed(text: [u8]) -> (Token, Size) {
-  inside = enclosed(text, ']')[1..]
+  typed = enclosed(text, ']')
+  inside = typed[1..typed.size - 1]
   if inside.has('[') { fail Mistake.new("[", :unclosed) }
-  if not starts_field(inside) { return (:chord, inside.size + 1) }
+  if not starts_field(inside) { return (:chord, typed.size) }
 
   // A field that has lost its "]" would otherwise run on to a final "|]".
-  field = inside[..inside.size - 1]
-  if field.find('|') is some(bar) and not is_cut_time(field) {
-    fail Mistake.new(text[..bar + 2], :bar_in_field)
+  if typed.find('|') is some(bar) and not is_cut_time(inside) {
+    fail Mistake.new(typed[..bar + 1], :bar_in_field)
   }
 
-  (:field, inside.size + 1)
+  (:field, typed.size)
 }
 
 fn is_cut_time(field: [u8]) -> Bool {
