@@ -58,7 +58,7 @@ fn trade(edit share: Sifter, queries: [Query]) {
   claim sifter.loses_nothing(old share, share)
 
   for at, query in queries {
-    if query.least == 1 { share.raise_bar(at, Board.post(at, share.take_news(at))) }
+    if not query.has_bar() { share.raise_bar(at, Board.post(at, share.take_news(at))) }
   }
 }
 

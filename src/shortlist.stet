@@ -42,6 +42,9 @@ pub fn Query.new(notes: [Pitch], count: Count) -> Query {
   Query { fragment: intervals(notes), count }
 }
 
+// Whether it asks for more than the tunes that score anything, as the demo's queries do.
+pub fn Query.has_bar(self) -> Bool { @least > 1 }
+
 pub proof fn key_never_changes_the_query(
   notes: [Pitch],
   moved: [Pitch],
@@ -69,8 +72,8 @@ fn Scored.is_above(self, other: Scored) -> Bool {
   (@score, other.id) > (other.score, @id)
 }
 
-// No tune with this score ranks below this.
-fn last_with(score: Int) -> Scored { Scored { id: 1 << 56, score } }
+// No tune with this score ranks below this, since a tie goes to the lower id, and none is higher.
+fn last_with(score: Int) -> Scored { Scored { id: Size.largest(), score } }
 
 // `start` and `end` say where its notes are in `waiting_notes`.
 data Waiting { id: Size, start: Size, end: Size }

@@ -105,7 +105,7 @@ pub fn Sifter.new(queries: [Query]) -> Sifter {
 // A longer list needs a larger sample to set a useful bar. A huge fragment is never sieved.
 fn sample_size(query: Query) -> Int {
   if query.fragment.size > band_sieve.most_rows { return Int.max_value() }
-  if query.least > 1 { 0 } else { (query.count / 24 + 1).saturating_mul(64) }
+  if query.has_bar() { 0 } else { (query.count / 24 + 1).saturating_mul(64) }
 }
 
 // Tunes that have got through a sieve are scored as soon as they fill a vector, to raise the bar.
