@@ -31,13 +31,18 @@ inline fn Sieve.step(edit self, view: View, bar: Int) -> Bits {
 // The work for one query. `passed` has the lanes whose tunes have got through its sieve.
 data Lookup { list: Shortlist, sieve: Sieve? = none, passed: Bits = no_bits }
 
+type Stage =
+  | sampling(tunes_left: Int)  // A sieve needs a bar, so this many more tunes are all scored first.
+  | sieving                    // Each lookup has a sieve, if one suits its bar.
+  | never_sieving              // A fragment is too long for a sieve, so every tune is scored.
+
 pub type Sifter {
   lookups: List<Lookup>,
-  sample_left: Int,      // A sieve needs a bar, so this many more tunes are all scored first.
+  stage: Stage,
   unsieved: List<Size>,  // These lookups are given every tune.
   belt: Belt? = none,
 }
-  claim if @belt is some(moving) { @sample_left < 0 and not moving.is_stepping }
+  claim if @belt is some(moving) { @stage is :sieving and not moving.is_stepping }
   claim every at, lookup in @lookups { lookup.sieve is not none or @unsieved.has(at) }
   claim every lookup in @lookups {
     if @belt is some(moving) { lookup.follows(moving) } else { lookup.sieve is none }
@@ -81,7 +86,11 @@ pub Sifter is Visitor {
 
     if size < 2 { return }  // It has no intervals, so it scores 0 and misses every bar.
 
-    if @sample_left == 0 { @start_sieves() } else { @sample_left -= 1 }
+    match @stage {
+      :sampling(0) => @start_sieves()
+      :sampling(tunes_left) => @stage = :sampling(tunes_left - 1)
+      :sieving | :never_sieving => {}
+    }
 
     if size > belt.most_notes {
       @add_to_all(id, notes[..size])
@@ -97,15 +106,24 @@ pub fn Sifter.new(queries: [Query]) -> Sifter {
 
   Sifter {
     lookups: queries.map(query => Lookup { list: Shortlist.new(query) }),
-    sample_left: queries.map(sample_size).max() else 0,
+    stage: first_stage(queries),
     unsieved: List.filled_by(queries.size, at => Size(at)),
   }
 }
 
-// A longer list needs a larger sample to set a useful bar. A huge fragment is never sieved.
+fn first_stage(queries: [Query]) -> Stage {
+  if queries.any(query => query.fragment.size > band_sieve.most_rows) { return :never_sieving }
+  :sampling(queries.map(sample_size).max() else 0)
+}
+
+// A sample is whole vectors of tunes, and has to fill the list with some to spare to set a useful
+// bar. With a vector for every 24 places, it's over 2.5 times as long as the list. It can be that
+// small because the cores pool their samples. This only affects speed.
+const places_for_vector = 24
+
 fn sample_size(query: Query) -> Int {
-  if query.fragment.size > band_sieve.most_rows { return Int.max_value() }
-  if query.has_bar() { 0 } else { (query.count / 24 + 1).saturating_mul(64) }
+  if query.has_bar() { return 0 }
+  (query.count / places_for_vector + 1).saturating_mul(tile.lane_count)
 }
 
 // Tunes that have got through a sieve are scored as soon as they fill a vector, to raise the bar.
@@ -178,7 +196,7 @@ fn Sifter.start_sieves(edit self) {
     if lookup.sieve is none { @unsieved.push(at) }
   }
 
-  @sample_left = -1
+  @stage = :sieving
   if @lookups.any(lookup => lookup.sieve is not none) { @belt = Belt.new(classes) }
 }
 
