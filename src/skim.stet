@@ -90,7 +90,7 @@ data Words { pitches: Row, starts: u64, doubts: u64, end: Int }
 inline fn read_block(block: Block, keep: Row) -> Words {
   proved require keep[0] is 0 | 255 and every k in 1..64 { keep[k] == 255 }
   claim is_block_read(block, keep[0] == 0, result)
-  claim ends_line(block, result.end)
+  claim first_line_ends_at(block, result.end)
 
   var even = [u8(0); 64], odd = [u8(0); 64], after = [[u8(0); 64]; 6]
   for k in 0..64 { even[k] = block[2 * k] }
@@ -131,7 +131,7 @@ inline fn read_block(block: Block, keep: Row) -> Words {
   }
 
   (even_end, odd_end) = (first_line_feed(even), first_line_feed(odd))
-  proof earlier_feed_ends_line(block, even, odd, even_end, odd_end)
+  proof earlier_feed_is_first(block, even, odd, even_end, odd_end)
   Words {
     pitches,
     starts: nonzero_lanes(starts),
@@ -163,7 +163,7 @@ inline fn nonzero_lanes(row: Row) -> u64 {
 }
 
 inline fn first_line_feed(row: Row) -> Int {
-  claim ends_line(row, result)
+  claim first_line_ends_at(row, result)
 
   masks.first_set_bit(masks.bitmask_x64(k => row[k] == '\n'))
 }

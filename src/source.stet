@@ -192,7 +192,7 @@ fn Book.read_lines(
   claim every whole: List<u8> {
     if succeeds and @holds(whole) {
       appears_at(whole, text[..result], start)
-        and (ends_line(whole, start + result) or (skip_first and not text[..result].has('\n')))
+        and (is_line_end(whole, start + result) or (skip_first and not text[..result].has('\n')))
     }
   }
 

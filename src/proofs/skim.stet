@@ -118,17 +118,17 @@ spec fn is_block_read(block: Block, is_first: Bool, words: Words) -> Bool {
 }
 
 // The first line feed is at `end`, or there's none and the bytes stop there.
-spec fn ends_line(bytes: [u8], end: Int) -> Bool {
+spec fn first_line_ends_at(bytes: [u8], end: Int) -> Bool {
   0 <= end <= bytes.size
     and (end == bytes.size or bytes[end] == '\n')
     and every at in 0..end { bytes[at] != '\n' }
 }
 
-proof fn earlier_feed_ends_line(block: Block, even: Row, odd: Row, even_end: Int, odd_end: Int) {
+proof fn earlier_feed_is_first(block: Block, even: Row, odd: Row, even_end: Int, odd_end: Int) {
   require every k in 0..64 { even[k] == block[2 * k] and odd[k] == block[2 * k + 1] }
-  require ends_line(even, even_end), ends_line(odd, odd_end)
+  require first_line_ends_at(even, even_end), first_line_ends_at(odd, odd_end)
 
-  claim ends_line(block, min(2 * even_end, 2 * odd_end + 1))
+  claim first_line_ends_at(block, min(2 * even_end, 2 * odd_end + 1))
 }
 
 // The block starts one byte before `start`.

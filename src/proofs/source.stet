@@ -1,7 +1,7 @@
 // Why the lines that are read for a part are the book's own.
 part of source
 
-spec fn ends_line(text: [u8], at: Int) -> Bool { at == text.size or text.get(at) == '\n' }
+spec fn is_line_end(text: [u8], at: Int) -> Bool { at == text.size or text.get(at) == '\n' }
 
 spec fn has_had_lines(visitor: any Visitor, text: [u8], first: Int, end: Int, offset: Int) -> Bool {
   every at in first..end {
