@@ -9,15 +9,6 @@ pub proof fn cell_is_at_most_the_score(fragment: [Interval], tune: [Interval], i
   }
 }
 
-pub proof fn score_is_at_most(fragment: [Interval], tune: [Interval], most: Int) {
-  require most >= 0
-  require every i in 0..fragment.size {
-    every j in 0..tune.size { cell(fragment, tune, i, j) <= most }
-  }
-
-  claim true_score(fragment, tune) <= most
-}
-
 pub proof fn peak_of_all_rows(fragment: [Interval], tune: [Interval], best: Int, place: Place) {
   require is_peak_from(fragment, tune, 0, best, place)
 
