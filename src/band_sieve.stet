@@ -46,7 +46,7 @@ pub type BandSieve {
   edge: List<Smalls> where it.size <= piece_size,  // This is scratch, for the row between strips.
   highest_bar: ProofOnly<Int> = proof_only(0),
 }
-  claim @band_height is 4 | 8 | 12 and @edge.size == piece_size
+  claim @band_height is 4 | 8 and @edge.size == piece_size
   claim every s, strip in @strips { has_height(strip, s, @band_height, @strips.size) }
 
 fn BandSieve.slack(self) -> Int { slack_for(@band_height) }
@@ -62,7 +62,7 @@ pub fn BandSieve.of(fragment: [Interval], bar: Int) -> BandSieve? {
 }
 
 fn BandSieve.new(fragment: [Interval], strips_in_band: Int) -> BandSieve {
-  require 1 <= strips_in_band <= 3
+  require strips_in_band is 1 | 2
   claim result.band_height == strips_in_band * strip_size and result.highest_bar == 0
   claim result.has_rows_for(fragment)
 
@@ -76,7 +76,7 @@ fn BandSieve.new(fragment: [Interval], strips_in_band: Int) -> BandSieve {
 
 // Returns strip s of `count`.
 fn Strip.new(fragment: [Interval], s: Int, band_height: Int, count: Int) -> Strip {
-  require 0 <= s < count, band_height is 4 | 8 | 12
+  require 0 <= s < count, band_height is 4 | 8
   claim has_height(result, s, band_height, count)
   claim every row in 0..min(strip_size, fragment.size - 1 - strip_size * s) {
     result.classes[row] == belt.class_of(fragment[strip_size * s + row + 1])

@@ -9,7 +9,7 @@ test "every tune that reaches the bar gets through" (seed: u32) {
   tunes = List.filled_by(40, _ => variation(edit rng, fragment))
   scores = tunes.map(tune => model.score(fragment, tune))
   for n, bar in scores[..6] {
-    var sieve = BandSieve.new(intervals(fragment), 1 + n % 3)
+    var sieve = BandSieve.new(intervals(fragment), 1 + n % 2)
     if bar <= sieve.slack() { continue }
     through = survivors(tunes, view => sieve.step(view, bar))
     for at, score in scores { expect score < bar or through.has(at) }
@@ -44,7 +44,7 @@ test "a passage gets through wherever its ends are in their bands" {
   fragment = wide_melody(edit rng, each(37, 39))
   size = each(10..22)
   tunes = List.filled_by(fragment.size - size + 1, start => copy fragment[start..start + size])
-  var sieve = BandSieve.new(intervals(fragment), each(1, 2, 3))
+  var sieve = BandSieve.new(intervals(fragment), each(1, 2))
   expect survivors(tunes, view => sieve.step(view, 2 * (size - 1))).size == tunes.size
 }
 

@@ -4,14 +4,7 @@ part of band_sieve
 // How many rows of its band are in the first i.
 spec fn depth(band_height: Int, i: Int) -> Int {
   if i <= 0 { return 0 }
-  1
-    + if band_height == 4 {
-      (i - 1) % 4
-    } else if band_height == 8 {
-      (i - 1) % 8
-    } else {
-      (i - 1) % 12
-    }
+  1 + if band_height == 4 { (i - 1) % 4 } else { (i - 1) % 8 }
 }
 
 spec fn ends_band(band_height: Int, strip_count: Int, i: Int) -> Bool {

@@ -7,7 +7,7 @@ part of band_sieve
 spec fn BandSieve.half_slack(self) -> Int {
   claim 2 * result == @slack()
 
-  if @band_height == 4 { 2 } else if @band_height == 8 { 5 } else { 8 }
+  if @band_height == 4 { 2 } else { 5 }
 }
 
 // The sieve's cell is close to the real one, unless that passage has only just started.
