@@ -528,9 +528,6 @@ pub simd fn each_melody(seed: Int, first: Size, end: Size, edit visitor: any Vis
   var notes = [[Pitch(60); most_notes]; lane_count]
   lists = by_bar_size(seed, first, end)
   for half_bar, list in lists {
-    invariant visitor.extends(old visitor)
-    invariant every done in lists[..half_bar] { has_had_all(visitor, seed, done) }
-
     for at in 0..list.size by lane_count {
       invariant visitor.extends(old visitor) and has_had_all(visitor, seed, list[..at])
       invariant every done in lists[..half_bar] { has_had_all(visitor, seed, done) }

@@ -209,6 +209,7 @@ pub proof fn cleared_tune_misses_the_bar(
       // Each row that the sieve leaves out adds at most 2.
       forward.later_rows_gain_two(fragment, tune, last + 1, most, i, j)
     } else if i > 1 and j > 0 {
+      // A cell inside a band is limited by both of its edges, and the lower limit is enough.
       limit_from_above(sieve, fragment, tune, most, i - 1, j)
       limit_from_below(sieve, fragment, tune, most, i - 1, j)
     }

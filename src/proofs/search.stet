@@ -74,7 +74,7 @@ proof fn only_one_is_best(first: [Match], second: [Match], query: Query, content
 
   // Neither list has left out a better tune that's on the other.
   matches_are_accounted_for(first, second, query, contents)
-  matches_are_accounted_for(second, first, query, contents)
+  matches_are_accounted_for(second, first, query, contents)  // And the other way around.
   shortlist.only_one_ranking(
     first.map(found => found.scored()),
     second.map(found => found.scored()),
